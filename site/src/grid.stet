@@ -1,0 +1,55 @@
+// The room's geometry: its tiles, the eight ways to face, and the turns between them.
+
+pub const columns = 12
+pub const rows = 8
+pub const tile_count = columns * rows
+
+// A tile's number, counted along each row from the top left corner.
+pub type Spot = Int where 0 <= it < tile_count
+
+pub fn column_of(spot: Spot) -> Int { spot % columns }
+pub fn row_of(spot: Spot) -> Int { spot / columns }
+
+// The floor is a checkerboard whose top left tile is light.
+pub fn is_dark(spot: Spot) -> Bool { (column_of(spot) + row_of(spot)) % 2 == 1 }
+
+// Returns none for a place that's beyond the walls.
+pub fn spot_at(column: Int, row: Int) -> Spot? {
+  claim (result is not none) == (0 <= column < columns and 0 <= row < rows)
+  claim if result is some(spot) { column_of(spot) == column and row_of(spot) == row }
+
+  if 0 <= column < columns and 0 <= row < rows { row * columns + column } else { none }
+}
+
+// These go clockwise, which `turned` relies on.
+pub table Heading | across: Int | down: Int {
+  north           | 0           | -1
+  northeast       | 1           | -1
+  east            | 1           | 0
+  southeast       | 1           | 1
+  south           | 0           | 1
+  southwest       | -1          | 1
+  west            | -1          | 0
+  northwest       | -1          | -1
+}
+
+// A turn is measured clockwise, in eighths of a circle.
+pub table Turn | eighths: Int | label: Str {
+  straight     | 0            | "go straight"
+  veer_left    | 7            | "veer left"
+  veer_right   | 1            | "veer right"
+  left         | 6            | "turn left"
+  right        | 2            | "turn right"
+  hard_left    | 5            | "turn hard left"
+  hard_right   | 3            | "turn hard right"
+  back         | 4            | "turn around"
+}
+
+pub fn Heading.turned(self, turn: Turn) -> Heading {
+  Heading.all[(Int(self) + turn.eighths) % Heading.all.size]
+}
+
+// The tile that's `distance` tiles away, or none if that's beyond the walls.
+pub fn toward(from: Spot, heading: Heading, distance: u8) -> Spot? {
+  spot_at(column_of(from) + heading.across * distance, row_of(from) + heading.down * distance)
+}

@@ -1,0 +1,67 @@
+// A room at one moment: the floor, the bin, and where the vacuum is and which way it faces.
+import ./grid { Heading, Spot, tile_count }
+
+pub const bin_capacity = 8
+
+// A note is known by its color. They go from the lowest pitch to the highest.
+pub table Color | label: Str {
+  red           | "Red"
+  orange        | "Orange"
+  yellow        | "Yellow"
+  green         | "Green"
+  blue          | "Blue"
+  violet        | "Violet"
+}
+
+// There's no way to write a tile that holds two notes.
+pub type Tile = bare | note(Color) | plant
+
+// The oldest note comes first.
+pub type Bin = List<Color> where it.size <= bin_capacity
+
+// This is all that the vacuum and the cat go by. Neither has a memory or a timer, so two rooms that
+// are equal have the same future.
+pub data Room {
+  position: Spot,
+  heading: Heading,
+  bin: Bin = [],
+  floor: [Tile; tile_count] = [Tile.bare; tile_count],
+}
+
+pub fn Room.on_floor(self, color: Color) -> Size { @floor.count(tile => tile == :note(color)) }
+pub fn Room.in_bin(self, color: Color) -> Size { @bin.count(stored => stored == color) }
+
+// Whether the two rooms have the same collection, counting the floor and the bin together.
+pub spec fn have_same_notes(a: Room, b: Room) -> Bool {
+  every color: Color {
+    a.on_floor(color) + a.in_bin(color) == b.on_floor(color) + b.in_bin(color)
+  }
+}
+
+// Moves the note that's under the vacuum to the bin. Returns false if there's none, or no space.
+pub fn Room.swallow(edit self) -> Bool {
+  claim have_same_notes(self, old self)
+  claim result == (old @floor[@position] is :note(_) and old @bin.size < bin_capacity)
+  claim if result { @floor[@position] == :bare } else { self == old self }
+
+  :note(color) = @floor[@position] else return false
+  if @bin.size == bin_capacity { return false }
+  @bin.push(color)
+  @floor[@position] = :bare
+  true
+}
+
+// Moves a note from the bin to a tile. Returns false if that tile is taken.
+pub fn Room.drop(edit self, slot: Size, spot: Spot) -> Bool {
+  require slot < @bin.size
+  claim have_same_notes(self, old self)
+  claim result == (old @floor[spot] == :bare)
+  claim if result { @floor[spot] == :note(old @bin[slot]) } else { self == old self }
+
+  // Nothing that was on the floor is ever covered.
+  claim every at in 0..tile_count { old @floor[at] == :bare or @floor[at] == old @floor[at] }
+
+  if @floor[spot] != :bare { return false }
+  @floor[spot] = :note(@bin.remove(slot))
+  true
+}
