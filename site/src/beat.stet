@@ -1,0 +1,107 @@
+// One beat: the vacuum rolls or bumps, and then the cat may paw a note out of the bin.
+import ./grid { Spot, is_dark, tile_count, toward }
+import ./habits { Cat, Cue, Habits, Pick }
+import ./room { Color, Room, have_same_notes }
+
+// What the vacuum did. It only stands in a room that hasn't been played yet.
+pub type Move = stood | rolled | bumped | played(Color) | swallowed(Color)
+
+// A note that the cat pawed out, and where it landed.
+pub data Toss { color: Color, spot: Spot }
+
+// What happened on a beat, and the room that it left.
+pub data Beat { room: Room, move: Move = :stood, toss: Toss? = none }
+
+// The note that the vacuum played, whether or not it went on to swallow it.
+pub fn Move.note(self) -> Color? {
+  match self {
+    :played(color) | :swallowed(color) => color
+    :stood | :rolled | :bumped => none
+  }
+}
+
+pub fn next_beat(before: Room, habits: Habits) -> Beat {
+  claim have_same_notes(result.room, before)
+
+  // A tile that was taken keeps what it had, unless the vacuum is on it and has swallowed that.
+  claim every spot in 0..tile_count {
+    before.floor[spot] == :bare
+      or result.room.floor[spot] == before.floor[spot]
+      or (spot == result.room.position
+        and result.room.floor[spot] == :bare
+        and result.move is :swallowed(color)
+        and before.floor[spot] == :note(color))
+  }
+
+  // The vacuum plays a note just when it rolls onto one, and that's the note that it plays.
+  claim every color: Color {
+    (result.move.note() == color)
+      == (result.move != :bumped and before.floor[result.room.position] == :note(color))
+  }
+
+  var room = before
+  move = drive(edit room, habits)
+  toss = paw(edit room, habits.cat, move)
+  Beat { room, move, toss }
+}
+
+fn drive(edit room: Room, habits: Habits) -> Move {
+  room.position = way_ahead(room) else {
+    room.heading = room.heading.turned(habits.bounce)
+    return :bumped
+  }
+
+  :note(color) = room.floor[room.position] else return :rolled
+  habit = habits.at(color)
+  room.heading = room.heading.turned(habit.turn)
+  if habit.swallows and room.swallow() { :swallowed(color) } else { :played(color) }
+}
+
+// The next tile, or none if a wall or a plant is in the way.
+fn way_ahead(room: Room) -> Spot? {
+  spot = try toward(room.position, room.heading, 1)
+  if room.floor[spot] == :plant { none } else { spot }
+}
+
+// If the cat aims at a wall or at a tile that's taken, the note stays in the bin.
+fn paw(edit room: Room, cat: Cat, move: Move) -> Toss? {
+  if not cat.is_awake(room.bin) or not is_cued(cat.cue, move, room.position) { return none }
+  spot = try aim(cat, room)
+  slot = choose(cat.pick, room.bin)
+  color = room.bin[slot]
+  if room.drop(slot, spot) { Toss { color, spot } } else { none }
+}
+
+fn is_cued(cue: Cue, move: Move, position: Spot) -> Bool {
+  match cue {
+    :any_beat => true
+    :dark_tile => is_dark(position)
+    :note => move.note() is not none
+    :rest => move == :rolled
+    :bump => move == :bumped
+  }
+}
+
+// The cat goes by the way that the vacuum faces after its turn.
+fn aim(cat: Cat, room: Room) -> Spot? {
+  toward(room.position, room.heading.turned(cat.side.turn), cat.reach)
+}
+
+// Returns a place in the bin. Of two notes with the same pitch, the cat takes the older.
+fn choose(pick: Pick, bin: [Color]) -> Size {
+  require not bin.is_empty()
+
+  var best: Size = 0
+  for slot, color in bin {
+    is_better = match pick {
+      :oldest => false
+      :newest => true
+      :lowest => Int(color) < Int(bin[best])
+      :highest => Int(color) > Int(bin[best])
+    }
+
+    if is_better { best = slot }
+  }
+
+  best
+}

@@ -1,0 +1,88 @@
+import ./grid { Turn }
+import ./habits { Habit, Side }
+import ./room { Tile }
+
+// The vacuum is in column 3 of row 3, and is about to roll east onto tile 40, which is dark.
+fn facing(tile: Tile, bin: List<Color> = []) -> Room {
+  var room = Room { position: 39, heading: :east, bin }
+  room.floor[40] = tile
+  room
+}
+
+fn with_habit(color: Color, habit: Habit) -> Habits {
+  var habits = Habits { cat: Cat { wakes_at: 8, cue: :bump } }
+  habits.notes[Int(color)] = habit
+  habits
+}
+
+test "the vacuum rolls over a bare tile in silence" {
+  expect next_beat(facing(:bare), Habits {})
+    == Beat { room: Room { position: 40, heading: :east }, move: :rolled }
+}
+
+test "it turns left at red, and leaves it there" {
+  beat = next_beat(facing(:note(:red)), with_habit(:red, Habit { turn: :left }))
+  expect beat.move == :played(:red) and beat.room.heading == :north
+  expect beat.room.floor[40] == :note(:red) and beat.room.bin.is_empty()
+}
+
+test "it plays blue as it swallows it" {
+  beat = next_beat(facing(:note(:blue)), with_habit(:blue, Habit { swallows: true }))
+  expect beat.move == :swallowed(:blue)
+  expect beat.room == Room { position: 40, heading: :east, bin: [:blue] }
+}
+
+test "with a full bin it still plays and turns" {
+  room = facing(:note(:blue), bin: List.filled(8, Color.red))
+  beat = next_beat(room, with_habit(:blue, Habit { turn: :right, swallows: true }))
+  expect beat.move == :played(:blue)
+  expect beat.room == Room { ..room, position: 40, heading: :south }
+}
+
+test "a bump into a wall or a plant takes a beat, and doesn't replay the note underneath" {
+  var room = each(facing(:plant), Room { position: 11, heading: :east })
+  room.floor[room.position] = :note(:red)
+  expect next_beat(room, Habits { bounce: :left })
+    == Beat { room: Room { ..room, heading: :north }, move: :bumped }
+}
+
+test "the cat sleeps until the bin holds enough" {
+  habits = Habits { cat: Cat { wakes_at: 2 } }
+  expect next_beat(facing(:bare, bin: [:red]), habits).toss is none
+  expect next_beat(facing(:bare, bin: [:red, :blue]), habits).toss == Toss { color: :red, spot: 39 }
+}
+
+test "the cat picks its note, and the older of two that are alike" {
+  room = facing(:bare, bin: [:green, :red, :violet, :red, :violet, :yellow])
+  left = Pick.all.map(pick => next_beat(room, Habits { cat: Cat { pick } }).room.bin)
+  expect left[0] == [:red, :violet, :red, :violet, :yellow]
+  expect left[1] == [:green, :red, :violet, :red, :violet]
+  expect left[2] == [:green, :violet, :red, :violet, :yellow]
+  expect left[3] == [:green, :red, :red, :violet, :yellow]
+}
+
+fn landing(room: Room, cat: Cat) -> Int? { next_beat(room, Habits { cat }).toss?.spot }
+
+test "the cat paws to its chosen side, as far as it reaches" {
+  room = facing(:bare, bin: [:red])
+  expect Side.all.filter_map(side => landing(room, Cat { wakes_at: 1, side, reach: 2 }))
+    == [16, 64, 38, 42]
+}
+
+test "the cat waits for its cue" {
+  expect cues_in(facing(:bare, bin: [:red])) == [:any_beat, :dark_tile, :rest]
+  expect cues_in(facing(:note(:blue), bin: [:red])) == [:any_beat, :dark_tile, :note]
+  expect cues_in(facing(:plant, bin: [:red])) == [:any_beat, :bump]
+}
+
+fn cues_in(room: Room) -> List<Cue> {
+  Cue.all.filter(cue => landing(room, Cat { wakes_at: 1, cue }) is not none)
+}
+
+test "a note that has nowhere to land stays in the bin" {
+  var room = facing(:bare, bin: [:red])
+  room.floor[28] = each(Tile.plant, Tile.note(:blue))
+  cat = Cat { wakes_at: 1, side: :left }
+  expect next_beat(room, Habits { cat }).room == Room { ..room, position: 40 }
+  expect landing(Room { position: 3, heading: :east, bin: [:red] }, cat) is none
+}

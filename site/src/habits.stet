@@ -1,0 +1,59 @@
+// What the vacuum does at each color and at a wall, and the cat's rules for pawing notes back out.
+import ./grid { Turn }
+import ./room { Color, bin_capacity }
+
+pub const color_count = Color.all.size
+pub const longest_reach = 3
+
+// What the vacuum does after it has played a note.
+pub data Habit { turn: Turn = :straight, swallows: Bool = false }
+
+// A vacuum that went straight on at a wall would never leave it.
+pub type Bounce = Turn where it != :straight
+
+// How many notes it takes to wake the cat.
+pub type Rattle = Int where 1 <= it <= bin_capacity
+
+// How many tiles away the cat's notes land.
+pub type Reach = u8 where 1 <= it <= longest_reach
+
+// The beats on which a cat that's awake has a go.
+pub table Cue | label: Str {
+  any_beat    | "on every beat"
+  dark_tile   | "on dark tiles"
+  note        | "after a note"
+  rest        | "in a silence"
+  bump        | "after a bump"
+}
+
+pub table Pick | label: Str {
+  oldest       | "oldest"
+  newest       | "newest"
+  lowest       | "lowest"
+  highest      | "highest"
+}
+
+pub table Side | turn: Turn | label: Str {
+  left         | :left      | "to the left"
+  right        | :right     | "to the right"
+  behind       | :back      | "behind"
+  ahead        | :straight  | "ahead"
+}
+
+pub data Cat {
+  wakes_at: Rattle = 3,
+  cue: Cue = :any_beat,
+  pick: Pick = :oldest,
+  side: Side = :behind,
+  reach: Reach = 1,
+}
+
+pub fn Cat.is_awake(self, bin: [Color]) -> Bool { bin.size >= @wakes_at }
+
+pub data Habits {
+  notes: [Habit; color_count] = [Habit {}; color_count],
+  bounce: Bounce = :hard_right,
+  cat: Cat = Cat {},
+}
+
+pub fn Habits.at(self, color: Color) -> Habit { @notes[Int(color)] }
