@@ -1,0 +1,111 @@
+// A take is all that follows from one room under one set of habits, with no hand stepping in. It
+// records each beat so that it can be rewound, and notices when the room repeats.
+import ./beat { Beat, next_beat }
+import ./habits { Habits }
+import ./room { Room, have_same_notes }
+
+// The room after beat `start` came back after beat `end`.
+pub data Loop { start: Size, end: Size } where start < end
+
+pub fn Loop.length(self) -> Size { @end - @start }
+
+// `beats[0]` is the room as it was set up. Recording ends at the first repeat, since there's
+// nothing new after it.
+pub type Take {
+  pub readonly habits: Habits,
+  pub readonly beats: List<Beat>,
+  pub readonly settled: Loop?,
+  first_seen: Map<Room, Size>,
+}
+  claim not @beats.is_empty()
+  claim every at in 1..@beats.size { @beats[at] == next_beat(@beats[at - 1].room, @habits) }
+  // The floor and the bin always add up to the same collection.
+  claim every at in 0..@beats.size { have_same_notes(@beats[at].room, @beats[0].room) }
+  // There's a loop only if the floor, the bin, the position and the heading have all repeated.
+  claim if @settled is some(found) {
+    found.end == @beats.size - 1
+      and @beats[found.start].room.floor == @beats[found.end].room.floor
+      and @beats[found.start].room.bin == @beats[found.end].room.bin
+      and @beats[found.start].room.position == @beats[found.end].room.position
+      and @beats[found.start].room.heading == @beats[found.end].room.heading
+  }
+  // No repeat goes unnoticed, so the loop is the first and the shortest.
+  claim every end in 0..@beats.size {
+    every start in 0..end {
+      if @beats[start].room == @beats[end].room { @settled == Loop { start, end } }
+    }
+  }
+  claim every room, at in @first_seen { at < @beats.size and @beats[at].room == room }
+  claim if @settled is none {
+    every at in 0..@beats.size { @first_seen.get(@beats[at].room) == at }
+  }
+
+pub fn Take.new(room: Room, habits: Habits) -> Take {
+  claim result.beats == [Beat { room }] and result.habits == habits
+
+  var first_seen = Map<Room, Size>()
+  first_seen[room] = 0
+  Take { habits, beats: [Beat { room }], settled: none, first_seen }
+}
+
+// The number of the newest beat that has been recorded.
+pub fn Take.last(self) -> Size { @beats.size - 1 }
+
+// Records one more beat, unless the take has settled.
+pub fn Take.record(edit self) {
+  claim @habits == old @habits
+  claim if old @settled is none {
+    @beats.size == old @beats.size + 1
+  } else {
+    identical(self, old self)
+  }
+
+  claim every at in 0..old @beats.size { @beats[at] == old @beats[at] }
+
+  if @settled is not none { return }
+  beat = next_beat(@beats[@last()].room, @habits)
+  end = @beats.size
+  if @first_seen.get(beat.room) is some(start) {
+    @settled = Loop { start, end }
+  } else {
+    @first_seen[beat.room] = end
+  }
+
+  @beats.push(beat)
+}
+
+// Whether this beat is known. Once a take has settled, all of them are.
+pub fn Take.reaches(self, number: Size) -> Bool { number <= @last() or @settled is not none }
+
+// Where a beat is kept in `beats`. Those after a loop's end are found by going round it again.
+pub fn Take.index_of(self, number: Size) -> Size {
+  require @reaches(number)
+  claim result < @beats.size
+
+  if @settled is some(found) and number > found.end {
+    found.start + 1 + (number - found.end - 1) % found.length()
+  } else {
+    number
+  }
+}
+
+pub fn Take.at(self, number: Size) -> read Beat {
+  require @reaches(number)
+
+  @beats[@index_of(number)]
+}
+
+// A loop that has been announced is real. However many times it goes round, what's played back is
+// what the vacuum and the cat would have done.
+pub proof fn playback_follows_the_habits(recorded: Take, number: u32) {
+  require recorded.reaches(number + 1)
+  claim recorded.at(number + 1) == next_beat(recorded.at(number).room, recorded.habits)
+}
+
+// The beats of one lap of the loop, or none of them if the take hasn't settled.
+pub fn Take.lap(self) -> [Beat] {
+  found = @settled else return @beats[..0]
+  @beats[found.start + 1..]
+}
+
+pub fn Take.notes_in_lap(self) -> Size { @lap().count(beat => beat.move.note() is not none) }

@@ -1,0 +1,51 @@
+import ./habits { Cat, Habit }
+
+// The vacuum shuttles along the top row: 11 tiles, a bump, 11 tiles back and another bump.
+const corner = Room { position: 0, heading: :east }
+const shuttle = Habits { bounce: :back }
+
+fn played(room: Room, habits: Habits, count: Int) -> Take {
+  var recorded = Take(room, habits)
+  for _ in 0..count { recorded.record() }
+  recorded
+}
+
+test "a loop is found on the beat that closes it, and not when only the position repeats" {
+  expect played(corner, shuttle, 23).at(23).room.position == 0
+  expect played(corner, shuttle, 23).settled is none
+  expect played(corner, shuttle, each(24, 500)).settled == Loop { start: 0, end: 24 }
+}
+
+test "a lap that swallows a note isn't a loop" {
+  var room = corner, habits = shuttle
+  room.floor[5] = :note(:red)
+  room.floor[7] = :note(:blue)
+  habits.notes[0] = Habit { swallows: true }
+  expect played(room, habits, 28).settled is none
+  expect played(room, habits, 29).settled == Loop { start: 5, end: 29 }
+  expect played(room, habits, 29).notes_in_lap() == 2
+}
+
+test "a lap that only reorders the bin isn't a loop" {
+  // After each bump the oldest note lands ahead and is swallowed again, so a lap turns the bin by
+  // two places. It takes three laps to bring three notes back into order.
+  habits = Habits {
+    ..shuttle,
+    notes: [Habit { swallows: true }; 6],
+    cat: Cat { wakes_at: 1, cue: :bump, side: :ahead },
+  }
+
+  recorded = played(Room { position: 3, heading: :east, bin: [:red, :green, :blue] }, habits, 100)
+  expect recorded.at(24).room == Room { position: 3, heading: :east, bin: [:blue, :red, :green] }
+  expect recorded.settled == Loop { start: 0, end: 72 }
+}
+
+test "playback matches a vacuum that never looks for loops" (start: Room, habits: Habits) {
+  recorded = played(start, habits, 300)
+  var room = start
+  for number in 1..=300 {
+    beat = next_beat(room, habits)
+    expect recorded.at(number) == beat
+    room = beat.room
+  }
+}
