@@ -74,6 +74,13 @@ pub fn Take.record(edit self) {
   @beats.push(beat)
 }
 
+pub fn Take.record_up_to(edit self, count: Size) {
+  claim @habits == old @habits and @beats.size >= old @beats.size
+  claim every at in 0..old @beats.size { @beats[at] == old @beats[at] }
+
+  for _ in 0..count { @record() }
+}
+
 // Whether this beat is known. Once a take has settled, all of them are.
 pub fn Take.reaches(self, number: Size) -> Bool { number <= @last() or @settled is not none }
 
@@ -97,9 +104,9 @@ pub fn Take.at(self, number: Size) -> read Beat {
 
 // A loop that has been announced is real. However many times it goes round, what's played back is
 // what the vacuum and the cat would have done.
-pub proof fn playback_follows_the_habits(recorded: Take, number: u32) {
-  require recorded.reaches(number + 1)
-  claim recorded.at(number + 1) == next_beat(recorded.at(number).room, recorded.habits)
+pub proof fn playback_follows_the_habits(recorded: Take, number: Size) {
+  require number > 0 and recorded.reaches(number)
+  claim recorded.at(number) == next_beat(recorded.at(number - 1).room, recorded.habits)
 }
 
 // The beats of one lap of the loop, or none of them if the take hasn't settled.

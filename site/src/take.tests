@@ -6,7 +6,7 @@ const shuttle = Habits { bounce: :back }
 
 fn played(room: Room, habits: Habits, count: Int) -> Take {
   var recorded = Take(room, habits)
-  for _ in 0..count { recorded.record() }
+  recorded.record_up_to(count)
   recorded
 }
 

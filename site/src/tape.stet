@@ -1,0 +1,116 @@
+// Every take so far, end to end, with a playhead. A change by hand begins a new take at the end,
+// wherever the playhead was, so no floor is ever recorded over.
+import ./beat { Beat, next_beat }
+import ./habits { Habits }
+import ./room { Room, have_same_notes }
+import ./take { Loop, Take, playback_follows_the_habits }
+
+// The playhead is after beat `number` of `takes[current]`. In a loop, `number` goes on counting.
+pub type Tape {
+  pub readonly takes: List<Take>,
+  pub readonly current: Size,
+  pub readonly number: Size,
+}
+  claim @current < @takes.size and @takes[@current].reaches(@number)
+
+pub fn Tape.new(room: Room, habits: Habits) -> Tape {
+  Tape { takes: [Take(room, habits)], current: 0, number: 0 }
+}
+
+pub fn Tape.playing(self) -> read Take { @takes[@current] }
+pub fn Tape.now(self) -> read Beat { @playing().at(@number) }
+
+// Every beat that was recorded in `before` is still in its place.
+spec fn Tape.keeps(self, before: Tape) -> Bool {
+  @takes.size >= before.takes.size and every index, earlier in before.takes {
+    @takes[index].habits == earlier.habits
+      and @takes[index].beats.size >= earlier.beats.size
+      and every at, beat in earlier.beats { @takes[index].beats[at] == beat }
+  }
+}
+
+// Plays one beat of the current take, which grows if it has to.
+pub fn Tape.forward(edit self) {
+  claim @keeps(old self)
+  claim @current == old @current and @number == old @number + 1
+  claim @now() == next_beat(old @now().room, old @playing().habits)
+  claim have_same_notes(@now().room, old @now().room)
+
+  if not @playing().reaches(@number + 1) { @takes[@current].record() }
+  @number += 1
+  prove @playing().at(@number - 1) == old @now()
+  proof playback_follows_the_habits(@playing(), @number)
+}
+
+pub fn Tape.is_at_start(self) -> Bool { @current == 0 and @number == 0 }
+
+// Goes back one beat, or from the start of a take to the end of the one before.
+pub fn Tape.back(edit self) {
+  claim identical(@takes, old @takes)
+
+  if @number > 0 {
+    @number -= 1
+  } else if @current > 0 {
+    @jump(@current - 1, @takes[@current - 1].last())
+  }
+}
+
+pub fn Tape.jump(edit self, index: Size, number: Size) {
+  require index < @takes.size and @takes[index].reaches(number)
+  claim identical(self, Tape { ..old self, current: index, number })
+
+  @current = index
+  @number = number
+}
+
+// Begins a new take, unless this room and these habits are the ones at the playhead already.
+pub fn Tape.splice(edit self, room: Room, habits: Habits) {
+  claim @keeps(old self)
+  claim @now().room == room and @playing().habits == habits
+
+  if room == @now().room and habits == @playing().habits { return }
+  @takes.push(Take(room, habits))
+  @current = @takes.size - 1
+  @number = 0
+}
+
+// Runs on in silence for up to `limit` beats, and stops at the start of the loop if there is one.
+pub fn Tape.skip_to_loop(edit self, limit: Size) {
+  claim @keeps(old self)
+
+  @takes[@current].record_up_to(limit)
+  @number = @takes[@current].settled?.start else @takes[@current].last()
+}
+
+// The loop that the playhead is in, which is the one to announce.
+pub fn Tape.loop_now(self) -> Loop? {
+  claim if result is some(found) {
+    @playing().beats[found.start].room == @playing().beats[found.end].room
+  }
+
+  found = try @playing().settled
+  if @number >= found.start { found } else { none }
+}
+
+// A place numbers the floors of all the takes together, as the rewind slider does.
+pub fn Tape.first_place_of(self, index: Size) -> Int {
+  require index <= @takes.size
+
+  @takes[..index].sum(recorded => recorded.beats.size)
+}
+
+pub fn Tape.place_count(self) -> Int { @first_place_of(@takes.size) }
+pub fn Tape.place(self) -> Int { @first_place_of(@current) + @playing().index_of(@number) }
+
+pub fn Tape.seek(edit self, place: Int) {
+  require 0 <= place < @place_count()
+  claim identical(@takes, old @takes) and @place() == place
+
+  var index: Size = 0, rest = place
+  while rest >= @takes[index].beats.size {
+    rest -= @takes[index].beats.size
+    index += 1
+  }
+
+  @jump(index, rest)
+}

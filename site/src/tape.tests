@@ -1,0 +1,71 @@
+// The vacuum shuttles along the top row, and is back where it began after 24 beats.
+const corner = Room { position: 0, heading: :east }
+const shuttle = Habits { bounce: :back }
+
+// The first take has three beats along the top row, and the second has two along the next.
+fn two_takes() -> Tape {
+  var tape = Tape(corner, shuttle)
+  for _ in 0..3 { tape.forward() }
+  tape.splice(Room { position: 12, heading: :east }, shuttle)
+  for _ in 0..2 { tape.forward() }
+  tape
+}
+
+fn positions(take tape: Tape) -> List<Int> {
+  var found = List<Int>()
+  for place in 0..tape.place_count() {
+    tape.seek(place)
+    found.push(tape.now().room.position)
+  }
+
+  found
+}
+
+expect positions(two_takes()) == [0, 1, 2, 3, 12, 13, 14]
+
+test "stepping back crosses into the take before, and stops at the very start" {
+  var tape = two_takes()
+  for expected in [13, 12, 3, 2, 1, 0, 0] {
+    tape.back()
+    expect tape.now().room.position == expected
+  }
+}
+
+test "a change after a rewind loses nothing" {
+  var tape = two_takes()
+  tape.seek(1)
+  tape.splice(Room { position: 50, heading: :north }, shuttle)
+  expect tape.place() == 7 and positions(tape) == [0, 1, 2, 3, 12, 13, 14, 50]
+}
+
+test "an earlier take can be played on past where it was left" {
+  var tape = two_takes()
+  tape.seek(3)
+  tape.forward()
+  expect positions(tape) == [0, 1, 2, 3, 4, 12, 13, 14]
+}
+
+test "a change that changes nothing doesn't begin a take" {
+  var tape = two_takes()
+  tape.splice(Room { position: 14, heading: :east }, shuttle)
+  expect tape == two_takes()
+}
+
+test "a loop goes round without using more tape" {
+  var tape = Tape(corner, shuttle)
+  for _ in 0..100 { tape.forward() }
+  expect tape.number == 100 and tape.place() == 4 and tape.place_count() == 25
+}
+
+test "skipping stops at the loop's start, and the beats before that aren't in it" {
+  var room = corner, habits = shuttle
+  room.floor[5] = :note(:red)
+  habits.notes[0].swallows = true
+  var tape = Tape(room, habits)
+  tape.skip_to_loop(20)
+  expect tape.number == 20 and tape.loop_now() is none
+  tape.skip_to_loop(20)
+  expect tape.number == 5 and tape.loop_now() == Loop { start: 5, end: 29 }
+  tape.back()
+  expect tape.loop_now() is none
+}
