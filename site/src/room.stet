@@ -38,6 +38,15 @@ pub spec fn have_same_notes(a: Room, b: Room) -> Bool {
   }
 }
 
+pub fn Room.without_notes(self) -> Room {
+  var room = Room { ..self, bin: [] }
+  for edit tile in room.floor {
+    if tile is :note(_) { tile = :bare }
+  }
+
+  room
+}
+
 // Moves the note that's under the vacuum to the bin. Returns false if there's none, or no space.
 pub fn Room.swallow(edit self) -> Bool {
   claim have_same_notes(self, old self)
