@@ -1,4 +1,3 @@
-import ./grid { Turn }
 import ./habits { Habit, Side }
 import ./room { Tile }
 

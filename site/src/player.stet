@@ -1,0 +1,32 @@
+// The tape that's on the page, and the clock that plays it.
+import ./presets
+import ./tape { Tape }
+
+pub const slowest = 60
+pub const fastest = 480
+
+pub type Tempo = Int where slowest <= it <= fastest
+
+pub var tape = Tape(presets.kitchen.room, presets.kitchen.habits)
+pub var is_playing = false
+pub var beats_a_minute: Tempo = 240
+
+pub live now = @tape.now()
+pub live habits = @tape.playing().habits
+pub live beat_length = 1m / @beats_a_minute
+
+pub fn toggle() { @is_playing = not @is_playing }
+
+task keep_time {
+  run while @is_playing
+
+  var due = Clock.monotonic()
+  loop {
+    @tape.forward()
+
+    // Counting from when the beat was due keeps the tempo true. After a stall, the beats that were
+    // missed aren't rushed through.
+    due = max(due + @beat_length, Clock.monotonic() + @beat_length / 2)
+    await sleep(due - Clock.monotonic())
+  }
+}

@@ -1,0 +1,14 @@
+import ./take { Loop, Take }
+
+fn heard_out(preset: Preset) -> Take {
+  var heard = Take(preset.room, preset.habits)
+  heard.record_up_to(5000)
+  heard
+}
+
+// Each preset does what its blurb says.
+expect heard_out(kitchen).settled == Loop { start: 157, end: 189 }
+expect heard_out(carousel).settled == Loop { start: 156, end: 184 }
+expect heard_out(threadbare).notes_in_lap() == 8
+expect heard_out(rainbow).settled == Loop { start: 395, end: 427 }
+expect heard_out(insomnia).settled is none

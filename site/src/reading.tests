@@ -1,0 +1,21 @@
+// Helpers that read the page back, for the page tests.
+import test_tabs { BrowserTab, css }
+
+pub fn vacuum(tab: BrowserTab) -> Text {
+  tab.name_of(css("#room")).strip_prefix("The room. The vacuum is in ") else "nowhere"
+}
+
+// The letter of what's drawn on a tile, as in sketch.stet. Columns and rows count from 0.
+pub fn drawn_at(tab: BrowserTab, column: Int, row: Int) -> Text {
+  piece = ".piece[transform='translate({column * 60 + 30} {row * 60 + 30})']"
+  if tab.count(css(piece)) == 0 { return "." }
+  for name in ["red", "orange", "yellow", "green", "blue", "violet"] {
+    if tab.count(css("{piece} .ink-{name}")) == 1 { return name.first_bytes(1) }
+  }
+
+  if tab.count(css("{piece} .plant")) == 1 { "P" } else { "?" }
+}
+
+pub fn drawn_row(tab: BrowserTab, row: Int) -> Text {
+  List.filled_by(12, column => drawn_at(tab, column, row)).join("")
+}
