@@ -1,4 +1,5 @@
 // The tape that's on the page, and the clock that plays it.
+import ./music
 import ./presets
 import ./tape { Tape }
 
@@ -15,14 +16,20 @@ pub live now = @tape.now()
 pub live habits = @tape.playing().habits
 pub live beat_length = 1m / @beats_a_minute
 
+pub fn set_tempo(tempo: Tempo) { @beats_a_minute = tempo }
 pub fn toggle() { @is_playing = not @is_playing }
+
+fn play_beat() {
+  @tape.forward()
+  music.play_beat(@now, @beat_length)
+}
 
 task keep_time {
   run while @is_playing
 
   var due = Clock.monotonic()
   loop {
-    @tape.forward()
+    play_beat()
 
     // Counting from when the beat was due keeps the tempo true. After a stall, the beats that were
     // missed aren't rushed through.

@@ -1,0 +1,40 @@
+import test_tabs { open_tab, wait }
+
+type Ear {}
+
+Ear is Speaker {
+  fn play_beat(self, _sounds: [Sound], _length: Duration) {}
+  fn play_now(self, _sound: Sound) {}
+  fn set_volume(self, _percent: Int) {}
+}
+
+fn melody() -> List<Sound> {
+  Speaker.play_beat.calls.flat_map(
+    call => call.args.sounds.filter(sound => sound.voice is :melody(_))
+  )
+}
+
+test "the notes that are rolled over are heard, until Pause" with test_tabs, Speaker = Ear {} {
+  tab = open_tab("/")
+  tab.click("Play")
+  wait(850ms)
+  tab.click("Pause")
+  wait(2s)
+  expect Speaker.play_beat.calls.size == 4
+  expect melody().map(sound => sound.pitch) == [76, 71, 69]
+}
+
+test "the sound settings are heard" with test_tabs, Speaker = Ear {} {
+  tab = open_tab("/")
+  tab.click("Sound")
+  tab.type("Scale", "Rainy day")
+  tab.type("Instrument", "Robot")
+  tab.type("Speed", "60")
+  tab.type("Volume", "20")
+  tab.press("escape")
+  tab.click("Play")
+  wait(1500ms)
+  expect melody().map(sound => (sound.voice, sound.pitch))
+    == [(:melody(:robot), 77), (:melody(:robot), 72)]
+  expect Speaker.set_volume.calls.map(call => call.args.percent) == [75, 20]
+}
