@@ -2,6 +2,21 @@
 
 @palette { color: #f5b942 }
 
+/* It's always night in this room. */
+:root, .dark {
+  --gold: #ffcb66;
+  --background: #171329;
+  --foreground: #f4eee6;
+  --card: #231d3c;
+  --popover: #2c254a;
+  --muted: #332b55;
+  --accent: #3f3668;
+  --muted-foreground: #b3aad1;
+  --border: #3a3260;
+  --input: #766ca8;
+  --font-heading: "Iowan Old Style", "Palatino Linotype", Georgia, "Liberation Serif", serif;
+}
+
 .ink-red { --ink: #ee4d5f; }
 .ink-orange { --ink: #f7862f; }
 .ink-yellow { --ink: #efbf1c; }
@@ -9,4 +24,9 @@
 .ink-blue { --ink: #3b97f0; }
 .ink-violet { --ink: #a56bf0; }
 
-main { max-width: 52rem; margin: auto; }
+.panel { padding: 0.65rem 0.9rem; border-radius: 14px; background: var(--card); }
+.panel h2 { font-size: 1.1rem; }
+
+@media (prefers-reduced-motion: reduce) {
+  svg * { transition: none !important; }
+}

@@ -1,4 +1,6 @@
 // Cat on the Vacuum: a sequencer whose playhead rewrites its own score.
+import widgets/tooltips
+import ./deck { Deck }
 import ./player
 import ./scene { Scene }
 import ./sound_menu { SoundMenu }
@@ -7,12 +9,24 @@ import ./speaker { Speaker, WebSpeaker }
 with Speaker = WebSpeaker {}
 
 view Page() {
-  <main>
+  <div class="page dark" style.--beat="{player.beat_length.ms()}ms">
+    <Masthead/>
+    <main>
+      <div class="stage">
+        <Scene/>
+        <Deck/>
+      </div>
+    </main>
+    <tooltips.Tooltips/>
+  </div>
+}
+
+view Masthead() {
+  <header>
     <h1>"Cat on the Vacuum"</h1>
-    <SoundMenu/>
-    <Scene/>
-    <button class="primary" on.click={player.toggle()}>
-      if player.is_playing { "Pause" } else { "Play" }
-    </button>
-  </main>
+    <p>"The vacuum eats the tune. The cat puts it back wrong."</p>
+    <div class="actions">
+      <SoundMenu/>
+    </div>
+  </header>
 }

@@ -45,6 +45,17 @@ pub fn next_beat(before: Room, habits: Habits) -> Beat {
   Beat { room, move, toss }
 }
 
+// The beats that will follow if nobody steps in.
+pub fn forecast(room: Room, habits: Habits, count: Size) -> List<Beat> {
+  var beats = List<Beat>(), beat = Beat { room }
+  for _ in 0..count {
+    beat = next_beat(beat.room, habits)
+    beats.push(beat)
+  }
+
+  beats
+}
+
 fn drive(edit room: Room, habits: Habits) -> Move {
   room.position = way_ahead(room) else {
     room.heading = room.heading.turned(habits.bounce)

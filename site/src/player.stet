@@ -1,10 +1,12 @@
 // The tape that's on the page, and the clock that plays it.
+import ./beat { forecast }
 import ./music
 import ./presets
 import ./tape { Tape }
 
 pub const slowest = 60
 pub const fastest = 480
+pub const beats_ahead = 24
 
 pub type Tempo = Int where slowest <= it <= fastest
 
@@ -14,10 +16,26 @@ pub var beats_a_minute: Tempo = 240
 
 pub live now = @tape.now()
 pub live habits = @tape.playing().habits
+pub live upcoming = forecast(@now.room, @habits, beats_ahead)
 pub live beat_length = 1m / @beats_a_minute
 
 pub fn set_tempo(tempo: Tempo) { @beats_a_minute = tempo }
 pub fn toggle() { @is_playing = not @is_playing }
+
+pub fn step_forward() {
+  @is_playing = false
+  play_beat()
+}
+
+pub fn step_back() {
+  @is_playing = false
+  @tape.back()
+}
+
+pub fn rewind_to(place: Int) {
+  @is_playing = false
+  @tape.seek(place)
+}
 
 fn play_beat() {
   @tape.forward()

@@ -19,3 +19,9 @@ pub fn drawn_at(tab: BrowserTab, column: Int, row: Int) -> Text {
 pub fn drawn_row(tab: BrowserTab, row: Int) -> Text {
   List.filled_by(12, column => drawn_at(tab, column, row)).join("")
 }
+
+pub fn counter(tab: BrowserTab) -> Text { tab.texts(css(".counter")).join("") }
+
+pub fn step(tab: BrowserTab, beats: Int) {
+  for _ in 0..beats { tab.click("Step forward") }
+}

@@ -23,7 +23,6 @@ pub view Scene() {
     viewBox="0 {-wall_height} {floor_width} {picture_height}"
     role="img"
     aria-label={describe(@room)}
-    style.--beat="{player.beat_length.ms()}ms"
   >
     <Wall lit={player.now.move.note()}/>
     <Tiles/>

@@ -1,0 +1,23 @@
+.page {
+  /* The room is as large as it can be while the tape still fits in the window below it. */
+  --stage-width: max(39rem, (100dvh - 14.5rem) * 1.2 + 3.5rem);
+  --side-width: 26rem;
+
+  max-width: calc(var(--stage-width) + var(--side-width) + 2.75rem);
+  margin: auto;
+  padding: 0 1rem 0.75rem;
+}
+
+header { display: flex; flex-wrap: wrap; align-items: baseline; gap: 0 1rem; padding: 0.7rem 0; }
+h1 { color: var(--gold); font-size: 1.65rem; font-style: italic; }
+header p { color: var(--muted-foreground); }
+.actions { display: flex; flex-wrap: wrap; align-self: center; margin-left: auto; }
+
+main { display: grid; grid-template-columns: minmax(0, 1fr) var(--side-width); gap: 0.75rem; }
+.stage, aside { display: flex; flex-direction: column; gap: 0.6rem; }
+
+@media (width < 60rem) {
+  .page { max-width: 46rem; padding-inline: 0.6rem; }
+  main { grid-template-columns: minmax(0, 1fr); }
+  .actions { flex-basis: 100%; justify-content: space-between; margin-top: 0.4rem; }
+}

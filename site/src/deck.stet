@@ -1,0 +1,71 @@
+// The buttons that play the tape, and the slider that rewinds it.
+import icons { Icon }
+import ./player
+import ./roll { Roll }
+import ./take { Take }
+
+pub view Deck() {
+  <section class="panel deck" aria-label="Tape">
+    <Roll/>
+    <div class="transport">
+      <button
+        class="ghost icon"
+        aria-label="Step back"
+        data-tip="Step back"
+        disabled={player.tape.is_at_start()}
+        on.click={player.step_back()}
+      >
+        <Icon name={icons.step_back}/>
+      </button>
+      <button class="primary play" on.click={player.toggle()}>
+        <Icon name={if player.is_playing { icons.pause } else { icons.play }}/>
+        if player.is_playing { "Pause" } else { "Play" }
+      </button>
+      <button
+        class="ghost icon"
+        aria-label="Step forward"
+        data-tip="Step forward"
+        on.click={player.step_forward()}
+      >
+        <Icon name={icons.step_forward}/>
+      </button>
+      <Rewinder/>
+    </div>
+  </section>
+}
+
+view Rewinder() {
+  live counter = "Take {player.tape.current + 1}, beat {player.tape.number.with_commas()}"
+
+  <div class="rewinder">
+    <div class="takes">
+      for index, recorded in player.tape.takes key index {
+        <Stretch
+          floors={recorded.beats.size}
+          looping={recorded.lap().size}
+          is_current={index == player.tape.current}
+        />
+      }
+    </div>
+    <input
+      type="range"
+      aria-label="Rewind"
+      aria-valuetext={@counter}
+      data-tip="Drag to rewind to any earlier floor"
+      min="0"
+      max={player.tape.place_count() - 1}
+      value={player.tape.place()}
+      on.input={player.rewind_to(value)}
+    />
+  </div>
+  <span class="counter">{@counter}</span>
+}
+
+// One take's share of the slider's track, of which the last `looping` floors are its loop.
+view Stretch(floors: Int, looping: Int, is_current: Bool) {
+  <div class="stretch" class.current={is_current} style.flex-grow={floors}>
+    if looping > 0 {
+      <div class="looping" style.width="{100.0 * F64(looping) / F64(floors)}%"></div>
+    }
+  </div>
+}

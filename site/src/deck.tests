@@ -1,0 +1,50 @@
+import test_tabs { BrowserTab, css, open_tab, wait }
+import ./reading { counter, drawn_row, step, vacuum }
+
+with test_tabs
+
+test "the slider rewinds to an earlier floor, pauses there, and can come forward again" {
+  tab = open_tab("/")
+  expect tab.is_disabled("Step back")
+  tab.click("Play")
+  wait(850ms)
+  expect tab.value("Rewind") == "4"
+  tab.type("Rewind", "1")
+  wait(1s)
+  expect counter(tab) == "Take 1, beat 1" and drawn_row(tab, 4) == "v..y.ooo.ry."
+  tab.type("Rewind", "4")
+  expect counter(tab) == "Take 1, beat 4" and drawn_row(tab, 4) == "v.....oobry."
+}
+
+test "a step pauses, and moves one beat either way" {
+  tab = open_tab("/")
+  tab.click("Play")
+  step(tab, 1)
+  wait(1s)
+  expect counter(tab) == "Take 1, beat 2"
+  tab.click("Step back")
+  expect vacuum(tab) == "column 3, row 5, heading east."
+}
+
+test "Play, pressed again and again, leaves one clock running" {
+  tab = open_tab("/")
+  for label in ["Play", "Pause", "Play", "Pause", "Play"] { tab.click(label) }
+  wait(1100ms)
+  expect counter(tab) == "Take 1, beat 7"
+}
+
+fn has_mark(tab: BrowserTab, selector: Str) -> Bool { tab.count(css("#roll {selector}")) == 1 }
+
+test "the roll shows the notes that were heard, the toss, and what's coming" {
+  tab = open_tab("/")
+  step(tab, 4)
+  expect tab.count(css(".heard .played")) == 3
+  expect has_mark(tab, ".heard .played.ink-blue[x='7'][y='11']")
+  expect has_mark(tab, ".heard .played.ink-yellow[x='19'][y='31']")
+  expect has_mark(tab, ".heard .played.ink-orange[x='43'][y='41']")
+  expect has_mark(tab, ".heard .tossed.ink-blue[cx='54']")
+
+  // The tossed blue is three tiles ahead, and red is the tile after it.
+  expect has_mark(tab, ".coming .played.ink-blue[x='79']")
+  expect has_mark(tab, ".coming .played.ink-red[x='91']")
+}
