@@ -1,6 +1,8 @@
 // Cat on the Vacuum: a sequencer whose playhead rewrites its own score.
+import widgets/toasts
 import widgets/tooltips
 import ./deck { Deck }
+import ./loops { LoopPanel }
 import ./player
 import ./scene { Scene }
 import ./sound_menu { SoundMenu }
@@ -16,7 +18,11 @@ view Page() {
         <Scene/>
         <Deck/>
       </div>
+      <aside>
+        <LoopPanel/>
+      </aside>
     </main>
+    <toasts.ToastList/>
     <tooltips.Tooltips/>
   </div>
 }

@@ -38,3 +38,12 @@ test "the sound settings are heard" with test_tabs, Speaker = Ear {} {
     == [(:melody(:robot), 77), (:melody(:robot), 72)]
   expect Speaker.set_volume.calls.map(call => call.args.percent) == [75, 20]
 }
+
+test "the cat meows once for a groove, however often it goes round"
+    with test_tabs, Speaker = Ear {} {
+  tab = open_tab("/")
+  tab.click("Skip ahead")
+  tab.click("Play")
+  wait(9s)
+  expect Speaker.play_now.calls.map(call => call.args.sound.voice) == [:meow]
+}

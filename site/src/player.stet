@@ -7,6 +7,7 @@ import ./tape { Tape }
 pub const slowest = 60
 pub const fastest = 480
 pub const beats_ahead = 24
+const longest_skip = 2000
 
 pub type Tempo = Int where slowest <= it <= fastest
 
@@ -17,6 +18,7 @@ pub var beats_a_minute: Tempo = 240
 pub live now = @tape.now()
 pub live habits = @tape.playing().habits
 pub live upcoming = forecast(@now.room, @habits, beats_ahead)
+pub live has_groove = @tape.playing().has_groove()
 pub live beat_length = 1m / @beats_a_minute
 
 pub fn set_tempo(tempo: Tempo) { @beats_a_minute = tempo }
@@ -37,9 +39,22 @@ pub fn rewind_to(place: Int) {
   @tape.seek(place)
 }
 
+pub fn play_from(take_index: Size, number: Size) {
+  @tape.jump(take_index, number)
+  @is_playing = true
+}
+
+pub fn skip_ahead() {
+  had_groove = @has_groove
+  @tape.skip_to_loop(longest_skip)
+  if @has_groove and not had_groove { music.meow() }
+}
+
 fn play_beat() {
+  had_groove = @has_groove
   @tape.forward()
   music.play_beat(@now, @beat_length)
+  if @has_groove and not had_groove { music.meow() }
 }
 
 task keep_time {

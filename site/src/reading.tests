@@ -25,3 +25,5 @@ pub fn counter(tab: BrowserTab) -> Text { tab.texts(css(".counter")).join("") }
 pub fn step(tab: BrowserTab, beats: Int) {
   for _ in 0..beats { tab.click("Step forward") }
 }
+
+pub fn verdict(tab: BrowserTab) -> Text { tab.texts(css(".verdict")).join("") }

@@ -5,6 +5,7 @@ import ./pieces { Piece }
 import ./player
 import ./rider { Rider }
 import ./room { Room }
+import ./route { Route }
 import ./wall { Wall }
 
 fn describe(room: Room) -> Text {
@@ -26,6 +27,7 @@ pub view Scene() {
   >
     <Wall lit={player.now.move.note()}/>
     <Tiles/>
+    <Route/>
     for spot, held in @room.floor key spot {
       if held != :bare {
         <g class="piece" transform={onto(spot)}><Piece tile={held}/></g>

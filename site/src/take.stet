@@ -116,3 +116,6 @@ pub fn Take.lap(self) -> [Beat] {
 }
 
 pub fn Take.notes_in_lap(self) -> Size { @lap().count(beat => beat.move.note() is not none) }
+
+// A groove is a loop with something to hear. One without is a rut.
+pub fn Take.has_groove(self) -> Bool { @lap().any(beat => beat.move.note() is not none) }

@@ -1,0 +1,80 @@
+// Says whether the tune has settled, and lists the grooves that have been found.
+import icons { Icon }
+import widgets/floating
+import widgets/menus
+import widgets/toasts
+import ./player
+import ./take { Loop }
+
+pub view LoopPanel() {
+  live found = player.tape.loop_now()
+  live is_grooving = @found is not none and player.has_groove
+
+  <section class="panel loops" class.grooving={@is_grooving} aria-label="Loops" tabindex="-1">
+    <div class="verdict" role="status">
+      if @found is some(found) {
+        <Settled found={found} notes={player.tape.playing().notes_in_lap()}/>
+      } else {
+        <h2><Icon name={icons.route}/>"Still wandering"</h2>
+        if player.tape.playing().settled is some(later) {
+          <p>"This take settles at beat {later.start.with_commas()}."</p>
+        } else {
+          <p>"The room hasn't repeated yet."</p>
+        }
+      }
+    </div>
+    <div class="buttons">
+      if @found is none {
+        <button
+          class="small"
+          data-tip="Run on in silence, to look for a loop"
+          on.click={skip_ahead()}
+        >
+          <Icon name={icons.fast_forward}/>"Skip ahead"
+        </button>
+      }
+      <Grooves/>
+    </div>
+  </section>
+}
+
+fn skip_ahead() {
+  player.skip_ahead()
+  if player.tape.loop_now() is none {
+    toasts.show("There's no loop in the first {player.tape.number.with_commas()} beats.")
+  }
+}
+
+view Settled(found: Loop, notes: Int) {
+  <h2>
+    <Icon name={icons.repeat}/>
+    "{if notes > 0 { "In a groove" } else { "In a rut" }} of {found.length().with_commas()} beats"
+  </h2>
+  <p>
+    "Floor, bin, position and heading all repeat from beat {found.start.with_commas()}. "
+    if notes > 0 {
+      "Each lap plays {notes.with_noun("note", "notes")}."
+    } else {
+      "Put a note in its path."
+    }
+  </p>
+}
+
+view Grooves() {
+  live count = player.tape.takes.count(recorded => recorded.has_groove())
+
+  if @count > 0 {
+    <menus.Menu class="small" placement={floating.Placement { align: :end }}>
+      view label() {
+        <Icon name={icons.disc_3}/>{@count.with_noun("groove", "grooves")}
+      }
+      for index, recorded in player.tape.takes key index {
+        if recorded.settled is some(found) and recorded.has_groove() {
+          <menus.MenuItem on.click={player.play_from(index, found.start)}>
+            "Take {index + 1}: {recorded.notes_in_lap().with_noun("note", "notes")} in {found.length().with_commas()} beats"
+          </menus.MenuItem>
+        }
+      }
+    </menus.Menu>
+  }
+}
