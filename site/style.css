@@ -27,6 +27,20 @@
 .panel { padding: 0.65rem 0.9rem; border-radius: 14px; background: var(--card); }
 .panel h2 { font-size: 1.1rem; }
 
+.panel select {
+  display: inline-block;
+  width: auto;
+  height: 1.7rem;
+  min-height: 0;
+  padding-block: 0;
+  border-color: transparent;
+  background-color: var(--muted);
+  font-size: 0.875rem;
+  line-height: 1.2;
+}
+
+.sentence { display: block; font-size: 0.875rem; font-weight: 400; line-height: 2rem; }
+
 @media (prefers-reduced-motion: reduce) {
   svg * { transition: none !important; }
 }

@@ -1,7 +1,10 @@
 // Cat on the Vacuum: a sequencer whose playhead rewrites its own score.
 import widgets/toasts
 import widgets/tooltips
+import ./cat_rules { CatRules }
+import ./collection { Collection }
 import ./deck { Deck }
+import ./habit_table { HabitTable }
 import ./loops { LoopPanel }
 import ./player
 import ./scene { Scene }
@@ -20,6 +23,9 @@ view Page() {
       </div>
       <aside>
         <LoopPanel/>
+        <Collection/>
+        <HabitTable/>
+        <CatRules/>
       </aside>
     </main>
     <toasts.ToastList/>

@@ -26,12 +26,7 @@ pub table Cue | label: Str {
   bump        | "after a bump"
 }
 
-pub table Pick | label: Str {
-  oldest       | "oldest"
-  newest       | "newest"
-  lowest       | "lowest"
-  highest      | "highest"
-}
+pub type Pick = oldest | newest | lowest | highest
 
 pub table Side | turn: Turn | label: Str {
   left         | :left      | "to the left"
@@ -57,3 +52,8 @@ pub data Habits {
 }
 
 pub fn Habits.at(self, color: Color) -> Habit { @notes[Int(color)] }
+
+pub fn Habits.with_habit(take self, color: Color, habit: Habit) -> Habits {
+  @notes[Int(color)] = habit
+  self
+}

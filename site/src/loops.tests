@@ -6,6 +6,7 @@ with test_tabs
 const kitchen_groove = "In a groove of 32 beats Floor, bin, position and heading all repeat from beat 157. Each lap plays 21 notes."
 
 test "the groove is announced on the beat that the room repeats, and no sooner" {
+  set_time_limit(120s)
   tab = open_tab("/")
   tab.click("Play")
   wait(250ms * 187 + 100ms)

@@ -1,5 +1,6 @@
 // The tape that's on the page, and the clock that plays it.
 import ./beat { forecast }
+import ./habits { Habits }
 import ./music
 import ./presets
 import ./tape { Tape }
@@ -23,6 +24,8 @@ pub live beat_length = 1m / @beats_a_minute
 
 pub fn set_tempo(tempo: Tempo) { @beats_a_minute = tempo }
 pub fn toggle() { @is_playing = not @is_playing }
+
+pub fn set_habits(chosen: Habits) { @tape.splice(@now.room, chosen) }
 
 pub fn step_forward() {
   @is_playing = false

@@ -27,3 +27,4 @@ pub fn step(tab: BrowserTab, beats: Int) {
 }
 
 pub fn verdict(tab: BrowserTab) -> Text { tab.texts(css(".verdict")).join("") }
+pub fn sum(tab: BrowserTab) -> Text { tab.texts(css(".sum")).join("") }

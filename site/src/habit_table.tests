@@ -1,0 +1,23 @@
+import test_tabs { css, open_tab }
+import ./reading { counter, drawn_row, step, vacuum }
+
+with test_tabs
+
+test "the table names each color's pitch" {
+  tab = open_tab("/")
+  expect tab.texts(css(".name small")) == ["G", "A", "B", "D", "E", "G"]
+}
+
+test "new habits are followed, and rewinding brings the old ones back" {
+  tab = open_tab("/")
+  tab.type("Turn at blue", "turn around")
+  tab.click("Swallow blue")
+  tab.type("At a wall or a plant it will", "veer right")
+  step(tab, 1)
+  expect vacuum(tab) == "column 3, row 5, heading west." and drawn_row(tab, 4) == "v.by.ooo.ry."
+  step(tab, 3)
+  expect vacuum(tab) == "column 1, row 5, heading northwest." and counter(tab) == "Take 4, beat 4"
+  tab.type("Rewind", "0")
+  expect tab.value("Turn at blue") == "straight" and tab.is_checked("Swallow blue")
+  expect tab.value("At a wall or a plant it will") == "hard_right"
+}
