@@ -15,9 +15,14 @@ header p { color: var(--muted-foreground); }
 
 main { display: grid; grid-template-columns: minmax(0, 1fr) var(--side-width); gap: 0.75rem; }
 .stage, aside { display: flex; flex-direction: column; gap: 0.6rem; }
+.workbench { display: grid; grid-template-columns: auto minmax(0, 1fr); gap: 0.5rem; }
 
 @media (width < 60rem) {
   .page { max-width: 46rem; padding-inline: 0.6rem; }
   main { grid-template-columns: minmax(0, 1fr); }
   .actions { flex-basis: 100%; justify-content: space-between; margin-top: 0.4rem; }
+}
+
+@media (width < 40rem) {
+  .workbench { grid-template-columns: minmax(0, 1fr); }
 }

@@ -10,6 +10,7 @@ import ./player
 import ./scene { Scene }
 import ./sound_menu { SoundMenu }
 import ./speaker { Speaker, WebSpeaker }
+import ./toolbox { Toolbox }
 
 with Speaker = WebSpeaker {}
 
@@ -18,7 +19,7 @@ view Page() {
     <Masthead/>
     <main>
       <div class="stage">
-        <Scene/>
+        <div class="workbench"><Toolbox/><Scene/></div>
         <Deck/>
       </div>
       <aside>

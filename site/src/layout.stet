@@ -13,3 +13,9 @@ pub fn y_of(spot: Spot) -> Int { row_of(spot) * tile + tile / 2 }
 
 // The SVG transform that puts a drawing in the middle of a tile.
 pub fn onto(spot: Spot) -> Text { "translate({x_of(spot)} {y_of(spot)})" }
+
+// The tile that's nearest to a point of the picture.
+pub fn spot_near(x: F64, y: F64) -> Spot {
+  (y / F64(tile)).floor().to_int_clamped(0, rows - 1) * columns
+    + (x / F64(tile)).floor().to_int_clamped(0, columns - 1)
+}

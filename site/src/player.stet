@@ -1,8 +1,11 @@
 // The tape that's on the page, and the clock that plays it.
+import random
 import ./beat { forecast }
+import ./chance
 import ./habits { Habits }
 import ./music
 import ./presets
+import ./room { Room }
 import ./tape { Tape }
 
 pub const slowest = 60
@@ -26,6 +29,14 @@ pub fn set_tempo(tempo: Tempo) { @beats_a_minute = tempo }
 pub fn toggle() { @is_playing = not @is_playing }
 
 pub fn set_habits(chosen: Habits) { @tape.splice(@now.room, chosen) }
+pub fn set_room(changed: Room) { @tape.splice(changed, @habits) }
+
+pub fn scatter() {
+  var rng = fresh_dice()
+  set_room(chance.scattered(@now.room, edit rng))
+}
+
+fn fresh_dice() -> random.Rng { random.new(Random.bytes(8).load_le64(0)) }
 
 pub fn step_forward() {
   @is_playing = false

@@ -1,0 +1,99 @@
+import test_tabs { BrowserTab, css, open_tab, wait }
+import ./reading { counter, drawn_row, step, sum, vacuum, verdict }
+
+with test_tabs
+
+fn point(tab: BrowserTab, column: F64, row: F64) {
+  tab.point_at(css("#room"), column * 60.0 + 30.0, row * 60.0 + 30.0)
+}
+
+// Presses on the second row, which has only an orange note, and drags along it.
+fn begin_drag(tab: BrowserTab, from: F64, to: F64) {
+  point(tab, from, 1.0)
+  tab.pointer_down()
+  point(tab, to, 1.0)
+}
+
+test "a drag lays notes as one take, and replaces the note in its way" {
+  tab = open_tab("/")
+  tab.click("Place green notes")
+  begin_drag(tab, 3.0, 6.0)
+  expect tab.count(css(".preview .ink-green")) == 4
+  tab.pointer_up()
+  expect drawn_row(tab, 1) == "...gggg....." and counter(tab) == "Take 2, beat 0"
+  expect sum(tab) == "0 in here + 39 on the floor = 39 notes"
+  tab.click("Step back")
+  expect drawn_row(tab, 1) == ".....o......"
+}
+
+test "a stroke made during play doesn't bring back what was swallowed meanwhile" {
+  tab = open_tab("/")
+  tab.click("Erase")
+  tab.click("Play")
+  begin_drag(tab, 5.0, 5.0)
+  wait(850ms)
+  tab.pointer_up()
+  expect drawn_row(tab, 1) == "............" and drawn_row(tab, 4) == "v.....oobry."
+  expect sum(tab) == "2 in here + 33 on the floor = 35 notes" and tab.is_visible("Pause")
+}
+
+test "a drag may end outside the room, and the pointer is then free" {
+  tab = open_tab("/")
+  begin_drag(tab, 10.0, 14.0)
+  tab.pointer_up()
+  point(tab, 0.0, 1.0)
+  expect drawn_row(tab, 1) == ".....o....rr" and tab.count(css(".preview")) == 0
+}
+
+test "Escape, a lost touch, a right click and a click on the wall change nothing" {
+  tab = open_tab("/")
+  begin_drag(tab, 0.0, 3.0)
+  tab.press("escape")
+  tab.pointer_up()
+  tab.finger_down(css("#room"), 30.0, 90.0)
+  tab.cancel_touch()
+  expect tab.count(css(".preview")) == 0
+  tab.right_click(css("#room"))
+  point(tab, 2.0, -1.0)
+  tab.pointer_down()
+  tab.pointer_up()
+  expect counter(tab) == "Take 1, beat 0"
+}
+
+test "a second finger doesn't join a stroke" {
+  tab = open_tab("/")
+  tab.finger_down(css("#room"), 30.0, 90.0)
+  tab.finger_down(css("#room"), 690.0, 90.0, finger: 2)
+  tab.finger_move(css("#room"), 630.0, 90.0, finger: 2)
+  tab.finger_up(finger: 2)
+  tab.finger_move(css("#room"), 90.0, 90.0)
+  tab.finger_up()
+  expect drawn_row(tab, 1) == "rr...o......"
+}
+
+test "the keyboard places a note" {
+  tab = open_tab("/")
+  for key in ["left", "down", "right", "enter", "enter"] { tab.press_in(css("#room"), key) }
+  expect drawn_row(tab, 1) == ".r...o......" and counter(tab) == "Take 2, beat 0"
+  expect tab.texts(css("#cursor-says")) == ["Column 2, row 2: red note"]
+}
+
+test "the vacuum can be set down and aimed" {
+  tab = open_tab("/")
+  tab.click("Move and aim the vacuum")
+  begin_drag(tab, 6.0, 2.0)
+  tab.pointer_up()
+  expect vacuum(tab) == "column 7, row 2, heading west."
+}
+
+test "clearing empties the bin too and ends in a rut, until notes are scattered" {
+  tab = open_tab("/")
+  step(tab, 2)
+  tab.click("Clear all notes")
+  expect sum(tab) == "0 in here + 0 on the floor = 0 notes" and tab.count(css(".plant")) == 2
+  tab.click("Skip ahead")
+  expect verdict(tab).starts_with("In a rut") and not tab.has_text(css(".loops"), "groove")
+  tab.click("Scatter new notes")
+  expect sum(tab) == "0 in here + 36 on the floor = 36 notes"
+  expect verdict(tab).starts_with("Still wandering")
+}
