@@ -1,7 +1,8 @@
 import test_tabs { css, open_tab, wait }
+import ./ear { Ear }
 import ./reading { drawn_row, vacuum }
 
-with test_tabs
+with test_tabs, Speaker = Ear {}
 
 test "the page opens on the kitchen, and waits to be played" {
   tab = open_tab("/")

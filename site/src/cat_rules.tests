@@ -1,7 +1,9 @@
 import test_tabs { open_tab }
+import ./ear { Ear }
 import ./reading { drawn_row, step }
+import ./speaker { Speaker }
 
-test "the cat does what her sentence says" with test_tabs {
+test "the cat does what her sentence says" with test_tabs, Speaker = Ear {} {
   tab = open_tab("/")
   tab.type("Notes that wake the cat", "2 notes")
   tab.type("When the cat paws", "in a silence")

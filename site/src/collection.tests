@@ -1,7 +1,9 @@
 import test_tabs { css, open_tab }
+import ./ear { Ear }
 import ./reading { step, sum }
+import ./speaker { Speaker }
 
-with test_tabs
+with test_tabs, Speaker = Ear {}
 
 test "the bin lists its notes in order, and each color is tallied" {
   tab = open_tab("/")

@@ -1,7 +1,9 @@
 import test_tabs { BrowserTab, css, open_tab, wait }
+import ./ear { Ear }
 import ./reading { counter, drawn_row, step, vacuum }
+import ./speaker { Speaker }
 
-with test_tabs
+with test_tabs, Speaker = Ear {}
 
 test "the slider rewinds to an earlier floor, pauses there, and can come forward again" {
   tab = open_tab("/")

@@ -1,7 +1,9 @@
 import test_tabs { css, open_tab }
+import ./ear { Ear }
 import ./reading { counter, drawn_row, step, vacuum }
+import ./speaker { Speaker }
 
-with test_tabs
+with test_tabs, Speaker = Ear {}
 
 test "the table names each color's pitch" {
   tab = open_tab("/")

@@ -1,7 +1,9 @@
 import test_tabs { BrowserTab, css, open_tab, wait }
+import ./ear { Ear }
 import ./reading { counter, drawn_row, step, sum, vacuum, verdict }
+import ./speaker { Speaker }
 
-with test_tabs
+with test_tabs, Speaker = Ear {}
 
 fn point(tab: BrowserTab, column: F64, row: F64) {
   tab.point_at(css("#room"), column * 60.0 + 30.0, row * 60.0 + 30.0)

@@ -1,7 +1,9 @@
 import test_tabs { css, open_tab, wait }
+import ./ear { Ear }
 import ./reading { counter, step, verdict }
+import ./speaker { Speaker }
 
-with test_tabs
+with test_tabs, Speaker = Ear {}
 
 const kitchen_groove = "In a groove of 32 beats Floor, bin, position and heading all repeat from beat 157. Each lap plays 21 notes."
 

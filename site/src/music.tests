@@ -1,12 +1,7 @@
 import test_tabs { open_tab, wait }
+import ./ear { Ear }
 
-type Ear {}
-
-Ear is Speaker {
-  fn play_beat(self, _sounds: [Sound], _length: Duration) {}
-  fn play_now(self, _sound: Sound) {}
-  fn set_volume(self, _percent: Int) {}
-}
+with test_tabs, Speaker = Ear {}
 
 fn melody() -> List<Sound> {
   Speaker.play_beat.calls.flat_map(
@@ -14,7 +9,7 @@ fn melody() -> List<Sound> {
   )
 }
 
-test "the notes that are rolled over are heard, until Pause" with test_tabs, Speaker = Ear {} {
+test "the notes that are rolled over are heard, until Pause" {
   tab = open_tab("/")
   tab.click("Play")
   wait(850ms)
@@ -24,7 +19,7 @@ test "the notes that are rolled over are heard, until Pause" with test_tabs, Spe
   expect melody().map(sound => sound.pitch) == [76, 71, 69]
 }
 
-test "the sound settings are heard" with test_tabs, Speaker = Ear {} {
+test "the sound settings are heard" {
   tab = open_tab("/")
   tab.click("Sound")
   tab.type("Scale", "Rainy day")
@@ -39,8 +34,7 @@ test "the sound settings are heard" with test_tabs, Speaker = Ear {} {
   expect Speaker.set_volume.calls.map(call => call.args.percent) == [75, 20]
 }
 
-test "the cat meows once for a groove, however often it goes round"
-    with test_tabs, Speaker = Ear {} {
+test "the cat meows once for a groove, however often it goes round" {
   tab = open_tab("/")
   tab.click("Skip ahead")
   tab.click("Play")
