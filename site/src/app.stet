@@ -8,6 +8,7 @@ import ./habit_table { HabitTable }
 import ./loops { LoopPanel }
 import ./player
 import ./scene { Scene }
+import ./sharing { ShareButton }
 import ./sound_menu { SoundMenu }
 import ./speaker { Speaker, WebSpeaker }
 import ./toolbox { Toolbox }
@@ -40,6 +41,7 @@ view Masthead() {
     <p>"The vacuum eats the tune. The cat puts it back wrong."</p>
     <div class="actions">
       <SoundMenu/>
+      <ShareButton/>
     </div>
   </header>
 }

@@ -1,4 +1,5 @@
 // The room's geometry: its tiles, the eight ways to face, and the turns between them.
+import json { Json }
 
 pub const columns = 12
 pub const rows = 8
@@ -44,6 +45,9 @@ pub table Turn | eighths: Int | label: Str {
   hard_right   | 3            | "turn hard right"
   back         | 4            | "turn around"
 }
+
+Heading is Json
+Turn is Json
 
 pub fn Heading.turned(self, turn: Turn) -> Heading {
   Heading.all[(Int(self) + turn.eighths) % Heading.all.size]

@@ -1,4 +1,5 @@
 // What the vacuum does at each color and at a wall, and the cat's rules for pawing notes back out.
+import json { Json }
 import ./grid { Turn }
 import ./room { Color, bin_capacity }
 
@@ -50,6 +51,13 @@ pub data Habits {
   bounce: Bounce = :hard_right,
   cat: Cat = Cat {},
 }
+
+Habit is Json
+Cue is Json
+Pick is Json
+Side is Json
+Cat is Json
+Habits is Json
 
 pub fn Habits.at(self, color: Color) -> Habit { @notes[Int(color)] }
 

@@ -6,14 +6,11 @@ import ./habits { Habits }
 import ./music
 import ./presets
 import ./room { Room }
+import ./score { Tempo }
 import ./tape { Tape }
 
-pub const slowest = 60
-pub const fastest = 480
 pub const beats_ahead = 24
 const longest_skip = 2000
-
-pub type Tempo = Int where slowest <= it <= fastest
 
 pub var tape = Tape(presets.kitchen.room, presets.kitchen.habits)
 pub var is_playing = false
@@ -28,6 +25,8 @@ pub live beat_length = 1m / @beats_a_minute
 pub fn set_tempo(tempo: Tempo) { @beats_a_minute = tempo }
 pub fn toggle() { @is_playing = not @is_playing }
 
+pub fn begin_with(first: Room, chosen: Habits) { @tape = Tape(first, chosen) }
+pub fn load(next: Room, chosen: Habits) { @tape.splice(next, chosen) }
 pub fn set_habits(chosen: Habits) { @tape.splice(@now.room, chosen) }
 pub fn set_room(changed: Room) { @tape.splice(changed, @habits) }
 

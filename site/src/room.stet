@@ -1,4 +1,5 @@
 // A room at one moment: the floor, the bin, and where the vacuum is and which way it faces.
+import json { Json }
 import ./grid { Heading, Spot, tile_count }
 
 pub const bin_capacity = 8
@@ -12,6 +13,8 @@ pub table Color | label: Str {
   blue          | "Blue"
   violet        | "Violet"
 }
+
+Color is Json
 
 // There's no way to write a tile that holds two notes.
 pub type Tile = bare | note(Color) | plant

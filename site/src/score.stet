@@ -1,4 +1,5 @@
 // What each beat sounds like.
+import json { Json }
 import ./beat { Beat }
 import ./grid { Spot, column_of, columns }
 import ./room { Color }
@@ -7,6 +8,11 @@ import ./room { Color }
 const red_pitch = 67
 const octave = 12
 const pitch_names: List<Text> = ["C", "C♯", "D", "E♭", "E", "F", "F♯", "G", "A♭", "A", "B♭", "B"]
+
+// A tempo is in beats a minute.
+pub const slowest = 60
+pub const fastest = 480
+pub type Tempo = Int where slowest <= it <= fastest
 
 // A scale gives each color's semitones above red.
 pub table Scale | label: Str    | steps: [Int; 6] {
@@ -25,6 +31,10 @@ pub table Instrument | label: Str {
 }
 
 pub data Tuning { scale: Scale = :sunbeam, instrument: Instrument = :kalimba }
+
+Scale is Json
+Instrument is Json
+Tuning is Json
 
 pub type Voice = melody(Instrument) | gulp | plink | thump | brush | meow
 

@@ -4,7 +4,7 @@ import widgets/floating
 import widgets/menus
 import ./music
 import ./player
-import ./score { Instrument, Scale, Tuning }
+import ./score { Instrument, Scale, Tuning, fastest, slowest }
 
 pub view SoundMenu() {
   <menus.Popover
@@ -42,8 +42,8 @@ pub view SoundMenu() {
         <input
           type="range"
           aria-label="Speed"
-          min={player.slowest}
-          max={player.fastest}
+          min={slowest}
+          max={fastest}
           step="20"
           value={player.beats_a_minute}
           on.input={player.set_tempo(value)}

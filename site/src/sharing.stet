@@ -1,0 +1,62 @@
+// Keeps the start of the current take in the page's address, so that it can be sent to a friend and
+// outlasts a reload.
+import browser
+import icons { Icon }
+import router
+import widgets/toasts
+import ./link { Setup }
+import ./music
+import ./player
+
+live setup = Setup {
+  room: player.tape.playing().beats[0].room,
+  habits: player.habits,
+  tuning: music.tuning,
+  tempo: player.beats_a_minute,
+}
+
+task open_link {
+  restart on router.fragment()
+
+  if router.fragment().is_empty() or router.arrival == :replaced { return }
+  opened = link.read(router.fragment()) else {
+    toasts.show("That link is damaged, so its room couldn't be opened.", kind: :error)
+    return
+  }
+
+  if router.arrival == :loaded {
+    player.begin_with(opened.room, opened.habits)
+  } else {
+    player.load(opened.room, opened.habits)
+  }
+
+  player.set_tempo(opened.tempo)
+  music.tune(opened.tuning)
+}
+
+task update_address {
+  var written = @setup
+  loop {
+    await until @setup != written
+
+    // Browsers limit how often an address may change, and a slider changes the setup very often.
+    await sleep(400ms)
+    written = @setup
+    router.replace("#{link.write(written)}")
+  }
+}
+
+action copy_link() {
+  skip if running
+
+  (page, _) = window.location.href.cut('#')
+  if await Clipboard.write("{page}#{link.write(@setup)}") {
+    toasts.show("Copied a link that plays this take from its start.", kind: :success)
+  } else {
+    toasts.show("This browser wouldn't copy it. The address bar has the link.", kind: :warning)
+  }
+}
+
+pub view ShareButton() {
+  <button class="ghost" on.click={copy_link()}><Icon name={icons.link}/>"Share"</button>
+}

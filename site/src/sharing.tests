@@ -1,0 +1,61 @@
+import test_tabs { BrowserTab, open_tab, wait }
+import ./ear { Ear }
+import ./reading { counter, step, sum, vacuum }
+import ./speaker { Speaker }
+
+with test_tabs, Speaker = Ear {}
+
+// The second take begins after two beats, with two notes in the bin.
+fn composed() -> BrowserTab {
+  tab = open_tab("/")
+  step(tab, 2)
+  tab.type("Turn at green", "veer left")
+  tab.click("Sound")
+  tab.type("Scale", "Catnap")
+  tab.type("Speed", "120")
+  tab.press("escape")
+  step(tab, 3)
+  tab
+}
+
+fn is_at_second_take(tab: BrowserTab) -> Bool {
+  tab.click("Sound")
+  vacuum(tab) == "column 4, row 5, heading east."
+    and tab.value("Turn at green") == "veer_left"
+    and sum(tab) == "2 in here + 34 on the floor = 36 notes"
+    and tab.value("Scale") == "catnap"
+    and tab.value("Speed") == "120"
+}
+
+fn shared_address() -> Text {
+  tab = composed()
+  tab.click("Share")
+  "/#{(tab.copied() else "").cut('#').1 else ""}"
+}
+
+test "a friend who opens the link gets the take from its start" {
+  friend = open_tab(shared_address(), browser: "friend")
+  expect counter(friend) == "Take 1, beat 0" and is_at_second_take(friend)
+}
+
+test "a link that's pasted into an open page is added to its tape" {
+  address = shared_address()
+  friend = open_tab("/", browser: "friend")
+  step(friend, 1)
+  friend.visit(address)
+  expect counter(friend) == "Take 2, beat 0" and is_at_second_take(friend)
+}
+
+test "the address follows the take without disturbing it, so a reload keeps the work" {
+  tab = composed()
+  wait(1s)
+  expect counter(tab) == "Take 2, beat 3"
+  tab.reload()
+  expect is_at_second_take(tab)
+}
+
+test "a damaged link says so, and leaves a room to play" {
+  tab = open_tab("/#eyJmbG9v")
+  expect tab.is_visible("That link is damaged, so its room couldn't be opened.")
+  expect vacuum(tab) == "column 2, row 5, heading east."
+}
