@@ -7,6 +7,7 @@ import ./deck { Deck }
 import ./habit_table { HabitTable }
 import ./loops { LoopPanel }
 import ./player
+import ./rooms_menu { RoomsMenu }
 import ./scene { Scene }
 import ./sharing { ShareButton }
 import ./sound_menu { SoundMenu }
@@ -40,6 +41,7 @@ view Masthead() {
     <h1>"Cat on the Vacuum"</h1>
     <p>"The vacuum eats the tune. The cat puts it back wrong."</p>
     <div class="actions">
+      <RoomsMenu/>
       <SoundMenu/>
       <ShareButton/>
     </div>

@@ -35,6 +35,12 @@ pub fn scatter() {
   set_room(chance.scattered(@now.room, edit rng))
 }
 
+pub fn surprise() {
+  var rng = fresh_dice()
+  (next, chosen) = chance.surprise(edit rng)
+  load(next, chosen)
+}
+
 fn fresh_dice() -> random.Rng { random.new(Random.bytes(8).load_le64(0)) }
 
 pub fn step_forward() {

@@ -1,0 +1,40 @@
+import test_tabs { BrowserTab, open_tab }
+import ./ear { Ear }
+import ./reading { counter, drawn_row, sum, verdict }
+import ./speaker { Speaker }
+
+with test_tabs, Speaker = Ear {}
+
+fn enter(tab: BrowserTab, name: Str) {
+  tab.click("Rooms")
+  tab.click(name)
+}
+
+test "each room's groove stays on the tape after another room is opened" {
+  tab = open_tab("/")
+  tab.click("Skip ahead")
+  enter(tab, "Threadbare")
+  expect drawn_row(tab, 1) == ".ry.gb.vb.r." and tab.value("Turn at red") == "right"
+  expect verdict(tab) == "Still wandering The room hasn't repeated yet."
+  tab.click("Skip ahead")
+  tab.click("2 grooves")
+  expect tab.is_visible("Take 2: 8 notes in 28 beats")
+  tab.click("Take 1: 21 notes in 32 beats")
+  expect counter(tab) == "Take 1, beat 158" and tab.value("Turn at red") == "left"
+}
+
+test "a skip that finds no loop says so, and announces none" {
+  tab = open_tab("/")
+  enter(tab, "Insomnia")
+  tab.click("Skip ahead")
+  expect tab.is_visible("There's no loop in the first 2,000 beats.")
+  expect verdict(tab) == "Still wandering The room hasn't repeated yet."
+  expect counter(tab) == "Take 2, beat 2,000" and tab.value("Rewind") == "2001"
+}
+
+test "each surprise is a new take" {
+  tab = open_tab("/")
+  enter(tab, "Surprise me")
+  enter(tab, "Surprise me")
+  expect counter(tab) == "Take 3, beat 0" and sum(tab) == "0 in here + 36 on the floor = 36 notes"
+}
