@@ -5,6 +5,8 @@ import ./cat_rules { CatRules }
 import ./collection { Collection }
 import ./deck { Deck }
 import ./habit_table { HabitTable }
+import ./help { HelpButton }
+import ./keys
 import ./loops { LoopPanel }
 import ./player
 import ./rooms_menu { RoomsMenu }
@@ -17,7 +19,7 @@ import ./toolbox { Toolbox }
 with Speaker = WebSpeaker {}
 
 view Page() {
-  <div class="page dark" style.--beat="{player.beat_length.ms()}ms">
+  <div class="page dark" style.--beat="{player.beat_length.ms()}ms" on.keydown={keys.press(event)}>
     <Masthead/>
     <main>
       <div class="stage">
@@ -44,6 +46,7 @@ view Masthead() {
       <RoomsMenu/>
       <SoundMenu/>
       <ShareButton/>
+      <HelpButton/>
     </div>
   </header>
 }

@@ -10,7 +10,7 @@ pub view LoopPanel() {
   live found = player.tape.loop_now()
   live is_grooving = @found is not none and player.has_groove
 
-  <section class="panel loops" class.grooving={@is_grooving} aria-label="Loops" tabindex="-1">
+  <section class="panel loops" class.grooving={@is_grooving} aria-label="Loops">
     <div class="verdict" role="status">
       if @found is some(found) {
         <Settled found={found} notes={player.tape.playing().notes_in_lap()}/>

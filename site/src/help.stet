@@ -1,0 +1,49 @@
+// The dialog that explains the page.
+import icons { Icon }
+import widgets/dialog
+import widgets/shortcuts
+import ./keys
+import ./room { bin_capacity }
+
+var is_open = false
+
+pub fn open() { @is_open = true }
+
+pub view HelpButton() {
+  <button class="ghost" on.click={open()}><Icon name={icons.info}/>"Help"</button>
+  if @is_open {
+    <dialog.Dialog class="help" aria-label="How it works" on.close={@is_open = false}>
+      <header>
+        <h2>"How it works"</h2>
+        <button class="ghost icon" aria-label="Close" on.click={@is_open = false}>
+          <Icon name={icons.x}/>
+        </button>
+      </header>
+      <Explanation/>
+      <shortcuts.Sheet class="keys" commands={keys.commands}/>
+    </dialog.Dialog>
+  }
+}
+
+view Explanation() {
+  <p>
+    <strong>"The vacuum is the playhead. "</strong>
+    "It rolls one tile each beat, plays the note that it meets, and follows its habit for that "
+    "color. Its bin holds {bin_capacity} notes, and when that's full it swallows no more."
+  </p>
+  <p>
+    <strong>"The cat is the composer. "</strong>
+    "She paws notes out of the bin onto bare tiles. Between them they never lose a note or make "
+    "one, but the tune keeps changing."
+  </p>
+  <p>
+    <strong>"Sometimes it settles. "</strong>
+    "Once the floor, the bin, the position and the heading all repeat, the same beats will go "
+    "round for ever. That loop is traced in gold."
+  </p>
+  <p>
+    <strong>"You can't spoil it. "</strong>
+    "Draw on the floor or change a habit whenever you like. Each change begins a new take at the "
+    "end of the tape, and the slider goes back to any floor since you opened the page."
+  </p>
+}

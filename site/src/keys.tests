@@ -1,0 +1,34 @@
+import test_tabs { css, open_tab, role }
+import ./ear { Ear }
+import ./reading { counter }
+import ./speaker { Speaker }
+
+with test_tabs, Speaker = Ear {}
+
+test "Space plays and pauses, once however long it's held" {
+  tab = open_tab("/")
+  if each(false, true) { tab.focus(css("#room")) }
+  tab.key_down("space")
+  tab.key_repeat("space")
+  tab.key_up("space")
+  expect tab.is_visible("Pause")
+  tab.press("space")
+  expect tab.is_visible("Play")
+}
+
+test "Space still works a switch that has the focus" {
+  tab = open_tab("/")
+  tab.press_in("Swallow red", "space")
+  expect tab.is_checked("Swallow red") and tab.is_visible("Play")
+}
+
+test "keys step, pick a tool and open the help" {
+  tab = open_tab("/")
+  for key in [".", ".", ",", "5"] { tab.press(key) }
+  expect counter(tab) == "Take 1, beat 1"
+  expect tab.name_of(css("[aria-pressed=true]")) == "Place blue notes"
+  tab.press("?")
+  expect tab.is_visible(role(:dialog))
+  tab.click("Close")
+  expect not tab.is_visible(role(:dialog))
+}
