@@ -13,7 +13,11 @@
   --accent: #3f3668;
   --muted-foreground: #b3aad1;
   --border: #3a3260;
-  --input: #766ca8;
+  --input: #8b81bd;
+  --secondary: #3f3668;
+  --secondary-foreground: #f4eee6;
+  --sidebar: #231d3c;
+  --primary-text: #ffcb66;
   --font-heading: "Iowan Old Style", "Palatino Linotype", Georgia, "Liberation Serif", serif;
 }
 

@@ -8,14 +8,27 @@
   padding: 0 1rem 0.75rem;
 }
 
-header { display: flex; flex-wrap: wrap; align-items: baseline; gap: 0 1rem; padding: 0.7rem 0; }
+header { display: flex; flex-wrap: wrap; align-items: center; gap: 0 1rem; padding: 0.7rem 0; }
 h1 { color: var(--gold); font-size: 1.65rem; font-style: italic; }
 header p { color: var(--muted-foreground); }
-.actions { display: flex; flex-wrap: wrap; align-self: center; margin-left: auto; }
+.actions { display: flex; flex-wrap: wrap; margin-left: auto; }
 
 main { display: grid; grid-template-columns: minmax(0, 1fr) var(--side-width); gap: 0.75rem; }
 .stage, aside { display: flex; flex-direction: column; gap: 0.6rem; }
 .workbench { display: grid; grid-template-columns: auto minmax(0, 1fr); gap: 0.5rem; }
+.picture { position: relative; }
+
+.invitation {
+  position: absolute;
+  top: 9%;
+  left: 50%;
+  translate: -50% -50%;
+  padding: 0.2em 0.9em;
+  border-radius: 2rem;
+  background: #171329d9;
+  font: italic clamp(0.95rem, 1.5vw, 1.3rem) var(--font-heading);
+  white-space: nowrap;
+}
 
 @media (width < 60rem) {
   .page { max-width: 46rem; padding-inline: 0.6rem; }

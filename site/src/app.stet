@@ -23,7 +23,15 @@ view Page() {
     <Masthead/>
     <main>
       <div class="stage">
-        <div class="workbench"><Toolbox/><Scene/></div>
+        <div class="workbench">
+          <Toolbox/>
+          <div class="picture">
+            <Scene/>
+            if player.tape.place_count() == 1 {
+              <p class="invitation">"Press Play, then draw on the floor"</p>
+            }
+          </div>
+        </div>
         <Deck/>
       </div>
       <aside>

@@ -39,7 +39,7 @@ pub fn next_beat(before: Room, habits: Habits) -> Beat {
       == (result.move != :bumped and before.floor[result.room.position] == :note(color))
   }
 
-  var room = before
+  var room = copy before
   move = drive(edit room, habits)
   toss = paw(edit room, habits.cat, move)
   Beat { room, move, toss }

@@ -21,15 +21,18 @@
 .tail { stroke: #de8535; stroke-width: 6.5; transform-origin: -10px 4px; }
 .snore { fill: #5b4a8c; font-size: 15px; font-weight: 700; font-style: italic; }
 
+.paw { translate: 0 -9px; }
 .head { translate: 3px -27px; transition: translate 0.25s, rotate 0.25s; }
 .asleep .head { translate: 6px -17px; rotate: 12deg; }
 
 @media (prefers-reduced-motion: no-preference) {
   .cat:not(.asleep) .tail { animation: swish 0.7s ease-in-out infinite alternate; }
+  .paw { animation: swipe var(--beat) ease-out; }
   .jolt { animation: jolt calc(var(--beat) / 2) calc(var(--beat) / 2); }
   .jolt.again { animation-name: jolt-back; }
 }
 
 @keyframes swish { to { rotate: -18deg; } }
+@keyframes swipe { 0%, 20% { scale: 0.2 1; } 55% { scale: 1.2 1; } }
 @keyframes jolt { 30% { rotate: 9deg; translate: 0 -5px; } }
 @keyframes jolt-back { 30% { rotate: -9deg; translate: 0 -5px; } }

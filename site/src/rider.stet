@@ -1,6 +1,6 @@
 // The vacuum, with the cat on top.
 import ./beat { Beat }
-import ./grid { Heading }
+import ./grid { Heading, Spot }
 import ./layout { x_of, y_of }
 
 pub view Rider(beat: Beat, number: Int, is_awake: Bool) {
@@ -10,6 +10,9 @@ pub view Rider(beat: Beat, number: Int, is_awake: Bool) {
     // Two bumps in a row take different classes, so that the second restarts the animation.
     <g class.jolt={beat.move == :bumped} class.again={number % 2 == 1}>
       <Vacuum heading={@heading}/>
+      if beat.toss is some(toss) {
+        <Paw key={number} from={beat.room.position} to={toss.spot}/>
+      }
       <g class="cat" class.mirrored={@heading.across < 0} class.asleep={not is_awake}>
         <Body/>
         <Head is_awake={is_awake} gaze={@heading.down}/>
@@ -29,6 +32,15 @@ pub view Vacuum(heading: Heading) {
       <path class="bumper" d="M-22 -17 A28 28 0 0 1 22 -17"/>
       <path class="arrow" d="M-8 -40 L0 -49 L8 -40"/>
     </g>
+  </g>
+}
+
+view Paw(from: Spot, to: Spot) {
+  live radians = F64(y_of(to) - y_of(from)).atan2(F64(x_of(to) - x_of(from)))
+
+  <g class="paw" style.rotate="{@radians}rad">
+    <rect class="fur" y="-4" width="32" height="8" rx="4"/>
+    <circle class="fur bib" cx="31" r="5.5"/>
   </g>
 }
 

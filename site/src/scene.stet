@@ -1,4 +1,5 @@
 // The picture of the room at the playhead.
+import ./flourishes { Gulp, Landing, Ripples }
 import ./grid { Heading, Spot, column_of, row_of }
 import ./hand
 import ./layout { floor_height, floor_width, onto, picture_height, spot_near, tile, wall_height }
@@ -78,9 +79,13 @@ pub view Scene() {
     <Wall lit={player.now.move.note()}/>
     <Tiles/>
     <Route/>
+    <Ripples/>
+    <Gulp key={player.tape.number} beat={player.now}/>
     for spot, held in @room.floor key spot {
       if held != :bare {
-        <g class="piece" transform={onto(spot)}><Piece tile={held}/></g>
+        <g class="piece" transform={onto(spot)}>
+          <Landing beat={player.now} spot={spot}><Piece tile={held}/></Landing>
+        </g>
       }
     }
     <Rider beat={player.now} number={player.tape.number} is_awake={@is_awake}/>

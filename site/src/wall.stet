@@ -37,7 +37,7 @@ pub view Wall(lit: Color?) {
 }
 
 view NightWindow() {
-  <g transform="translate(240 0)">
+  <g transform="translate(600 0)">
     <rect class="night" x="-55" y="-6" width="110" height="64"/>
     <path class="moon" d="M28 28 a11 11 0 1 0 12 15 a10 10 0 0 1 -12 -15"/>
     <path class="stars" d="M-40 44 h0 M-24 33 h0 M-12 48 h0 M10 30 h0"/>
@@ -46,7 +46,7 @@ view NightWindow() {
 }
 
 view MouseHole() {
-  <g transform="translate(510 {wall_height})">
+  <g transform="translate(90 {wall_height})">
     <path class="night" d="M-13 0 V-11 a13 13 0 0 1 26 0 V0 Z"/>
     <path class="stars" d="M-3.5 -9 h0 M3.5 -9 h0"/>
   </g>
