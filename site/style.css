@@ -3,7 +3,7 @@
 @palette { color: #f5b942 }
 
 /* It's always night in this room. */
-:root, .dark {
+:root:has(.dark), .dark {
   --gold: #ffcb66;
   --background: #171329;
   --foreground: #f4eee6;
@@ -16,8 +16,6 @@
   --input: #8b81bd;
   --secondary: #3f3668;
   --secondary-foreground: #f4eee6;
-  --sidebar: #231d3c;
-  --primary-text: #ffcb66;
   --font-heading: "Iowan Old Style", "Palatino Linotype", Georgia, "Liberation Serif", serif;
 }
 
@@ -30,6 +28,7 @@
 
 .panel { padding: 0.65rem 0.9rem; border-radius: 14px; background: var(--card); }
 .panel h2 { font-size: 1.1rem; }
+.panel :is(h2, p) { margin-block: 0 0.15rem; }
 
 .panel select {
   display: inline-block;

@@ -1,6 +1,6 @@
 .page {
   /* The room is as large as it can be while the tape still fits in the window below it. */
-  --stage-width: max(39rem, (100dvh - 14.5rem) * 1.2 + 3.5rem);
+  --stage-width: max(39rem, (100dvh - 14.2rem) * 1.25 + 3.5rem);
   --side-width: 26rem;
 
   max-width: calc(var(--stage-width) + var(--side-width) + 2.75rem);
@@ -9,12 +9,19 @@
 }
 
 header { display: flex; flex-wrap: wrap; align-items: center; gap: 0 1rem; padding: 0.7rem 0; }
-h1 { color: var(--gold); font-size: 1.65rem; font-style: italic; }
-header p { color: var(--muted-foreground); }
+h1 { margin: 0; color: var(--gold); font-size: 1.65rem; font-style: italic; }
+header p { margin: 0; color: var(--muted-foreground); }
 .actions { display: flex; flex-wrap: wrap; margin-left: auto; }
 
-main { display: grid; grid-template-columns: minmax(0, 1fr) var(--side-width); gap: 0.75rem; }
+main {
+  display: grid;
+  grid-template-columns: minmax(0, 1fr) var(--side-width);
+  gap: 0.6rem 0.75rem;
+  padding: 0;
+}
+
 .stage, aside { display: flex; flex-direction: column; gap: 0.6rem; }
+aside :global(.panel) { flex-grow: 1; align-content: center; }
 .workbench { display: grid; grid-template-columns: auto minmax(0, 1fr); gap: 0.5rem; }
 .picture { position: relative; }
 

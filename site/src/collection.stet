@@ -28,7 +28,11 @@ pub view Collection() {
         </li>
       }
     </ol>
-    <ul class="tally" aria-label="Each color's notes in the bin, plus those on the floor">
+    <ul
+      class="tally"
+      data-tip="In the bin + on the floor"
+      aria-label="Each color's notes in the bin, plus those on the floor"
+    >
       for color in Color.all {
         <li>
           <Swatch color={color}/><span class="sr-only">"{color.label} "</span>

@@ -3,7 +3,7 @@
 .play { width: 6.2rem; border-radius: 2rem; font-weight: 700; }
 
 .counter {
-  min-width: 7.5rem;
+  min-width: 8.3rem;
   margin-left: auto;
   color: var(--muted-foreground);
   font-size: 0.85rem;

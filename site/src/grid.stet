@@ -49,6 +49,8 @@ pub table Turn | eighths: Int | label: Str {
 Heading is Json
 Turn is Json
 
+pub fn Heading.degrees(self) -> Int { Int(self) * 45 }
+
 pub fn Heading.turned(self, turn: Turn) -> Heading {
   Heading.all[(Int(self) + turn.eighths) % Heading.all.size]
 }

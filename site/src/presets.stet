@@ -81,7 +81,7 @@ const rainbow = Preset {
 
 const insomnia = Preset {
   name: "Insomnia",
-  blurb: "Thousands of beats, and never the same room twice",
+  blurb: "Thousands of beats without a repeat",
   room: room_of(48, :east, """
     ............
     ..v......v..

@@ -4,9 +4,7 @@
 .skirt { fill: #23213a; }
 .lid { fill: #4b4d70; }
 .ring { fill: #5f6389; stroke: #383a59; stroke-width: 1.5; }
-.bumper, .arrow { fill: none; stroke-linecap: round; stroke-linejoin: round; }
-.bumper { stroke: #7ff0dc; stroke-width: 5; }
-.arrow { stroke: #23213a99; stroke-width: 4; }
+.bumper { fill: none; stroke: #7ff0dc; stroke-width: 5; stroke-linecap: round; }
 
 .cat.mirrored { scale: -1 1; }
 .fur { fill: #f2a04c; stroke: #7d3f1c; stroke-width: 1.3; stroke-linejoin: round; }

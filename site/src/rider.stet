@@ -28,9 +28,8 @@ pub view Vacuum(heading: Heading) {
   <g transform="translate(0 2) scale(1 0.76)">
     <circle class="lid" r="29"/>
     <circle class="ring" r="20"/>
-    <g class="nose" transform="rotate({Int(heading) * 45})">
+    <g class="nose" transform="rotate({heading.degrees()})">
       <path class="bumper" d="M-22 -17 A28 28 0 0 1 22 -17"/>
-      <path class="arrow" d="M-8 -40 L0 -49 L8 -40"/>
     </g>
   </g>
 }

@@ -3,5 +3,5 @@
 .lane { stroke: #ffffff10; }
 .played, .tossed { fill: var(--ink); }
 .bump { stroke: #cfc7ee; stroke-width: 1.5; stroke-linecap: round; }
-.coming { opacity: 0.38; }
+.coming { opacity: 0.45; }
 .playhead { fill: #ffffff14; stroke: #ffffff80; }

@@ -108,7 +108,10 @@ view Preview(unfinished: Stroke) {
         </g>
       }
     } else {
-      <g transform={onto(@outcome.position)}><Vacuum heading={@outcome.heading}/></g>
+      <g transform={onto(@outcome.position)}>
+        <Vacuum heading={@outcome.heading}/>
+        <path d="M-11 -36 L0 -52 L11 -36 Z" transform="rotate({@outcome.heading.degrees()})"/>
+      </g>
     }
   </g>
 }

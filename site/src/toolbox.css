@@ -1,8 +1,8 @@
-.toolbox { display: flex; flex-direction: column; justify-content: space-between; padding: 0.3rem; }
-button { width: 2.4rem; height: 2.3rem; min-height: 0; padding: 0; border-radius: 10px; }
-button :global(svg) { width: 1.4rem; height: 1.4rem; }
+.toolbox { display: flex; flex-direction: column; padding: 0.3rem; }
+button { flex: 1; width: 2.4rem; height: auto; min-height: 0; padding: 0; border-radius: 10px; }
+.toolbox button :global(svg) { width: 1.4rem; height: 1.4rem; }
 button[aria-pressed="true"] { background: var(--accent); box-shadow: inset 0 0 0 2px var(--gold); }
-hr { margin: 0 0.3rem; }
+hr { margin: 0.3rem; }
 
 @media (width < 40rem) {
   .toolbox { order: 1; display: grid; grid-template-columns: repeat(6, 1fr); }

@@ -39,8 +39,8 @@ pub view Wall(lit: Color?) {
 view NightWindow() {
   <g transform="translate(600 0)">
     <rect class="night" x="-55" y="-6" width="110" height="64"/>
-    <path class="moon" d="M28 28 a11 11 0 1 0 12 15 a10 10 0 0 1 -12 -15"/>
-    <path class="stars" d="M-40 44 h0 M-24 33 h0 M-12 48 h0 M10 30 h0"/>
+    <path class="moon" d="M-40 29 a11 11 0 1 0 12 15 a10 10 0 0 1 -12 -15"/>
+    <path class="stars" d="M40 44 h0 M14 48 h0 M-10 47 h0 M36 12 h0"/>
     <path class="frame" d="M-55 0 V58 M0 0 V58 M55 0 V58 M-61 58 H61"/>
   </g>
 }
