@@ -50,3 +50,18 @@ test "the roll shows the notes that were heard, the toss, and what's coming" {
   expect has_mark(tab, ".coming .played.ink-blue[x='79']")
   expect has_mark(tab, ".coming .played.ink-red[x='91']")
 }
+
+test "the slider's track gives each take its share, and marks the loop" {
+  tab = open_tab("/")
+  tab.click("Skip ahead")
+  tab.click("Swallow red")
+  step(tab, 9)
+
+  // The takes have 190 floors and 10, and the last 32 of the first take's are its loop.
+  track = tab.bounding_box(css(".takes"))
+  for (selector, start, floors) in [(".looping", 158.0, 32.0), (".stretch.current", 190.0, 10.0)] {
+    box = tab.bounding_box(css(selector))
+    expect ((box.x - track.x) / track.width * 200.0).round() == start
+    expect (box.width / track.width * 200.0).round() == floors
+  }
+}

@@ -29,7 +29,8 @@ test "skipping finds the groove, which can be rewound out of and played again" {
   tab.click("Skip ahead")
   expect counter(tab) == "Take 1, beat 157" and tab.value("Rewind") == "157"
   expect verdict(tab) == kitchen_groove
-  expect tab.attribute(css(".lap"), "points")?.split(' ').list().size == 32
+  lap = (tab.attribute(css(".lap"), "points") else "").split(' ').list()
+  expect lap.size == 32 and lap[0] == "330,30" and lap[31] == "270,30"
   tab.type("Rewind", "156")
   expect verdict(tab) == "Still wandering This take settles at beat 157."
   tab.click("1 groove")

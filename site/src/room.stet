@@ -34,11 +34,13 @@ pub data Room {
 pub fn Room.on_floor(self, color: Color) -> Size { @floor.count(tile => tile == :note(color)) }
 pub fn Room.in_bin(self, color: Color) -> Size { @bin.count(stored => stored == color) }
 
+spec fn copies_in(room: Room, color: Color) -> Int {
+  room.floor.count(tile => tile == :note(color)) + room.bin.count(stored => stored == color)
+}
+
 // Whether the two rooms have the same collection, counting the floor and the bin together.
 pub spec fn have_same_notes(a: Room, b: Room) -> Bool {
-  every color: Color {
-    a.on_floor(color) + a.in_bin(color) == b.on_floor(color) + b.in_bin(color)
-  }
+  every color: Color { copies_in(a, color) == copies_in(b, color) }
 }
 
 pub fn Room.without_notes(self) -> Room {
