@@ -99,3 +99,15 @@ test "clearing empties the bin too and ends in a rut, until notes are scattered"
   expect sum(tab) == "0 in here + 36 on the floor = 36 notes"
   expect verdict(tab).starts_with("Still wandering")
 }
+
+test "a plant in the vacuum's way bumps it, and the cat turns with it" {
+  tab = open_tab("/")
+  tab.click("Place plants")
+  point(tab, 2.0, 4.0)
+  tab.pointer_down()
+  tab.pointer_up()
+  expect drawn_row(tab, 4) == "v.Py.ooo.ry." and tab.count(css(".cat.mirrored")) == 0
+  step(tab, 1)
+  expect vacuum(tab) == "column 2, row 5, heading southwest."
+  expect tab.count(css(".heard .bump")) == 1 and tab.count(css(".cat.mirrored")) == 1
+}

@@ -41,3 +41,13 @@ test "the cat meows once for a groove, however often it goes round" {
   wait(9s)
   expect Speaker.play_now.calls.map(call => call.args.sound.voice) == [:meow]
 }
+
+test "a groove that's played into gets its meow on the beat that closes it" {
+  set_time_limit(120s)
+  tab = open_tab("/")
+  tab.click("Play")
+  wait(250ms * 187 + 100ms)
+  expect Speaker.play_now.calls.is_empty()
+  wait(250ms)
+  expect Speaker.play_now.calls.map(call => call.args.sound.voice) == [:meow]
+}
