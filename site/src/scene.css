@@ -21,3 +21,4 @@
 /* The keyboard's tile only shows while the keyboard is in use. */
 .cursor { fill: none; stroke: #23213a; stroke-width: 3; visibility: hidden; }
 #room:focus-visible .cursor { visibility: visible; }
+#room:focus:not(:focus-visible) { outline: none; }
