@@ -1,7 +1,7 @@
 // One beat: the vacuum rolls or bumps, and then the cat may paw a note out of the bin.
-import ./grid { Spot, is_dark, tile_count, toward }
+import ./grid { Spot, column_of, is_dark, row_of, tile_count, toward }
 import ./habits { Cat, Cue, Habits, Pick }
-import ./room { Color, Room, have_same_notes }
+import ./room { Color, Room, bin_capacity, have_same_notes }
 
 // What the vacuum did. It only stands in a room that hasn't been played yet.
 pub type Move = stood | rolled | bumped | played(Color) | swallowed(Color)
@@ -14,6 +14,10 @@ pub data Beat { room: Room, move: Move = :stood, toss: Toss? = none }
 
 // The note that the vacuum played, whether or not it went on to swallow it.
 pub fn Move.note(self) -> Color? {
+  claim every color: Color {
+    (result == color) == (self == :played(color) or self == :swallowed(color))
+  }
+
   match self {
     :played(color) | :swallowed(color) => color
     :stood | :rolled | :bumped => none
@@ -38,6 +42,35 @@ pub fn next_beat(before: Room, habits: Habits) -> Beat {
     (result.move.note() == color)
       == (result.move != :bumped and before.floor[result.room.position] == :note(color))
   }
+
+  // It rolls one tile ahead, unless a wall or a plant is there. Then it stays put, and bumps.
+  claim if toward(before.position, before.heading, 1) is some(ahead)
+      and before.floor[ahead] != :plant {
+    result.room.position == ahead and result.move != :bumped
+  } else {
+    result.room.position == before.position and result.move == :bumped
+  }
+
+  // It turns as its habits say, and at no other time.
+  claim match result.move {
+    :stood => false
+    :rolled => result.room.heading == before.heading
+    :bumped => result.room.heading == before.heading.turned(habits.bounce)
+    :played(color) | :swallowed(color) =>
+      result.room.heading == before.heading.turned(habits.at(color).turn)
+  }
+
+  // It swallows a note just when that's its habit and the bin has space.
+  claim (result.move is :swallowed(_))
+    == (result.move.note() is some(color)
+      and habits.at(color).swallows
+      and before.bin.size < bin_capacity)
+
+  // It never enters a plant, goes through a wall to the far side, or pushes on at what it has hit.
+  claim before.is_in_plant() or not result.room.is_in_plant()
+  claim (column_of(result.room.position) - column_of(before.position)).abs() <= 1
+    and (row_of(result.room.position) - row_of(before.position)).abs() <= 1
+  claim result.room.position != before.position or result.room.heading != before.heading
 
   var room = copy before
   move = drive(edit room, habits)

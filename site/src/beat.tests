@@ -1,3 +1,4 @@
+import ./grid { Heading }
 import ./habits { Habit, Side }
 import ./room { Tile }
 
@@ -43,6 +44,53 @@ test "a bump into a wall or a plant takes a beat, and doesn't replay the note un
   room.floor[room.position] = :note(:red)
   expect next_beat(room, Habits { bounce: :left })
     == Beat { room: Room { ..room, heading: :north }, move: :bumped }
+}
+
+// The tiles round tile 40, clockwise from the north.
+const neighbors: List<Spot> = [28, 29, 41, 53, 52, 51, 39, 27]
+
+test "whichever way it faces, it rolls that way and turns to its own left" {
+  index = each(0..8)
+  lefts: List<Heading> = [
+    :west, :northwest, :north, :northeast, :east, :southeast, :south, :southwest,
+  ]
+  var room = Room { position: 40, heading: Heading.all[index] }
+  room.floor[neighbors[index]] = :note(:green)
+  expect next_beat(room, with_habit(:green, Habit { turn: :left, swallows: true })).room
+    == Room { position: neighbors[index], heading: lefts[index], bin: [:green] }
+}
+
+fn heading_after_bump(position: Spot, heading: Heading) -> Heading? {
+  beat = next_beat(Room { position, heading }, Habits { bounce: :hard_right })
+  if beat.move == :bumped and beat.room.position == position { beat.room.heading } else { none }
+}
+
+// Each wall is met head on and at a slant, and then the vacuum runs along one.
+test heading_after_bump {
+  5, :north      => :southeast
+  5, :northeast  => :south
+  47, :east      => :southwest
+  47, :southeast => :west
+  90, :south     => :northwest
+  90, :southwest => :north
+  36, :west      => :northeast
+  36, :northwest => :east
+  36, :north     => none
+}
+
+test "ringed by plants, it turns on the spot" {
+  var room = Room { position: 40, heading: :north }
+  for spot in neighbors { room.floor[spot] = :plant }
+  beats = forecast(room, Habits { bounce: :veer_left }, 8)
+  expect beats.map(beat => beat.room)
+    == Heading.all.reversed().map(heading => Room { ..room, heading })
+}
+
+test "on a slant, it slips between two plants that touch at their corners" {
+  var room = Room { position: 40, heading: :northwest }
+  room.floor[28] = :plant
+  room.floor[39] = :plant
+  expect next_beat(room, Habits {}).room == Room { ..room, position: 27 }
 }
 
 test "the cat sleeps until the bin holds enough" {

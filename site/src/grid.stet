@@ -51,11 +51,38 @@ Turn is Json
 
 pub fn Heading.degrees(self) -> Int { Int(self) * 45 }
 
+// What each turn's name means: whether the new heading leads on (1) or back (-1) from the old one,
+// and whether it leads to that one's right (1) or its left (-1).
+spec fn meaning_of(turn: Turn) -> (Int, Int) {
+  match turn {
+    :straight => (1, 0)
+    :veer_left => (1, -1)
+    :veer_right => (1, 1)
+    :left => (0, -1)
+    :right => (0, 1)
+    :hard_left => (-1, -1)
+    :hard_right => (-1, 1)
+    :back => (-1, 0)
+  }
+}
+
 pub fn Heading.turned(self, turn: Turn) -> Heading {
+  // This goes by the steps on the floor, so it checks the order and the numbers of both tables.
+  claim {
+    onward = result.across * @across + result.down * @down
+    rightward = result.down * @across - result.across * @down
+    (onward.clamp(-1, 1), rightward.clamp(-1, 1)) == meaning_of(turn)
+  }
+
   Heading.all[(Int(self) + turn.eighths) % Heading.all.size]
 }
 
 // The tile that's `distance` tiles away, or none if that's beyond the walls.
 pub fn toward(from: Spot, heading: Heading, distance: u8) -> Spot? {
+  claim every spot: Spot {
+    (result == spot) == (column_of(spot) - column_of(from) == heading.across * distance
+      and row_of(spot) - row_of(from) == heading.down * distance)
+  }
+
   spot_at(column_of(from) + heading.across * distance, row_of(from) + heading.down * distance)
 }

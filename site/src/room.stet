@@ -34,6 +34,8 @@ pub data Room {
 pub fn Room.on_floor(self, color: Color) -> Size { @floor.count(tile => tile == :note(color)) }
 pub fn Room.in_bin(self, color: Color) -> Size { @bin.count(stored => stored == color) }
 
+pub fn Room.is_in_plant(self) -> Bool { @floor[@position] == :plant }
+
 spec fn copies_in(room: Room, color: Color) -> Int {
   room.floor.count(tile => tile == :note(color)) + room.bin.count(stored => stored == color)
 }
