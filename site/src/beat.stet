@@ -78,6 +78,87 @@ pub fn next_beat(before: Room, habits: Habits) -> Beat {
   Beat { room, move, toss }
 }
 
+// The cat does just what her sentence on the page says, and nothing else moves a note. The spec
+// functions below say her rules again on purpose, so that a slip in the code isn't in them too.
+pub proof fn the_cat_follows_her_rules(before: Room, habits: Habits) {
+  spec cat = habits.cat
+  spec beat = next_beat(before, habits)
+
+  // She goes by the bin as the vacuum has left it.
+  spec bin = bin_after(before, beat.move)
+
+  // She paws a note just when she's awake, her cue has come, and the tile that she aims at is bare.
+  claim every spot: Spot {
+    (beat.toss?.spot == spot)
+      == (bin.size >= cat.wakes_at
+        and has_come(cat.cue, beat)
+        and is_aimed_at(cat, beat.room, spot)
+        and before.floor[spot] == :bare)
+  }
+
+  // It's the note that she picks, and the others stay in the bin in their order.
+  claim if beat.toss is some(toss) {
+    any slot in 0..bin.size {
+      is_picked(cat.pick, bin, slot)
+        and toss.color == bin[slot]
+        and beat.room.bin == bin.without(slot)
+    }
+  } else {
+    beat.room.bin == bin
+  }
+
+  // The floor gains the note that she tossed, loses the one that was swallowed, and that's all.
+  claim every spot: Spot {
+    beat.room.floor[spot]
+      == if beat.toss is some(toss) and toss.spot == spot {
+        :note(toss.color)
+      } else if beat.move is :swallowed(_) and beat.room.position == spot {
+        :bare
+      } else {
+        before.floor[spot]
+      }
+  }
+
+  // She never drops a note under the vacuum, where it would be hidden.
+  claim beat.toss?.spot != beat.room.position
+}
+
+spec fn bin_after(before: Room, move: Move) -> [Color] {
+  if move is :swallowed(color) { before.bin + [color] } else { before.bin }
+}
+
+spec fn has_come(cue: Cue, beat: Beat) -> Bool {
+  match cue {
+    :any_beat => true
+    :dark_tile => column_of(beat.room.position) % 2 != row_of(beat.room.position) % 2
+    :note => beat.move is :played(_) | :swallowed(_)
+    :rest => beat.move == :rolled
+    :bump => beat.move == :bumped
+  }
+}
+
+spec fn is_aimed_at(cat: Cat, room: Room, spot: Spot) -> Bool {
+  (across, down) = (room.heading.across * cat.reach, room.heading.down * cat.reach)
+  offset = (column_of(spot) - column_of(room.position), row_of(spot) - row_of(room.position))
+  match cat.side {
+    :ahead => offset == (across, down)
+    :behind => offset == (-across, -down)
+    :left => offset == (down, -across)
+    :right => offset == (-down, across)
+  }
+}
+
+spec fn is_picked(pick: Pick, bin: [Color], slot: Int) -> Bool {
+  every other in 0..bin.size {
+    match pick {
+      :oldest => slot <= other
+      :newest => slot >= other
+      :lowest => Int(bin[slot]) < Int(bin[other]) or (bin[slot] == bin[other] and slot <= other)
+      :highest => Int(bin[slot]) > Int(bin[other]) or (bin[slot] == bin[other] and slot <= other)
+    }
+  }
+}
+
 // The beats that will follow if nobody steps in.
 pub fn forecast(room: Room, habits: Habits, count: Size) -> List<Beat> {
   var beats = List<Beat>(), beat = Beat { room }
@@ -134,6 +215,7 @@ fn aim(cat: Cat, room: Room) -> Spot? {
 // Returns a place in the bin. Of two notes with the same pitch, the cat takes the older.
 fn choose(pick: Pick, bin: [Color]) -> Size {
   require not bin.is_empty()
+  claim result < bin.size and is_picked(pick, bin, result)
 
   var best: Size = 0
   for slot, color in bin {

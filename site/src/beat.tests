@@ -116,6 +116,31 @@ test "the cat paws to its chosen side, as far as it reaches" {
     == [16, 64, 38, 42]
 }
 
+// Where her note lands to the left, to the right, behind and ahead, once the vacuum is on tile 40.
+fn landings(position: Spot, heading: Heading) -> List<Int> {
+  room = Room { position, heading, bin: [:red] }
+  Side.all.filter_map(side => landing(room, Cat { wakes_at: 1, side, reach: 3 }))
+}
+
+test landings {
+  52, :north     => [37, 43, 76, 4]
+  51, :northeast => [1, 79, 73, 7]
+  27, :southeast => [7, 73, 1, 79]
+  28, :south     => [43, 37, 4, 76]
+  29, :southwest => [79, 1, 7, 73]
+  41, :west      => [76, 4, 43, 37]
+  53, :northwest => [73, 7, 79, 1]
+}
+
+test "a swallow can wake the cat, who throws that note the way that the vacuum has just turned" {
+  habits = Habits {
+    ..with_habit(:blue, Habit { turn: :right, swallows: true }),
+    cat: Cat { wakes_at: 1, side: :ahead },
+  }
+
+  expect next_beat(facing(:note(:blue)), habits).toss == Toss { color: :blue, spot: 52 }
+}
+
 test "the cat waits for its cue" {
   expect cues_in(facing(:bare, bin: [:red])) == [:any_beat, :dark_tile, :rest]
   expect cues_in(facing(:note(:blue), bin: [:red])) == [:any_beat, :dark_tile, :note]
