@@ -22,12 +22,34 @@ pub fn Stroke.applied_to(self, before: Room) -> Room {
   claim result.bin == before.bin
   claim every spot in 0..tile_count { @spots.has(spot) or result.floor[spot] == before.floor[spot] }
 
+  // A tool that puts something puts it on each tile that it touched, except for a plant on the
+  // vacuum, and doesn't move the vacuum.
+  claim if @tool is :put(tile) {
+    result.position == before.position
+      and result.heading == before.heading
+      and every spot in @spots {
+        is_refused = tile == :plant and spot == before.position
+        result.floor[spot] == if is_refused { before.floor[spot] } else { tile }
+      }
+  }
+
+  // The vacuum's tool changes no tile. It sets the vacuum down where the stroke began, if it can.
+  claim if @tool == :vacuum { result.floor == before.floor }
+  claim if @tool == :vacuum {
+    if before.floor[@spots[0]] == :plant { result == before } else { result.position == @spots[0] }
+  }
+
   // The vacuum never ends up inside a plant.
   claim if before.floor[before.position] != :plant { result.floor[result.position] != :plant }
 
   var room = before
   match @tool {
-    :put(tile) => for spot in @spots {
+    :put(tile) => for at, spot in @spots {
+      invariant tile != :plant or room.floor[room.position] == before.floor[room.position]
+      invariant every done in @spots[..at] {
+        room.floor[done] == tile or (tile == :plant and done == room.position)
+      }
+
       if tile != :plant or spot != room.position { room.floor[spot] = tile }
     }
     :vacuum => set_down(edit room, @spots[0], @tip())

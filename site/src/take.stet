@@ -77,6 +77,8 @@ pub fn Take.record(edit self) {
 pub fn Take.record_up_to(edit self, count: Size) {
   claim @habits == old @habits and @beats.size >= old @beats.size
   claim every at in 0..old @beats.size { @beats[at] == old @beats[at] }
+  claim @beats.size <= old @beats.size + count
+  claim @settled is not none or @beats.size == old @beats.size + count
 
   for _ in 0..count { @record() }
 }

@@ -47,6 +47,13 @@ pub fn Tape.is_at_start(self) -> Bool { @current == 0 and @number == 0 }
 // Goes back one beat, or from the start of a take to the end of the one before.
 pub fn Tape.back(edit self) {
   claim identical(@takes, old @takes)
+  claim if old @number > 0 {
+    @current == old @current and @number == old @number - 1
+  } else if old @current > 0 {
+    @current == old @current - 1 and @number == @playing().beats.size - 1
+  } else {
+    identical(self, old self)
+  }
 
   if @number > 0 {
     @number -= 1
@@ -77,6 +84,15 @@ pub fn Tape.splice(edit self, room: Room, habits: Habits) {
 // Runs on in silence for up to `limit` beats, and stops at the start of the loop if there is one.
 pub fn Tape.skip_to_loop(edit self, limit: Size) {
   claim @keeps(old self)
+  claim @current == old @current and @takes.size == old @takes.size
+  claim @playing().beats.size <= old @playing().beats.size + limit
+  claim if @loop_now() is some(found) {
+    @number == found.start
+  } else {
+    @playing().settled is none
+      and @number == @playing().last()
+      and @number == old @playing().last() + limit
+  }
 
   @takes[@current].record_up_to(limit)
   @number = @takes[@current].settled?.start else @takes[@current].last()
@@ -86,6 +102,22 @@ pub fn Tape.skip_to_loop(edit self, limit: Size) {
 pub fn Tape.loop_now(self) -> Loop? {
   claim if result is some(found) {
     @playing().beats[found.start].room == @playing().beats[found.end].room
+  }
+
+  // The take's loop is announced once the playhead has reached its start, and not before.
+  claim result is none or result == @playing().settled
+  claim (result is not none) == (@playing().settled is some(found) and found.start <= @number)
+
+  // If a loop is announced, the very room that's showing comes back a lap later.
+  claim if result is some(found) {
+    every later: Size {
+      if later == @number + found.length() { @playing().at(later).room == @now().room }
+    }
+  }
+
+  // If none is, that room is nowhere else in the take.
+  claim if result is none {
+    every other, beat in @playing().beats { other == @number or beat.room != @now().room }
   }
 
   found = try @playing().settled

@@ -69,3 +69,13 @@ test "skipping stops at the loop's start, and the beats before that aren't in it
   tape.back()
   expect tape.loop_now() is none
 }
+
+test "a loop is still announced many laps on, and skipping from there goes back to its start" {
+  var tape = Tape(corner, shuttle)
+  for _ in 0..100 { tape.forward() }
+  expect tape.loop_now() == Loop { start: 0, end: 24 }
+  tape.back()
+  expect tape.number == 99 and tape.now().room.position == 3
+  tape.skip_to_loop(2000)
+  expect tape.number == 0 and tape.place_count() == 25
+}
