@@ -18,6 +18,28 @@ test "the slider rewinds to an earlier floor, pauses there, and can come forward
   expect counter(tab) == "Take 1, beat 4" and drawn_row(tab, 4) == "v.....oobry."
 }
 
+test "the slider's keys visit every floor of every take, and stop at the last" {
+  tab = open_tab("/")
+  step(tab, 2)
+  tab.click("Clear all notes")
+  step(tab, 1)
+  tab.press_in("Rewind", "home")
+  var visited = List<Text>()
+  for _ in 0..6 {
+    visited.push("{counter(tab)}: {drawn_row(tab, 4)}")
+    tab.press("right")
+  }
+
+  expect visited == [
+    "Take 1, beat 0: v.by.ooo.ry.",
+    "Take 1, beat 1: v..y.ooo.ry.",
+    "Take 1, beat 2: v....ooo.ry.",
+    "Take 2, beat 0: ............",
+    "Take 2, beat 1: ............",
+    "Take 2, beat 1: ............",
+  ]
+}
+
 test "a step pauses, and moves one beat either way" {
   tab = open_tab("/")
   tab.click("Play")

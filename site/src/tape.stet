@@ -125,18 +125,54 @@ pub fn Tape.loop_now(self) -> Loop? {
 }
 
 // A place numbers the floors of all the takes together, as the rewind slider does.
+spec fn Tape.place_of(self, index: Int, number: Int) -> Int {
+  @takes[..index].sum(recorded => recorded.beats.size) + number
+}
+
 pub fn Tape.first_place_of(self, index: Size) -> Int {
   require index <= @takes.size
+  claim result == @place_of(index, 0)
 
   @takes[..index].sum(recorded => recorded.beats.size)
 }
 
-pub fn Tape.place_count(self) -> Int { @first_place_of(@takes.size) }
-pub fn Tape.place(self) -> Int { @first_place_of(@current) + @playing().index_of(@number) }
+pub fn Tape.place_count(self) -> Int {
+  claim result == @takes.sum(recorded => recorded.beats.size)
+
+  // Every recorded floor has a place on the slider.
+  claim every index, recorded in @takes {
+    every number in 0..recorded.beats.size { 0 <= @place_of(index, number) < result }
+  }
+
+  @first_place_of(@takes.size)
+}
+
+pub fn Tape.place(self) -> Int {
+  // It's the place of the beat that's showing, even on a later lap of a loop.
+  claim any number, beat in @playing().beats {
+    result == @place_of(@current, number) and beat == @now()
+  }
+
+  claim if @number < @playing().beats.size { result == @place_of(@current, @number) }
+
+  index = @playing().index_of(@number)
+  prove @playing().beats[index] == @now()
+  @first_place_of(@current) + index
+}
 
 pub fn Tape.seek(edit self, place: Int) {
   require 0 <= place < @place_count()
-  claim identical(@takes, old @takes) and @place() == place
+  claim never panics
+  claim terminates
+  claim identical(@takes, old @takes)
+  claim @number < @playing().beats.size and @place_of(@current, @number) == place
+
+  // Each floor's place leads to that floor, and not to some other.
+  claim every index, recorded in @takes {
+    every number in 0..recorded.beats.size {
+      if @place_of(index, number) == place { @current == index and @number == number }
+    }
+  }
 
   var index: Size = 0, rest = place
   while rest >= @takes[index].beats.size {
