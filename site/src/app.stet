@@ -9,6 +9,7 @@ import ./help { HelpButton }
 import ./keys
 import ./loops { LoopPanel }
 import ./player
+import ./reel
 import ./rooms_menu { RoomsMenu }
 import ./scene { Scene }
 import ./sharing { ShareButton }
@@ -27,7 +28,7 @@ view Page() {
           <Toolbox/>
           <div class="picture">
             <Scene/>
-            if player.tape.place_count() == 1 {
+            if reel.tape.place_count() == 1 {
               <p class="invitation">"Press Play, then draw on the floor"</p>
             }
           </div>

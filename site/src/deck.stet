@@ -1,6 +1,7 @@
 // The buttons that play the tape, and the slider that rewinds it.
 import icons { Icon }
 import ./player
+import ./reel
 import ./roll { Roll }
 import ./take { Take }
 
@@ -12,7 +13,7 @@ pub view Deck() {
         class="ghost icon"
         aria-label="Step back"
         data-tip="Step back"
-        disabled={player.tape.is_at_start()}
+        disabled={reel.tape.is_at_start()}
         on.click={player.step_back()}
       >
         <Icon name={icons.step_back}/>
@@ -35,15 +36,15 @@ pub view Deck() {
 }
 
 view Rewinder() {
-  live counter = "Take {player.tape.current + 1}, beat {player.tape.number.with_commas()}"
+  live counter = "Take {reel.tape.current + 1}, beat {reel.tape.number.with_commas()}"
 
   <div class="rewinder">
     <div class="takes">
-      for index, recorded in player.tape.takes key index {
+      for index, recorded in reel.tape.takes key index {
         <Stretch
           floors={recorded.beats.size}
           looping={recorded.lap().size}
-          is_current={index == player.tape.current}
+          is_current={index == reel.tape.current}
         />
       }
     </div>
@@ -53,8 +54,8 @@ view Rewinder() {
       aria-valuetext={@counter}
       data-tip="Drag to rewind to any earlier floor"
       min="0"
-      max={player.tape.place_count() - 1}
-      value={player.tape.place()}
+      max={reel.tape.place_count() - 1}
+      value={reel.tape.place()}
       on.input={player.rewind_to(value)}
     />
   </div>

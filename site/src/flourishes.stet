@@ -4,15 +4,16 @@ import ./grid { Spot }
 import ./layout { onto, x_of, y_of }
 import ./pieces { Note }
 import ./player
+import ./reel
 
 // A ripple outlasts its beat, so a few earlier ones stay in the picture.
 const beats_rippling = 4
 
 pub view Ripples() {
-  live newest = player.tape.number
+  live newest = reel.tape.number
 
   for number in max(0, @newest - beats_rippling)..=@newest {
-    beat = player.tape.playing().at(number)
+    beat = reel.tape.playing().at(number)
     if beat.move.note() is some(color) {
       <g transform={onto(beat.room.position)}><circle class="ripple ink-{color.name}" r="26"/></g>
     }

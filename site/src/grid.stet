@@ -80,8 +80,9 @@ pub fn Heading.turned(self, turn: Turn) -> Heading {
 // The tile that's `distance` tiles away, or none if that's beyond the walls.
 pub fn toward(from: Spot, heading: Heading, distance: u8) -> Spot? {
   claim every spot: Spot {
-    (result == spot) == (column_of(spot) - column_of(from) == heading.across * distance
-      and row_of(spot) - row_of(from) == heading.down * distance)
+    (result == spot)
+      == (column_of(spot) - column_of(from) == heading.across * distance
+        and row_of(spot) - row_of(from) == heading.down * distance)
   }
 
   spot_at(column_of(from) + heading.across * distance, row_of(from) + heading.down * distance)

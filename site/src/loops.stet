@@ -4,19 +4,20 @@ import widgets/floating
 import widgets/menus
 import widgets/toasts
 import ./player
+import ./reel
 import ./take { Loop }
 
 pub view LoopPanel() {
-  live found = player.tape.loop_now()
+  live found = reel.tape.loop_now()
   live is_grooving = @found is not none and player.has_groove
 
   <section class="panel loops" class.grooving={@is_grooving} aria-label="Loops">
     <div class="verdict" role="status">
       if @found is some(found) {
-        <Settled found={found} notes={player.tape.playing().notes_in_lap()}/>
+        <Settled found={found} notes={reel.tape.playing().notes_in_lap()}/>
       } else {
         <h2><Icon name={icons.route}/>"Still wandering"</h2>
-        if player.tape.playing().settled is some(later) {
+        if reel.tape.playing().settled is some(later) {
           <p>"This take settles at beat {later.start.with_commas()}."</p>
         } else {
           <p>"The room hasn't repeated yet."</p>
@@ -40,8 +41,8 @@ pub view LoopPanel() {
 
 fn skip_ahead() {
   player.skip_ahead()
-  if player.tape.loop_now() is none {
-    toasts.show("There's no loop in the first {player.tape.number.with_commas()} beats.")
+  if reel.tape.loop_now() is none {
+    toasts.show("There's no loop in the first {reel.tape.number.with_commas()} beats.")
   }
 }
 
@@ -61,14 +62,14 @@ view Settled(found: Loop, notes: Int) {
 }
 
 view Grooves() {
-  live count = player.tape.takes.count(recorded => recorded.has_groove())
+  live count = reel.tape.takes.count(recorded => recorded.has_groove())
 
   if @count > 0 {
     <menus.Menu class="small" placement={floating.Placement { align: :end }}>
       view label() {
         <Icon name={icons.disc_3}/>{@count.with_noun("groove", "grooves")}
       }
-      for index, recorded in player.tape.takes key index {
+      for index, recorded in reel.tape.takes key index {
         if recorded.settled is some(found) and recorded.has_groove() {
           <menus.MenuItem on.click={player.play_from(index, found.start)}>
             "Take {index + 1}: {recorded.notes_in_lap().with_noun("note", "notes")} in {found.length().with_commas()} beats"

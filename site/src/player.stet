@@ -1,34 +1,31 @@
-// The tape that's on the page, and the clock that plays it.
+// What the listener can do with the page's tape, and the clock that plays it.
 import random
 import ./beat { forecast }
 import ./chance
 import ./habits { Habits }
 import ./music
-import ./presets
+import ./reel
 import ./room { Room }
 import ./score { Tempo }
-import ./tape { Tape }
 
 pub const beats_ahead = 24
 const longest_skip = 2000
 
-pub var tape = Tape(presets.kitchen.room, presets.kitchen.habits)
 pub var is_playing = false
 pub var beats_a_minute: Tempo = 240
 
-pub live now = @tape.now()
-pub live habits = @tape.playing().habits
+pub live now = reel.tape.now()
+pub live habits = reel.tape.playing().habits
 pub live upcoming = forecast(@now.room, @habits, beats_ahead)
-pub live has_groove = @tape.playing().has_groove()
+pub live has_groove = reel.tape.playing().has_groove()
 pub live beat_length = 1m / @beats_a_minute
 
 pub fn set_tempo(tempo: Tempo) { @beats_a_minute = tempo }
 pub fn toggle() { @is_playing = not @is_playing }
 
-pub fn begin_with(first: Room, chosen: Habits) { @tape = Tape(first, chosen) }
-pub fn load(next: Room, chosen: Habits) { @tape.splice(next, chosen) }
-pub fn set_habits(chosen: Habits) { @tape.splice(@now.room, chosen) }
-pub fn set_room(changed: Room) { @tape.splice(changed, @habits) }
+pub fn load(next: Room, chosen: Habits) { reel.change((edit tape) => tape.splice(next, chosen)) }
+pub fn set_habits(chosen: Habits) { load(@now.room, chosen) }
+pub fn set_room(changed: Room) { load(changed, @habits) }
 
 pub fn scatter() {
   var rng = fresh_dice()
@@ -50,28 +47,28 @@ pub fn step_forward() {
 
 pub fn step_back() {
   @is_playing = false
-  @tape.back()
+  reel.change((edit tape) => tape.back())
 }
 
 pub fn rewind_to(place: Int) {
   @is_playing = false
-  @tape.seek(place)
+  reel.change((edit tape) => tape.seek(place))
 }
 
 pub fn play_from(take_index: Size, number: Size) {
-  @tape.jump(take_index, number)
+  reel.change((edit tape) => tape.jump(take_index, number))
   @is_playing = true
 }
 
 pub fn skip_ahead() {
   had_groove = @has_groove
-  @tape.skip_to_loop(longest_skip)
+  reel.change((edit tape) => tape.skip_to_loop(longest_skip))
   if @has_groove and not had_groove { music.meow() }
 }
 
 fn play_beat() {
   had_groove = @has_groove
-  @tape.forward()
+  reel.change((edit tape) => tape.forward())
   music.play_beat(@now, @beat_length)
   if @has_groove and not had_groove { music.meow() }
 }

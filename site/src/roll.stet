@@ -2,6 +2,7 @@
 import ./beat { Beat }
 import ./habits { color_count }
 import ./player
+import ./reel
 import ./room { Color }
 
 const beats_behind = 40
@@ -15,7 +16,7 @@ const height = (color_count + 1) * lane_height
 fn lane_of(color: Color) -> Int { (color_count - 1 - Int(color)) * lane_height }
 
 pub view Roll() {
-  live number = player.tape.number
+  live number = reel.tape.number
 
   <svg
     id="roll"
@@ -30,9 +31,9 @@ pub view Roll() {
         d="M{-beats_behind * beat_width} {lane_of(color) + lane_height / 2} h{width}"
       />
     }
-    <g key={player.tape.current} class="paper" style.translate="{-@number * beat_width}px">
+    <g key={reel.tape.current} class="paper" style.translate="{-@number * beat_width}px">
       for heard in max(0, @number - beats_behind)..=@number {
-        <g class="heard"><Column number={heard} beat={player.tape.playing().at(heard)}/></g>
+        <g class="heard"><Column number={heard} beat={reel.tape.playing().at(heard)}/></g>
       }
       for index, beat in player.upcoming key @number + index {
         <g class="coming"><Column number={@number + 1 + index} beat={beat}/></g>

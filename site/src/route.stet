@@ -2,6 +2,7 @@
 import ./beat { Beat }
 import ./layout { x_of, y_of }
 import ./player
+import ./reel
 
 const beats_shown = 8
 
@@ -10,12 +11,12 @@ fn points(beats: [Beat]) -> Text {
 }
 
 pub view Route() {
-  if player.tape.loop_now() is none {
+  if reel.tape.loop_now() is none {
     <polyline
       class="ahead"
       points="{points([player.now])} {points(player.upcoming[..beats_shown])}"
     />
   } else {
-    <polygon class="lap" points={points(player.tape.playing().lap())}/>
+    <polygon class="lap" points={points(reel.tape.playing().lap())}/>
   }
 }

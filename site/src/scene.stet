@@ -5,6 +5,7 @@ import ./hand
 import ./layout { floor_height, floor_width, onto, picture_height, spot_near, tile, wall_height }
 import ./pieces { Piece }
 import ./player
+import ./reel
 import ./rider { Rider, Vacuum }
 import ./room { Room }
 import ./route { Route }
@@ -80,7 +81,7 @@ pub view Scene() {
     <Tiles/>
     <Route/>
     <Ripples/>
-    <Gulp key={player.tape.number} beat={player.now}/>
+    <Gulp key={reel.tape.number} beat={player.now}/>
     for spot, held in @room.floor key spot {
       if held != :bare {
         <g class="piece" transform={onto(spot)}>
@@ -88,7 +89,7 @@ pub view Scene() {
         </g>
       }
     }
-    <Rider beat={player.now} number={player.tape.number} is_awake={@is_awake}/>
+    <Rider beat={player.now} number={reel.tape.number} is_awake={@is_awake}/>
     if hand.unfinished is some(unfinished) { <Preview unfinished={unfinished}/> }
     <g class="cursor" transform={onto(hand.cursor)}><Square/></g>
   </svg>

@@ -7,9 +7,10 @@ import widgets/toasts
 import ./link { Setup }
 import ./music
 import ./player
+import ./reel
 
 live setup = Setup {
-  room: player.tape.playing().beats[0].room,
+  room: reel.tape.playing().beats[0].room,
   habits: player.habits,
   tuning: music.tuning,
   tempo: player.beats_a_minute,
@@ -24,12 +25,8 @@ task open_link {
     return
   }
 
-  if router.arrival == :loaded {
-    player.begin_with(opened.room, opened.habits)
-  } else {
-    player.load(opened.room, opened.habits)
-  }
-
+  // If the page has just opened on this link, its tape starts there already and gains no take.
+  player.load(opened.room, opened.habits)
   player.set_tempo(opened.tempo)
   music.tune(opened.tuning)
 }

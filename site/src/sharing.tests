@@ -54,6 +54,17 @@ test "the address follows the take without disturbing it, so a reload keeps the 
   expect is_at_second_take(tab)
 }
 
+test "going Back to the link that the page opened on keeps all that was played since" {
+  friend = open_tab(shared_address(), browser: "friend")
+  step(friend, 3)
+  friend.visit("/#eyJmbG9v")
+  expect counter(friend) == "Take 1, beat 3"
+  friend.back()
+  expect counter(friend) == "Take 2, beat 0"
+  friend.click("Step back")
+  expect counter(friend) == "Take 1, beat 3"
+}
+
 test "a damaged link says so, and leaves a room to play" {
   tab = open_tab("/#eyJmbG9v")
   expect tab.is_visible("That link is damaged, so its room couldn't be opened.")

@@ -21,7 +21,7 @@ pub fn Tape.playing(self) -> read Take { @takes[@current] }
 pub fn Tape.now(self) -> read Beat { @playing().at(@number) }
 
 // Every beat that was recorded in `before` is still in its place.
-spec fn Tape.keeps(self, before: Tape) -> Bool {
+pub spec fn Tape.keeps(self, before: Tape) -> Bool {
   @takes.size >= before.takes.size and every index, earlier in before.takes {
     @takes[index].habits == earlier.habits
       and @takes[index].beats.size >= earlier.beats.size

@@ -1,0 +1,26 @@
+// The page's one tape. Only this file can assign to it, and only `change` does, so the claim
+// below covers every handler and task, including any that's added later.
+import router
+import ./link
+import ./presets
+import ./tape { Tape }
+
+pub var tape = first_tape()
+
+// The page opens on the room in its address, if there is one.
+fn first_tape() -> Tape {
+  if link.read(router.fragment()) is some(opened) {
+    Tape(opened.room, opened.habits)
+  } else {
+    Tape(presets.kitchen.room, presets.kitchen.habits)
+  }
+}
+
+pub fn change(step: fn(edit Tape)) { without_loss(edit @tape, step) }
+
+// This is proved for each step that the page passes to `change`.
+fn without_loss(edit tape: Tape, step: fn(edit Tape)) {
+  claim tape.keeps(old tape)
+
+  step(edit tape)
+}
