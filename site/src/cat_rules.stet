@@ -1,11 +1,15 @@
 // The cat's rules, as a sentence with choices in it.
 import ./habits { Cat, Cue, Habits, Pick, Side, longest_reach }
 import ./player
+import ./reel
 import ./room { bin_capacity }
 
 fn set_cat(cat: Cat) { player.set_habits(Habits { ..player.habits, cat }) }
 
 pub view CatRules() {
+  // No control here can change the room.
+  claim never uses reel.change except [player.set_habits]
+
   live cat = player.habits.cat
 
   <section class="panel" aria-label="The cat's rules">

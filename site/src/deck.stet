@@ -6,6 +6,9 @@ import ./roll { Roll }
 import ./take { Take }
 
 pub view Deck() {
+  // Playing and rewinding never begin a take, which is the only way to get a new collection.
+  claim never uses Take.new except [reel.first_tape]
+
   <section class="panel deck" aria-label="Tape">
     <Roll/>
     <div class="transport">

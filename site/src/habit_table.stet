@@ -6,6 +6,7 @@ import ./habits { Bounce, Habit, Habits }
 import ./music
 import ./pieces { Swatch }
 import ./player
+import ./reel
 import ./room { Color }
 
 data Row { color: Color }
@@ -28,25 +29,36 @@ pub view HabitTable() {
   ]
   live table =
     data_table.table(Color.all.map(color => Row { color }), row => row.color.name, @columns)
-  live bounce: Turn = player.habits.bounce
 
   <section class="panel" aria-label="The vacuum's habits">
     <h2>"The vacuum's habits"</h2>
     <data_table.Table class="habits" table={@table} label="Habits for each color" cards={false}>
       view cell(row, field) { <Cell color={row.color} field={field}/> }
     </data_table.Table>
-    <label class="sentence">
-      "At a wall or a plant it will "
-      <select value={@bounce} on.change={set_bounce(value)}>
-        for turn in Turn.all {
-          if Bounce.of(turn) is not none { <option value={turn.name}>{turn.label}</option> }
-        }
-      </select>
-    </label>
+    <BounceChoice/>
   </section>
 }
 
+view BounceChoice() {
+  // No control here can change the room.
+  claim never uses reel.change except [player.set_habits]
+
+  live bounce: Turn = player.habits.bounce
+
+  <label class="sentence">
+    "At a wall or a plant it will "
+    <select value={@bounce} on.change={set_bounce(value)}>
+      for turn in Turn.all {
+        if Bounce.of(turn) is not none { <option value={turn.name}>{turn.label}</option> }
+      }
+    </select>
+  </label>
+}
+
 view Cell(color: Color, field: Str) {
+  // No control here can change the room.
+  claim never uses reel.change except [player.set_habits]
+
   live habit = player.habits.at(color)
 
   match field {

@@ -23,3 +23,18 @@ test "new habits are followed, and rewinding brings the old ones back" {
   expect tab.value("Turn at blue") == "straight" and tab.is_checked("Swallow blue")
   expect tab.value("At a wall or a plant it will") == "hard_right"
 }
+
+test "a habit or a rule that's changed after a rewind leaves the room that's showing" {
+  tab = open_tab("/")
+  step(tab, 6)
+  tab.type("Rewind", "2")
+  (control, choice) = each(
+    ("Turn at red", "turn around"),
+    ("At a wall or a plant it will", "veer left"),
+    ("Notes that wake the cat", "1 note"),
+  )
+  tab.type(control, choice)
+  expect counter(tab) == "Take 2, beat 0" and vacuum(tab) == "column 4, row 5, heading east."
+  expect drawn_row(tab, 4) == "v....ooo.ry."
+    and tab.texts(css(".bin .sr-only")) == ["Blue", "Yellow"]
+}

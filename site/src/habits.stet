@@ -62,6 +62,11 @@ Habits is Json
 pub fn Habits.at(self, color: Color) -> Habit { @notes[Int(color)] }
 
 pub fn Habits.with_habit(take self, color: Color, habit: Habit) -> Habits {
+  claim result.bounce == old @bounce and result.cat == old @cat
+  claim every other: Color {
+    result.at(other) == if other == color { habit } else { (old self).at(other) }
+  }
+
   @notes[Int(color)] = habit
   self
 }

@@ -7,6 +7,7 @@ import ./music
 import ./reel
 import ./room { Room }
 import ./score { Tempo }
+import ./take { Take }
 
 pub const beats_ahead = 24
 const longest_skip = 2000
@@ -24,8 +25,23 @@ pub fn set_tempo(tempo: Tempo) { @beats_a_minute = tempo }
 pub fn toggle() { @is_playing = not @is_playing }
 
 pub fn load(next: Room, chosen: Habits) { reel.change((edit tape) => tape.splice(next, chosen)) }
-pub fn set_habits(chosen: Habits) { load(@now.room, chosen) }
-pub fn set_room(changed: Room) { load(changed, @habits) }
+
+pub fn set_habits(chosen: Habits) {
+  reel.change((edit tape) => {
+    // Changing a habit leaves the floor, the bin and the vacuum as they were.
+    claim tape.now().room == old tape.now().room and tape.playing().habits == chosen
+
+    tape.splice(tape.now().room, chosen)
+  })
+}
+
+pub fn set_room(changed: Room) {
+  reel.change((edit tape) => {
+    claim tape.now().room == changed and tape.playing().habits == old tape.playing().habits
+
+    tape.splice(changed, tape.playing().habits)
+  })
+}
 
 pub fn scatter() {
   var rng = fresh_dice()
@@ -56,17 +72,23 @@ pub fn rewind_to(place: Int) {
 }
 
 pub fn play_from(take_index: Size, number: Size) {
+  claim never uses Take.new except [reel.first_tape]
+
   reel.change((edit tape) => tape.jump(take_index, number))
   @is_playing = true
 }
 
 pub fn skip_ahead() {
+  claim never uses Take.new except [reel.first_tape]
+
   had_groove = @has_groove
   reel.change((edit tape) => tape.skip_to_loop(longest_skip))
   if @has_groove and not had_groove { music.meow() }
 }
 
 fn play_beat() {
+  claim never uses Take.new except [reel.first_tape]
+
   had_groove = @has_groove
   reel.change((edit tape) => tape.forward())
   music.play_beat(@now, @beat_length)

@@ -75,6 +75,13 @@ pub fn Tape.splice(edit self, room: Room, habits: Habits) {
   claim @keeps(old self)
   claim @now().room == room and @playing().habits == habits
 
+  // A new take has no past, so no loop is counted across a change.
+  claim if room == old @now().room and habits == old @playing().habits {
+    identical(self, old self)
+  } else {
+    @current == old @takes.size and @playing().beats == [Beat { room }] and @loop_now() is none
+  }
+
   if room == @now().room and habits == @playing().habits { return }
   @takes.push(Take(room, habits))
   @current = @takes.size - 1
