@@ -13,6 +13,13 @@ const audition_beats = 400
 
 // Takes away every note, in the bin too, and scatters a new collection among the plants.
 pub fn scattered(before: Room, edit rng: Rng) -> Room {
+  claim result.bin.is_empty()
+    and result.position == before.position
+    and result.heading == before.heading
+  claim every spot in 0..tile_count {
+    (result.floor[spot] == :plant) == (before.floor[spot] == :plant)
+  }
+
   var room = before.without_notes()
   var free = List<Int>()
   for spot, tile in room.floor {
@@ -27,6 +34,8 @@ pub fn scattered(before: Room, edit rng: Rng) -> Room {
 }
 
 pub fn surprise(edit rng: Rng) -> (Room, Habits) {
+  claim not result.0.is_in_plant()
+
   var setups = List<(Room, Habits)>()
   for _ in 0..auditions {
     setups.push((random_room(edit rng), random_habits(edit rng)))

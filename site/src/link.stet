@@ -30,6 +30,8 @@ pub fn write(setup: Setup) -> Text {
 
 // Returns none for a link that's damaged, or that holds a room which the page could never make.
 pub fn read(code: Str) -> Setup? {
+  claim if result is some(setup) { not setup.room.is_in_plant() }
+
   text = try (try codec.from_base64(code)).utf8()
   Packed { floor, bin, position, heading, habits, tuning, tempo } =
     try json.try_decode<Packed>(text)

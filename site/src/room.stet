@@ -46,6 +46,11 @@ pub spec fn have_same_notes(a: Room, b: Room) -> Bool {
 }
 
 pub fn Room.without_notes(self) -> Room {
+  claim result.bin.is_empty() and result.position == @position and result.heading == @heading
+  claim every spot in 0..tile_count {
+    result.floor[spot] == if @floor[spot] == :plant { Tile.plant } else { :bare }
+  }
+
   var room = Room { ..self, bin: [] }
   for edit tile in room.floor {
     if tile is :note(_) { tile = :bare }

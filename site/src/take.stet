@@ -21,6 +21,8 @@ pub type Take {
   claim every at in 1..@beats.size { @beats[at] == next_beat(@beats[at - 1].room, @habits) }
   // The floor and the bin always add up to the same collection.
   claim every at in 0..@beats.size { have_same_notes(@beats[at].room, @beats[0].room) }
+  // A vacuum that starts outside the plants stays outside them.
+  claim @beats[0].room.is_in_plant() or every beat in @beats { not beat.room.is_in_plant() }
   // There's a loop only if the floor, the bin, the position and the heading have all repeated.
   claim if @settled is some(found) {
     found.end == @beats.size - 1
@@ -109,6 +111,10 @@ pub fn Take.at(self, number: Size) -> read Beat {
 pub proof fn playback_follows_the_habits(recorded: Take, number: Size) {
   require number > 0 and recorded.reaches(number)
   claim recorded.at(number) == next_beat(recorded.at(number - 1).room, recorded.habits)
+
+  // Where a lap wraps round, these are the loop's end and its start.
+  spec index = recorded.index_of(number)
+  prove index > 0 and recorded.at(number - 1).room == recorded.beats[index - 1].room
 }
 
 // The beats of one lap of the loop, or none of them if the take hasn't settled.
