@@ -161,6 +161,11 @@ spec fn is_picked(pick: Pick, bin: [Color], slot: Int) -> Bool {
 
 // The beats that will follow if nobody steps in.
 pub fn forecast(room: Room, habits: Habits, count: Size) -> List<Beat> {
+  claim result.size == count
+  claim every at in 0..count {
+    result[at] == next_beat(if at == 0 { room } else { result[at - 1].room }, habits)
+  }
+
   var beats = List<Beat>(), beat = Beat { room }
   for _ in 0..count {
     beat = next_beat(beat.room, habits)

@@ -52,6 +52,16 @@ pub fn Tuning.note(self, color: Color) -> Sound {
 
 // A swallowed note gets a bass note under it, and a tossed one rings as it lands, off the beat.
 pub fn sounds_of(beat: Beat, tuning: Tuning) -> List<Sound> {
+  // The melody is the note that the vacuum rolled onto, in the chosen scale and instrument.
+  spec melody = result.filter(sound => sound.voice is :melody(_))
+  claim if beat.move.note() is some(color) {
+    melody.size == 1
+      and melody[0].voice == :melody(tuning.instrument)
+      and melody[0].pitch == red_pitch + tuning.scale.steps[Int(color)]
+  } else {
+    melody.is_empty()
+  }
+
   pan = pan_at(beat.room.position)
   var sounds: List<Sound> = match beat.move {
     :stood => []

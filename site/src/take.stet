@@ -7,7 +7,11 @@ import ./room { Room, have_same_notes }
 // The room after beat `start` came back after beat `end`.
 pub data Loop { start: Size, end: Size } where start < end
 
-pub fn Loop.length(self) -> Size { @end - @start }
+pub fn Loop.length(self) -> Size {
+  claim @start + result == @end
+
+  @end - @start
+}
 
 // `beats[0]` is the room as it was set up. Recording ends at the first repeat, since there's
 // nothing new after it.
@@ -119,6 +123,13 @@ pub proof fn playback_follows_the_habits(recorded: Take, number: Size) {
 
 // The beats of one lap of the loop, or none of them if the take hasn't settled.
 pub fn Take.lap(self) -> [Beat] {
+  claim if @settled is some(found) {
+    result.size == found.end - found.start
+      and every at, beat in result { beat == @beats[found.start + 1 + at] }
+  } else {
+    result.is_empty()
+  }
+
   found = @settled else return @beats[..0]
   @beats[found.start + 1..]
 }
