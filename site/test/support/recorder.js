@@ -1,0 +1,29 @@
+// Gives the page an AudioContext that renders into a buffer, by a clock that the test sets. So what
+// it records doesn't depend on how busy the machine is.
+const recorder = { seconds: 3, now: 0, context: null }
+
+window.AudioContext = class extends OfflineAudioContext {
+  constructor() {
+    super(2, 44_100 * recorder.seconds, 44_100)
+    recorder.context = this
+  }
+
+  get currentTime() { return recorder.now }
+  get state() { return "running" }
+}
+
+async function stepAt(...times) {
+  for (recorder.now of times) await click("Step forward")
+}
+
+// These beats fall after the recording's end.
+const stepUnheard = count => stepAt(...Array(count).fill(100))
+
+// Each channel's floats, in base64.
+async function render() {
+  const buffer = await recorder.context.startRendering()
+  return [0, 1].map(channel => {
+    const bytes = new Uint8Array(buffer.getChannelData(channel).buffer)
+    return btoa(Array.from(bytes, byte => String.fromCharCode(byte)).join(""))
+  })
+}
