@@ -80,6 +80,20 @@ test "the keyboard places a note" {
   expect tab.texts(css("#cursor-says")) == ["Column 2, row 2: red note"]
 }
 
+test "each arrow moves the cursor its own way, and stops at a wall" {
+  tab = open_tab("/")
+  for (key, expected) in [
+    ("down", "Column 1, row 2: bare"),
+    ("right", "Column 2, row 2: bare"),
+    ("up", "Column 2, row 1: bare"),
+    ("left", "Column 1, row 1: blue note"),
+    ("up", "Column 1, row 1: blue note"),
+  ] {
+    tab.press_in(css("#room"), key)
+    expect tab.texts(css("#cursor-says")) == [expected]
+  }
+}
+
 test "the vacuum can be set down and aimed" {
   tab = open_tab("/")
   tab.click("Move and aim the vacuum")

@@ -19,3 +19,12 @@ with open_site(os.environ["SITE"]) as tab:
         await click("Play")
         await until("sound after an interruption", () => level() > 0.05)
     """)
+
+    # A browser that has no Web Audio still plays, in silence.
+    tab.load("controls.js")
+    tab.run("""
+        delete window.AudioContext
+        await click("Play")
+        const slider = await control("Rewind")
+        await until("beats without Web Audio", () => slider.valueAsNumber >= 3)
+    """)

@@ -122,6 +122,16 @@ class Sound(unittest.TestCase):
                 """)
                 self.assertTrue(0.3 < heard.peak() < 1, heard.peak())
 
+    def test_a_held_key_does_not_clip(self):
+        # Forty A's a second are all in phase, so without the limiter they'd peak at over 2.
+        heard = Recording(f"""
+            await setSound("Volume", 100)
+            for (recorder.now of {[press / 40 for press in range(40)]}) {{
+                await click("Place orange notes")
+            }}
+        """)
+        self.assertTrue(0.5 < heard.peak() < 1, heard.peak())
+
 
 with open_site(os.environ["SITE"]) as tab:
     unittest.main()

@@ -60,7 +60,7 @@ class Tab:
             userGesture=True,
         )
         if "exceptionDetails" in outcome:
-            raise RuntimeError(outcome["result"].get("description"))
+            raise RuntimeError(outcome["exceptionDetails"]["exception"]["description"])
         return outcome["result"].get("value")
 
 
