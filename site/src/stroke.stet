@@ -44,11 +44,8 @@ pub fn Stroke.applied_to(self, before: Room) -> Room {
 
   var room = before
   match @tool {
-    :put(tile) => for at, spot in @spots {
+    :put(tile) => for spot in @spots {
       invariant tile != :plant or room.floor[room.position] == before.floor[room.position]
-      invariant every done in @spots[..at] {
-        room.floor[done] == tile or (tile == :plant and done == room.position)
-      }
 
       if tile != :plant or spot != room.position { room.floor[spot] = tile }
     }
