@@ -4,10 +4,11 @@ A robot vacuum plays the notes that it rolls over, and swallows them. The cat on
 
 It's written in Stet, whose pages are experimental, and it has only been tried in Chromium.
 
-    stet run --watch    # serves the page, and prints its address
-    stet test           # runs the tests, some of which need Chromium
-    stet prove          # proves the claims
-    stet release        # writes the site to site/dist
+    stet run --watch     # serves the page, and prints its address
+    stet test            # runs the tests, some of which need Chromium
+    stet test --scripts  # measures the sound too, which needs Python 3
+    stet prove           # proves the claims
+    stet release         # writes the site to site/dist
 
 ## How to use it
 
@@ -18,31 +19,55 @@ It's written in Stet, whose pages are experimental, and it has only been tried i
 - Drag the slider to rewind. Each change that you make begins a new *take* at the end of the tape, so nothing is recorded over. Play carries on with whichever take you're in.
 - **Share** copies a link to the start of the current take. A reload keeps that too, but not the rest of the tape.
 
+A take that hasn't settled uses about 1 KB of memory a beat, or 16 MB an hour at the usual speed. One that has settled uses no more.
+
 ## The rules that it keeps
 
-On each beat the vacuum rolls one tile, or bumps into a wall or a plant and turns. If it meets a note it plays it, turns, and may swallow it, unless its bin already holds eight. Then the cat may paw out one note, if the tile that she aims at is bare. Neither has a memory or any dice.
+On each beat the vacuum rolls one tile, or bumps into a wall or a plant and turns. Only the tile ahead counts, so on a slant it slips between two plants. If it meets a note it plays it, turns, and may swallow it, unless its bin already holds eight. Then the cat may paw out one note, if the tile that she aims at is bare. She goes by the bin and the heading as the vacuum has just left them. Neither has a memory or any dice.
 
-These are **proved**, for every room and all habits:
+The brief says that the collection is always the same, and also that you scatter the notes. Here only you can add or remove a note, and that begins a new take with its own collection. A loop is never counted across such a change.
 
-| Rule | Where, in site/src |
-|-|-|
-| All through a take, the floor and the bin together hold the same number of notes of each color. | room.stet, beat.stet, take.stet |
-| No tile holds two notes, since a `Tile` has no way to. The cat never covers a note or a plant either. | room.stet, beat.stet |
-| A take has a loop only if the floor, the bin (in order), the position and the heading have all repeated. The first such repeat that it records is never missed. | take.stet |
-| However often a loop goes round, it plays back just what the vacuum and the cat would have done. | take.stet, tape.stet |
-| Playing, skipping, rewinding and beginning a take never lose or alter a recorded floor. | tape.stet |
-| A stroke of your hand leaves the bin, and every tile that it didn't touch, as they were. | stroke.stet |
+A loop is announced once its repeat is on the tape. From then on it shows whenever the playhead is at or past its start, even on the first lap, as after a skip or a rewind.
 
-The brief says that the collection is always the same, and also that you scatter the notes. Here only your hand can add or remove a note, and that begins a new take with its own collection. A loop is never counted across such a change.
+### Proved
 
-These are only **tested**: that the vacuum and the cat move as their habits say, which sounds each beat makes, that the page draws and announces what's on the tape, the gestures and keys, links, and the presets' descriptions. A test shows that Web Audio accepts the sounds, but none says how they sound.
+These hold for every room and all habits. The files are in site/src.
 
-A take that hasn't settled uses about 1 KB of memory a beat, or 16 MB an hour at the usual speed. One that has settled uses no more.
+| Rule | Where | Where the proof stops, and tests take over |
+|-|-|-|
+| All through a take, the floor and the bin together hold the same number of notes of each color. | room, beat, take | The tally that the page shows. |
+| No tile holds two notes, since a `Tile` has no way to. The cat never covers a note or a plant either. | room, beat | |
+| The vacuum rolls, bumps, plays, turns and swallows just as its habits say, whichever way it faces. | grid, beat | That north is up, and the words on the controls. |
+| The cat paws a note just when her rules say, picks the one that they say, and lands it where they say. Nothing else in a beat moves a note. | beat | That the colors rise in pitch, for her "lowest" and "highest". |
+| The vacuum never rolls into a plant. No stroke, scatter, clearing, surprise or link puts it in one. | beat, take, stroke, chance, room, link | The presets, and that the page gets its rooms in no other way. |
+| A take has a loop only if the floor, the bin (in order), the position and the heading have all repeated. The first such repeat that it records is never missed. | take | |
+| That loop is the one to announce, just when the playhead has reached its start. The room that's showing then comes back a lap later. | tape | The panel's words, and telling a groove from a rut. |
+| However often a loop goes round, it plays back just what the vacuum and the cat would have done. The forecast is what they'll do next. | take, tape, beat | Drawing the path and the piano roll. |
+| Stepping back goes back one beat, or to the end of the take before. Skipping stops at the loop's start, or after all its new beats if it found none. | tape | Which buttons and keys do this, and the limit of 2,000. |
+| Every recorded floor has its own place in the slider's range, and seeking that place shows that floor. | tape | That the slider is given this range, and passes its value on. |
+| No handler or task loses or alters a recorded floor. | reel, tape | It covers whatever is passed to `reel.change`, which is the only way for another file to change the tape. New code in reel.stet could go round it. A reload starts a new tape. |
+| Changing a habit leaves the room as it was, and changing the room by hand leaves the habits. | player | That each control sets the habit that it names. |
+| A stroke leaves the bin, and every tile that it didn't touch, as they were. A note, a plant or the eraser goes on each tile that it did touch, except for a plant on the vacuum. The vacuum's tool changes no tile. | stroke | Which tiles a drag touches, and which way it aims the vacuum. |
+| A beat's melody is the note that the vacuum played, in the chosen scale and instrument. | score | The other sounds, and all of the synthesis. |
+
+`stet prove` lists nothing as assumed. A proof is about calls that return, though, and only seeking is also proved never to panic or hang.
+
+The compiler checks two more things: the habit controls change the tape only by `player.set_habits`, and playing, skipping and rewinding never begin a take.
+
+### Checked as it runs
+
+A link is refused if it's damaged, or has a number that's out of range. A seek or a jump to a place that isn't on the tape would panic, which ends that one event and leaves the tape as it was.
+
+### Only tested
+
+Besides the last column above, these are only tested: that the page draws what's on the tape, the tempo, the gestures and keys, that a link gives back its take, and the presets' descriptions. After every event, the page tests also check that the vacuum isn't in a plant.
+
+A page test can't hear, so two scripts in site/test open the built page in Chromium. live_sound.py plays it in real time, and checks that a signal reaches the browser's output, stops at Pause, and comes back after an interruption. recorded_sound.py records that output, and measures each voice, the pitches, the timing, left and right, the volume and clipping. No test says whether it sounds good.
 
 ## The code
 
 - **The rules** have no vars or views: grid, room, habits, beat, take, tape and stroke, best read in that order. So do score and timbres for the sound, and sketch, link, chance and presets for setting up a room.
-- **The state** is in player, hand and music. speaker has the Web Audio, behind a port that tests replace with ear.tests.
+- **The state** is in reel, which holds the tape, and in player, hand and music. speaker has the Web Audio, behind a port that tests replace with ear.tests.
 - **The views** are the rest, starting from app.stet. Most have a style sheet of the same name.
 
 It uses Stet's look, icons, data_table, dialog, menus, toasts, tooltips and shortcuts. It leaves out extra/undo, which forgets old steps where the tape has to keep them all, and tabs, so that the bin and the habits stay in view together. list_keys is for a single row or column, and the floor is a grid.

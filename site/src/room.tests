@@ -20,3 +20,10 @@ test "a note can only be dropped on a bare tile" {
   expect not room.drop(0, 7) and not room.drop(0, 8)
   expect room.floor[7] == :note(:green) and room.bin == [:red, :blue]
 }
+
+// The claims about plants all rest on this helper.
+test "the vacuum is in a plant only if that's on its own tile" {
+  var room = Room { position: 5, heading: :east }
+  room.floor[6] = :plant
+  expect not room.is_in_plant() and Room { ..room, position: 6 }.is_in_plant()
+}
