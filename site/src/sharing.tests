@@ -70,3 +70,19 @@ test "a damaged link says so, and leaves a room to play" {
   expect tab.is_visible("That link is damaged, so its room couldn't be opened.")
   expect vacuum(tab) == "column 2, row 5, heading east."
 }
+
+test "a reload keeps the work after a damaged link was pasted" {
+  tab = composed()
+  wait(1s)
+  tab.visit("/#eyJmbG9v")
+  wait(1s)
+  tab.reload()
+  expect is_at_second_take(tab)
+}
+
+test "a reload keeps a change that was only just made" {
+  tab = open_tab("/")
+  tab.click("Clear all notes")
+  tab.reload()
+  expect sum(tab) == "0 in here + 0 on the floor = 0 notes"
+}
