@@ -1,9 +1,19 @@
 import test_tabs { BrowserTab, open_tab, wait }
 import ./ear { Ear }
+import ./habits { Habits }
 import ./reading { counter, step, sum, vacuum }
+import ./room { Room }
+import ./score { Tuning }
 import ./speaker { Speaker }
 
 with test_tabs, Speaker = Ear {}
+
+const empty_room = "/#" + link.write(Setup {
+  room: Room { position: 0, heading: :east },
+  habits: Habits {},
+  tuning: Tuning {},
+  tempo: 60,
+})
 
 // The second take begins after two beats, with two notes in the bin.
 fn composed() -> BrowserTab {
@@ -85,4 +95,44 @@ test "a reload keeps a change that was only just made" {
   tab.click("Clear all notes")
   tab.reload()
   expect sum(tab) == "0 in here + 0 on the floor = 0 notes"
+}
+
+// Each of these changes the setup, the address or both.
+type Doing = scatter | play_on | rewind | retune | paste_link | paste_damaged | unlink | go_back
+type Doings = List<Doing> where it.size <= 6
+
+fn shared_link(tab: BrowserTab) -> Text {
+  tab.click("Share")
+  tab.copied() else panic("Share copies a link")
+}
+
+test "whatever was done, a reload opens the take that was showing" (doings: Doings) {
+  set_time_limit(120s)
+  tab = open_tab("/")
+  var links_behind = 0
+  for doing in doings {
+    wait(1s)
+    if doing == :paste_link and tab.address() != empty_room { links_behind += 1 }
+    match doing {
+      :scatter => tab.click("Scatter new notes")
+      :play_on => step(tab, 1)
+      :rewind => tab.type("Rewind", "0")
+      :retune => {
+        tab.click("Sound")
+        tab.type("Scale", "Teahouse")
+        tab.press("escape")
+      }
+      :paste_link => tab.visit(empty_room)
+      :paste_damaged => tab.visit("/#eyJmbG9v")
+      :unlink => tab.visit("/#")
+      :go_back => if links_behind > 0 {
+        tab.back()
+        links_behind -= 1
+      }
+    }
+  }
+
+  showing = shared_link(tab)
+  tab.reload()
+  expect shared_link(tab) == showing
 }
