@@ -16,10 +16,15 @@ live setup = Setup {
   tempo: player.beats_a_minute,
 }
 
+// What a reload would open, or none if the person has just gone to another address.
+var in_address: Setup? = @setup
+
 task open_link {
   restart on router.fragment()
 
-  if router.fragment().is_empty() or router.arrival == :replaced { return }
+  if router.arrival == :replaced { return }
+  if router.arrival != :loaded { @in_address = none }
+  if router.fragment().is_empty() { return }
   opened = link.read(router.fragment()) else {
     toasts.show("That link is damaged, so its room couldn't be opened.", kind: :error)
     return
@@ -32,14 +37,13 @@ task open_link {
 }
 
 task update_address {
-  var written = @setup
   loop {
-    await until @setup != written
+    await until @in_address != @setup
+    @in_address = @setup
+    router.replace("#{link.write(@setup)}")
 
     // Browsers limit how often an address may change, and a slider changes the setup very often.
     await sleep(400ms)
-    written = @setup
-    router.replace("#{link.write(written)}")
   }
 }
 
