@@ -136,3 +136,13 @@ test "whatever was done, a reload opens the take that was showing" (doings: Doin
   tab.reload()
   expect shared_link(tab) == showing
 }
+
+test "a reload asks first when it would lose a room that was made by hand" {
+  tab = open_tab("/")
+  tab.click("Scatter new notes")
+  tab.click("Rooms")
+  tab.click("Carousel")
+  wait(1s)
+  tab.reload()
+  expect tab.browser_messages() == ["Leave site?"]
+}
