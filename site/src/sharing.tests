@@ -1,6 +1,7 @@
 import test_tabs { BrowserTab, open_tab, wait }
 import ./ear { Ear }
 import ./habits { Habits }
+import ./presets
 import ./reading { counter, step, sum, vacuum }
 import ./room { Room }
 import ./score { Tuning }
@@ -97,24 +98,52 @@ test "a reload keeps a change that was only just made" {
   expect sum(tab) == "0 in here + 0 on the floor = 0 notes"
 }
 
-// Each of these changes the setup, the address or both.
-type Doing = scatter | play_on | rewind | retune | paste_link | paste_damaged | unlink | go_back
-type Doings = List<Doing> where it.size <= 6
-
-fn shared_link(tab: BrowserTab) -> Text {
-  tab.click("Share")
-  tab.copied() else panic("Share copies a link")
+test "a reload asks first when it would lose a room that was made by hand" {
+  tab = open_tab("/")
+  tab.click("Scatter new notes")
+  tab.click("Rooms")
+  tab.click("Carousel")
+  wait(1s)
+  tab.reload()
+  expect tab.browser_messages() == ["Leave site?"]
 }
 
-test "whatever was done, a reload opens the take that was showing" (doings: Doings) {
+// Each of these changes the setup, the address or both.
+type Doing =
+  | scatter
+  | flip_habit
+  | enter_preset
+  | play_on
+  | rewind
+  | retune
+  | paste_link
+  | paste_damaged
+  | unlink
+  | go_back
+
+type Doings = List<Doing> where it.size <= 6
+
+fn showing(tab: BrowserTab) -> Setup {
+  tab.click("Share")
+  link.read((tab.copied() else "").cut('#').1 else "") else panic("Share copies a link")
+}
+
+test "a reload opens the take that was showing, and asks just when it would lose another" (
+  doings: Doings,
+) {
   set_time_limit(120s)
   tab = open_tab("/")
-  var links_behind = 0
+  var links_behind = 0, made = List<Setup>()
   for doing in doings {
     wait(1s)
     if doing == :paste_link and tab.address() != empty_room { links_behind += 1 }
     match doing {
       :scatter => tab.click("Scatter new notes")
+      :flip_habit => tab.click("Swallow red")
+      :enter_preset => {
+        tab.click("Rooms")
+        tab.click("Carousel")
+      }
       :play_on => step(tab, 1)
       :rewind => tab.type("Rewind", "0")
       :retune => {
@@ -130,19 +159,15 @@ test "whatever was done, a reload opens the take that was showing" (doings: Doin
         links_behind -= 1
       }
     }
+
+    made.push(showing(tab))
   }
 
-  showing = shared_link(tab)
+  before = showing(tab)
   tab.reload()
-  expect shared_link(tab) == showing
-}
+  expect showing(tab) == before
 
-test "a reload asks first when it would lose a room that was made by hand" {
-  tab = open_tab("/")
-  tab.click("Scatter new notes")
-  tab.click("Rooms")
-  tab.click("Carousel")
-  wait(1s)
-  tab.reload()
-  expect tab.browser_messages() == ["Leave site?"]
+  kept = presets.all.map(preset => (preset.room, preset.habits)) + [(before.room, before.habits)]
+  is_loss = made.any(earlier => not kept.has((earlier.room, earlier.habits)))
+  expect tab.browser_messages().size == if is_loss { 1 } else { 0 }
 }
