@@ -17,7 +17,7 @@ It's written in Stet, whose pages are experimental, and it has only been tried i
 - Change **the vacuum's habits** or **the cat's rules** at any time. The dotted path and the faint end of the piano roll show what will happen next.
 - A loop is announced, and traced in gold. It's a *groove* if it plays a note, and a *rut* if it doesn't. **Skip ahead** runs up to 2,000 beats to look for one.
 - Drag the slider to rewind. Each change that you make begins a new *take* at the end of the tape, so nothing is recorded over. Play carries on with whichever take you're in.
-- **Share** copies a link to the start of the current take. A reload keeps that too, but not the rest of the tape.
+- **Share** copies a link to the start of the current take. A reload keeps that too, but not the rest of the tape. So the browser asks before you reload or leave, if that would lose a take that isn't one of the five rooms. A phone may not ask.
 
 A take that hasn't settled uses about 1 KB of memory a beat, or 16 MB an hour at the usual speed. One that has settled uses no more.
 

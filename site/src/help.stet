@@ -44,6 +44,7 @@ view Explanation() {
   <p>
     <strong>"You can't spoil it. "</strong>
     "Draw on the floor or change a habit whenever you like. Each change begins a new take at the "
-    "end of the tape, and the slider goes back to any floor since you opened the page."
+    "end of the tape, and the slider goes back to any floor since you opened the page. "
+    "A reload keeps only the take that you're in."
   </p>
 }

@@ -1,5 +1,5 @@
 // Keeps the start of the current take in the page's address, so that it can be sent to a friend and
-// outlasts a reload.
+// outlasts a reload. Before any other take is lost, the browser asks.
 import browser
 import icons { Icon }
 import router
@@ -7,7 +7,9 @@ import widgets/toasts
 import ./link { Setup }
 import ./music
 import ./player
+import ./presets
 import ./reel
+import ./take { Take }
 
 live setup = Setup {
   room: reel.tape.playing().beats[0].room,
@@ -45,6 +47,20 @@ task update_address {
     // Browsers limit how often an address may change, and a slider changes the setup very often.
     await sleep(400ms)
   }
+}
+
+// The address holds only one take, and the others end with the page.
+task warn_of_loss {
+  run while not reel.tape.takes.all(recorded => can_be_reopened(recorded))
+
+  await router.ask_before_leaving("Leave, and lose your other takes?")
+}
+
+// The rest of a take follows from its first room and its habits.
+fn can_be_reopened(recorded: Take) -> Bool {
+  start = (recorded.beats[0].room, recorded.habits)
+  presets.all.any(preset => (preset.room, preset.habits) == start)
+    or (@in_address is some(kept) and (kept.room, kept.habits) == start)
 }
 
 action copy_link() {
