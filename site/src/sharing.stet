@@ -58,9 +58,9 @@ task warn_of_loss {
 
 // The rest of a take follows from its first room and its habits.
 fn can_be_reopened(recorded: Take) -> Bool {
-  start = (recorded.beats[0].room, recorded.habits)
-  presets.all.any(preset => (preset.room, preset.habits) == start)
-    or (@in_address is some(kept) and (kept.room, kept.habits) == start)
+  room = recorded.beats[0].room
+  presets.all.any(preset => preset.room == room and preset.habits == recorded.habits)
+    or (@in_address is some(kept) and kept.room == room and kept.habits == recorded.habits)
 }
 
 action copy_link() {

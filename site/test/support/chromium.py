@@ -27,14 +27,22 @@ class Tab:
             text += byte
         message = json.loads(text)
         self.events.add(message.get("method"))
+
+        # The page may ask before it's left, and nothing happens until that's answered.
+        if message.get("method") == "Page.javascriptDialogOpening":
+            self.send("Page.handleJavaScriptDialog", accept=True)
         return message
 
-    def call(self, method, **params):
+    def send(self, method, **params):
         self.last_id += 1
         request = {"id": self.last_id, "method": method, "params": params, **self.session}
         self.browser.stdin.write(json.dumps(request).encode() + b"\0")
         self.browser.stdin.flush()
-        while (reply := self.receive()).get("id") != self.last_id:
+        return self.last_id
+
+    def call(self, method, **params):
+        sent = self.send(method, **params)
+        while (reply := self.receive()).get("id") != sent:
             pass
         if "error" in reply:
             raise RuntimeError(f"{method}: {reply['error']}")
