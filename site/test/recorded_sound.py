@@ -77,6 +77,21 @@ class Sound(unittest.TestCase):
         even, uneven = Recording(FOUR_BEATS), Recording("await stepAt(0, 0.29, 0.47, 0.81)")
         self.assertLess(max(abs(a - b) for a, b in zip(even.left, uneven.left)), SILENCE)
 
+    def test_the_sound_keeps_time_at_every_speed(self):
+        # A beat that's even a little short builds up a lead, and the tune stumbles to lose it.
+        for speed in range(60, 481, 20):
+            with self.subTest(speed):
+                tab.load("controls.js", "recorder.js")
+                times = [beat * 60 / speed for beat in range(8)]
+                starts = tab.run(f"""
+                    await setSound("Speed", {speed})
+                    await click("Clear all notes")
+                    await stepAt(...{times})
+                    return [...recorder.starts]
+                """)
+                errors = [start - due - 30 / speed for start, due in zip(starts, times, strict=True)]
+                self.assertLess(max(map(abs, errors)), 0.0001)
+
     def test_a_beat_after_a_pause_is_not_played_in_the_past(self):
         heard = Recording("await stepAt(0, 2.5)")
         self.assertLess(heard.peak(2.4, 2.625), SILENCE)

@@ -1,6 +1,6 @@
 // Gives the page an AudioContext that renders into a buffer, by a clock that the test sets. So what
 // it records doesn't depend on how busy the machine is.
-const recorder = { seconds: 3, now: 0, context: null }
+const recorder = { seconds: 3, now: 0, context: null, starts: new Set() }
 
 window.AudioContext = class extends OfflineAudioContext {
   constructor() {
@@ -10,6 +10,13 @@ window.AudioContext = class extends OfflineAudioContext {
 
   get currentTime() { return recorder.now }
   get state() { return "running" }
+}
+
+// `recorder.starts` has each time at which something is to sound.
+const start = OscillatorNode.prototype.start
+OscillatorNode.prototype.start = function (time) {
+  recorder.starts.add(time)
+  start.call(this, time)
 }
 
 async function stepAt(...times) {
