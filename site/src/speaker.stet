@@ -32,7 +32,7 @@ var next_beat_at = 0.0
 pub WebSpeaker is Speaker {
   fn play_beat(self, sounds: [Sound], length: Duration) {
     open = open_mixer() else return
-    seconds = F64(length.ms()) / 1000.0
+    seconds = length.float_seconds()
 
     // Timers are a little uneven, so a beat that's about on time is put exactly after the last.
     wanted = open.context.current_time + seconds / 2.0
