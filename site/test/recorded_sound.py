@@ -97,6 +97,10 @@ class Sound(unittest.TestCase):
         self.assertLess(heard.peak(2.4, 2.625), SILENCE)
         self.assertGreater(heard.peak(2.625, 2.65), 0.03)
 
+    def test_a_phone_call_does_not_end_in_a_blast(self):
+        heard = Recording('await whileStopped("interrupted", () => stepAt(...Array(120).fill(0)))')
+        self.assertLess(heard.peak(), Recording(FOUR_BEATS).peak())
+
     def test_a_bare_tile_hisses_and_a_bump_thumps(self):
         hiss = Recording('await click("Clear all notes"); await stepAt(0)')
         self.assertTrue(0.002 < hiss.peak() < 0.03, hiss.peak())

@@ -1,6 +1,13 @@
 // Gives the page an AudioContext that renders into a buffer, by a clock that the test sets. So what
 // it records doesn't depend on how busy the machine is.
-const recorder = { seconds: 3, now: 0, context: null, starts: new Set() }
+const recorder = {
+  seconds: 3,
+  now: 0,
+  state: "running",
+  context: null,
+  waiting: [],
+  starts: new Set(),
+}
 
 window.AudioContext = class extends OfflineAudioContext {
   constructor() {
@@ -9,7 +16,17 @@ window.AudioContext = class extends OfflineAudioContext {
   }
 
   get currentTime() { return recorder.now }
-  get state() { return "running" }
+  get state() { return recorder.state }
+  resume() { return new Promise(resolve => recorder.waiting.push(resolve)) }
+}
+
+// The audio clock stands still during these steps, as it does during a phone call.
+async function whileStopped(state, steps) {
+  recorder.state = state
+  await steps()
+  recorder.state = "running"
+  for (const resolve of recorder.waiting.splice(0)) resolve()
+  await pause(0)
 }
 
 // `recorder.starts` has each time at which something is to sound.
