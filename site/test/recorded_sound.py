@@ -3,6 +3,7 @@
 import array
 import base64
 import cmath
+import itertools
 import math
 import os
 import sys
@@ -26,6 +27,9 @@ class Recording:
     def peak(self, start=0, end=math.inf):
         span = slice(int(start * RATE), int(min(end * RATE, len(self.left))))
         return max(map(abs, self.left[span] + self.right[span]))
+
+    def distance_from(self, other):
+        return max(abs(a - b) for a, b in zip(self.left, other.left))
 
     def onset(self):
         return next(at for at, sample in enumerate(self.left) if abs(sample) > SILENCE) / RATE
@@ -75,7 +79,7 @@ class Sound(unittest.TestCase):
 
     def test_uneven_timers_leave_the_beat_even(self):
         even, uneven = Recording(FOUR_BEATS), Recording("await stepAt(0, 0.29, 0.47, 0.81)")
-        self.assertLess(max(abs(a - b) for a, b in zip(even.left, uneven.left)), SILENCE)
+        self.assertLess(uneven.distance_from(even), SILENCE)
 
     def test_the_sound_keeps_time_at_every_speed(self):
         # A beat that's even a little short builds up a lead, and the tune stumbles to lose it.
@@ -100,6 +104,19 @@ class Sound(unittest.TestCase):
     def test_a_phone_call_does_not_end_in_a_blast(self):
         heard = Recording('await whileStopped("interrupted", () => stepAt(...Array(120).fill(0)))')
         self.assertLess(heard.peak(), Recording(FOUR_BEATS).peak())
+
+    def test_of_the_sounds_that_are_held_back_only_the_last_is_heard(self):
+        # A new context is suspended too, so this covers a page's very first sound.
+        sources = {"beat": "Step forward", "note": "Place red notes", "meow": "Skip ahead"}
+        for state in ["suspended", "interrupted"]:
+            for pair in itertools.permutations(sources, 2):
+                with self.subTest(state=state, pair=pair):
+                    first, last = (f'await click("{sources[name]}")' for name in pair)
+                    both = f"async () => {{ {first}; {last} }}"
+                    heard = Recording(f'await whileStopped("{state}", {both})')
+                    alone = Recording(f"recorder.now = 100; {first}; recorder.now = 0; {last}")
+                    self.assertGreater(alone.peak(), 0.002)
+                    self.assertLess(heard.distance_from(alone), SILENCE)
 
     def test_a_bare_tile_hisses_and_a_bump_thumps(self):
         hiss = Recording('await click("Clear all notes"); await stepAt(0)')
