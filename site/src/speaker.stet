@@ -30,26 +30,8 @@ var loudness = 1.0
 var next_beat_at = 0.0
 
 pub WebSpeaker is Speaker {
-  fn play_beat(self, sounds: [Sound], length: Duration) {
-    open = open_mixer() else return
-    seconds = length.float_seconds()
-
-    // Timers are a little uneven, so a beat that's about on time is put exactly after the last.
-    wanted = open.context.current_time + seconds / 2.0
-    start = if (speaker.next_beat_at - wanted).abs() < seconds * 0.4 {
-      speaker.next_beat_at
-    } else {
-      wanted
-    }
-
-    speaker.next_beat_at = start + seconds
-    for sound in sounds { ring(open, sound, start + sound.delay * seconds) }
-  }
-
-  fn play_now(self, sound: Sound) {
-    open = open_mixer() else return
-    ring(open, sound, open.context.current_time + 0.01)
-  }
+  fn play_beat(self, sounds: [Sound], length: Duration) { play(sounds, length.float_seconds()) }
+  fn play_now(self, sound: Sound) { play([sound], none) }
 
   fn set_volume(self, percent: Int) {
     speaker.loudness = F64(percent * percent) / 10_000.0
@@ -58,19 +40,37 @@ pub WebSpeaker is Speaker {
   }
 }
 
+// A phone suspends the sound for a call, and doesn't always bring it back. The audio clock stands
+// still meanwhile, so only the latest sounds wait for it, or they'd all be heard at once.
+action play(sounds: List<Sound>, beat_seconds: F64?) {
+  restart if running
+
+  open = open_mixer() else return
+  if open.context.state != :running {
+    await open.context.resume() catch _ { return }
+  }
+
+  now = open.context.current_time
+  if beat_seconds is some(seconds) {
+    start = book_beat(now, seconds)
+    for sound in sounds { ring(open, sound, start + sound.delay * seconds) }
+  } else {
+    for sound in sounds { ring(open, sound, now + 0.01) }
+  }
+}
+
+// Timers are a little uneven, so a beat that's about on time is put exactly after the last.
+fn book_beat(now: F64, seconds: F64) -> F64 {
+  wanted = now + seconds / 2.0
+  start = if (@next_beat_at - wanted).abs() < seconds * 0.4 { @next_beat_at } else { wanted }
+  @next_beat_at = start + seconds
+  start
+}
+
 // Returns none in a browser that has no Web Audio, where the page plays in silence.
 fn open_mixer() -> Mixer? {
   if @mixer is none and window.supports("AudioContext") { @mixer = new_mixer() }
-  open = try @mixer
-  if open.context.state != :running { wake(open.context) }
-  open
-}
-
-// A phone suspends the sound for a call, and doesn't always bring it back.
-action wake(context: AudioContext) {
-  restart if running
-
-  await context.resume() catch _ {}
+  @mixer
 }
 
 fn new_mixer() -> Mixer {
