@@ -73,6 +73,15 @@ test "a second finger doesn't join a stroke" {
   expect drawn_row(tab, 1) == "rr...o......"
 }
 
+test "a palm that the browser rejects doesn't cancel a stroke" {
+  tab = open_tab("/")
+  begin_drag(tab, 0.0, 3.0)
+  tab.finger_down(css("#room"), 690.0, 390.0)
+  tab.cancel_touch()
+  tab.pointer_up()
+  expect drawn_row(tab, 1) == "rrrr.o......"
+}
+
 test "the keyboard places a note" {
   tab = open_tab("/")
   for key in ["left", "down", "right", "enter", "enter"] { tab.press_in(css("#room"), key) }
