@@ -82,6 +82,23 @@ test "a palm that the browser rejects doesn't cancel a stroke" {
   expect drawn_row(tab, 1) == "rrrr.o......"
 }
 
+test "whatever a finger does meanwhile, a stroke lays its own tiles and no others" {
+  tab = open_tab("/")
+  begin_drag(tab, 0.0, 1.0)
+  (target, x, y) = each((css("#room"), 690.0, 90.0), (css("h1"), 10.0, 10.0), ("Erase", 10.0, 10.0))
+  tab.finger_down(target, x, y)
+  if each(false, true) { tab.finger_move(css("#room"), 570.0, 90.0) }
+  match each("lifts", "is rejected", "stays") {
+    "lifts" => tab.finger_up()
+    "is rejected" => tab.cancel_touch()
+    else => {}
+  }
+
+  point(tab, 3.0, 1.0)
+  tab.pointer_up()
+  expect drawn_row(tab, 1) == "rrrr.o......" and counter(tab) == "Take 2, beat 0"
+}
+
 test "the keyboard places a note" {
   tab = open_tab("/")
   for key in ["left", "down", "right", "enter", "enter"] { tab.press_in(css("#room"), key) }
