@@ -11,7 +11,7 @@ pub var unfinished: Stroke? = none
 // The tile that the keyboard is on.
 pub var cursor: Spot = 0
 
-// Only the finger that began a stroke can go on with it.
+// Only the finger that began a stroke can go on with it, finish it or lose it.
 var pointer_id = 0
 
 pub fn pick(chosen: Tool) {
@@ -37,7 +37,19 @@ pub fn release(pointer: Int) {
   if @unfinished.take() is some(finished) { apply(finished) }
 }
 
+pub fn lose(pointer: Int) {
+  if pointer == @pointer_id { cancel() }
+}
+
 pub fn cancel() { @unfinished = none }
+
+// A button that's let go in another window may never be reported.
+task cancel_when_away {
+  loop {
+    await Window.wait_for(["blur"])
+    cancel()
+  }
+}
 
 pub fn move_cursor(heading: Heading) { @cursor = toward(@cursor, heading, 1) else @cursor }
 

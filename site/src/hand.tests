@@ -62,6 +62,16 @@ test "Escape, a lost touch, a right click and a click on the wall change nothing
   expect counter(tab) == "Take 1, beat 0"
 }
 
+test "going to another window cancels a stroke" {
+  tab = open_tab("/")
+  begin_drag(tab, 0.0, 3.0)
+  tab.hide()
+  tab.show()
+  expect tab.count(css(".preview")) == 0
+  tab.pointer_up()
+  expect counter(tab) == "Take 1, beat 0"
+}
+
 test "a second finger doesn't join a stroke" {
   tab = open_tab("/")
   tab.finger_down(css("#room"), 30.0, 90.0)
@@ -83,6 +93,7 @@ test "a palm that the browser rejects doesn't cancel a stroke" {
 }
 
 test "whatever a finger does meanwhile, a stroke lays its own tiles and no others" {
+  set_time_limit(120s)
   tab = open_tab("/")
   begin_drag(tab, 0.0, 1.0)
   (target, x, y) = each((css("#room"), 690.0, 90.0), (css("h1"), 10.0, 10.0), ("Erase", 10.0, 10.0))

@@ -73,9 +73,8 @@ pub view Scene() {
     on.pointerdown={press(event)}
     on.pointermove={drag(event)}
     on.pointerup={hand.release(event.id)}
-    on.pointercancel={hand.cancel()}
+    on.pointercancel={hand.lose(event.id)}
     on.keydown={press_key(event)}
-    on.blur={hand.cancel()}
   >
     <Wall lit={player.now.move.note()}/>
     <Tiles/>
