@@ -32,3 +32,11 @@ test "keys step, pick a tool and open the help" {
   tab.click("Close")
   expect not tab.is_visible(role(:dialog))
 }
+
+test "Space plays from where the slider was left" {
+  tab = open_tab("/")
+  for _ in 0..3 { tab.press(".") }
+  tab.press_in("Rewind", "home")
+  tab.press("space")
+  expect tab.is_visible("Pause") and counter(tab) == "Take 1, beat 1"
+}
