@@ -40,3 +40,30 @@ test "Space plays from where the slider was left" {
   tab.press("space")
   expect tab.is_visible("Pause") and counter(tab) == "Take 1, beat 1"
 }
+
+test "wherever Tab stops, Space plays, unless it works the control that's there" {
+  set_time_limit(120s)
+  tab = open_tab("/")
+  var stops = 0
+  loop {
+    tab.press("tab")
+    if tab.count(css(":focus:is(button, select, [role=switch])")) == 0 {
+      tab.press("space")
+      expect tab.is_visible("Pause")
+      tab.press("space")
+      expect tab.is_visible("Play")
+      stops += 1
+    }
+
+    if tab.is_focused("Which way the cat paws") { break }
+  }
+
+  // There are at least the room, the slider and the table of habits.
+  expect stops >= 3
+}
+
+test "Space doesn't play when it works a button, a choice or a switch" {
+  tab = open_tab("/")
+  tab.press_in(each("Erase", "Turn at red", "Swallow red"), "space")
+  expect tab.is_visible("Play")
+}
