@@ -27,9 +27,13 @@ fn note_command(color: Color) -> Command<Action> {
 
 var listener = shortcuts.Listener()
 
+fn is_space_taken() -> Bool {
+  not Window.find("button:focus, select:focus, input:not([type=range]):focus", "").is_empty()
+}
+
 pub fn press(event: KeyEvent) {
-  // Space belongs to whichever control has the focus.
-  if event.key == " " and not event.target_is_self { return }
+  // Space belongs to the control that has the focus, if that has a use for it.
+  if event.key == " " and is_space_taken() { return }
   chosen = @listener.press(event, commands) else return
   match chosen {
     :play => if not event.repeat { player.toggle() }

@@ -50,7 +50,6 @@ fn press_key(event: KeyEvent) {
     "ArrowDown" => hand.move_cursor(:south)
     "ArrowLeft" => hand.move_cursor(:west)
     "Enter" => hand.tap_cursor()
-    " " => if not event.repeat { player.toggle() }
     "Escape" => hand.cancel()
     else => return
   }
