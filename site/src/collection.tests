@@ -1,4 +1,4 @@
-import test_tabs { css, open_tab }
+import test_tabs { css, open_tab, role, wait }
 import ./ear { Ear }
 import ./reading { step, sum }
 import ./speaker { Speaker }
@@ -22,5 +22,18 @@ test "the notes that are drawn add up to the same collection on every beat" {
     for color in Color.all {
       expect tab.count(css(":is(.piece, .bin) .ink-{color.name}")) == 6
     }
+  }
+}
+
+test "the keyboard can find out what the bin's order and the tally mean" {
+  tab = open_tab("/")
+  tab.focus("Skip ahead")
+  for tip in [
+    "The oldest note is on the left. A full bin swallows nothing.",
+    "In the bin + on the floor",
+  ] {
+    tab.press("tab")
+    wait(1s)
+    expect tab.texts(role(:tooltip)) == [tip]
   }
 }
