@@ -1,4 +1,4 @@
-import test_tabs { css, open_tab, role }
+import test_tabs { css, open_tab, role, wait }
 import ./ear { Ear }
 import ./reading { counter }
 import ./speaker { Speaker }
@@ -66,4 +66,22 @@ test "Space doesn't play when it works a button, a choice or a switch" {
   tab = open_tab("/")
   tab.press_in(each("Erase", "Turn at red", "Swallow red"), "space")
   expect tab.is_visible("Play")
+}
+
+test "Tab brings up every tip that a mouse can" {
+  set_time_limit(120s)
+  tab = open_tab("/")
+
+  // This enables Step back.
+  tab.press(".")
+  var shown = 0
+  while not tab.is_focused("Which way the cat paws") {
+    tab.press("tab")
+    if tab.count(css("[data-tip]:focus")) == 0 { continue }
+    wait(1s)
+    expect tab.texts(role(:tooltip)).first() == tab.attribute(css(":focus"), "data-tip")
+    shown += 1
+  }
+
+  expect shown == tab.count(css("[data-tip], [title]"))
 }
