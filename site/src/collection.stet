@@ -17,6 +17,7 @@ pub view Collection() {
     </header>
     <ol
       class="bin"
+      tabindex="0"
       aria-label="The bin, oldest note first"
       data-tip="The oldest note is on the left. A full bin swallows nothing."
     >
@@ -30,6 +31,7 @@ pub view Collection() {
     </ol>
     <ul
       class="tally"
+      tabindex="0"
       data-tip="In the bin + on the floor"
       aria-label="Each color's notes in the bin, plus those on the floor"
     >
