@@ -1,3 +1,4 @@
+import ./presets { kitchen }
 import ./room { Color }
 
 test "a link gives back its setup, unless the vacuum is inside a plant" (setup: Setup) {
@@ -19,4 +20,10 @@ test "a link that's been tampered with is refused" {
   )
   expect read(codec.base64_url(text.replace(good, bad))) is none
   expect read(code.first_bytes(200)) is none
+}
+
+test "a link with a damaged name is refused, and not read as the default" {
+  setup = Setup { room: kitchen.room, habits: kitchen.habits, tuning: Tuning {}, tempo: 240 }
+  text = (codec.from_base64(write(setup)) else panic("it was just written")).utf8_lossy()
+  expect read(codec.base64_url(text.replace(`"cat"`, `"cbt"`))) is none
 }
