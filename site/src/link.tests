@@ -27,3 +27,27 @@ test "a link with a damaged name is refused, and not read as the default" {
   text = (codec.from_base64(write(setup)) else panic("it was just written")).utf8_lossy()
   expect read(codec.base64_url(text.replace(`"cat"`, `"cbt"`))) is none
 }
+
+// Links that people have shared look like this inside, and have to go on opening.
+const sample = `{"floor":"b.....v..gP......o......rovbvvg.b..bg.r..yr.....v.by.ooo.ry.`
+  + `...o.....g.g....r...y..grP.by.y..v..","bin":["blue","red"],"position":49,"heading":"east",`
+  + `"habits":{"notes":[{"turn":"left","swallows":false},{"turn":"straight","swallows":true},`
+  + `{"turn":"straight","swallows":true},{"turn":"straight","swallows":true},`
+  + `{"turn":"straight","swallows":true},{"turn":"straight","swallows":false}],`
+  + `"bounce":"hard_right","cat":{"wakes_at":3,"cue":"any_beat","pick":"highest","side":"ahead",`
+  + `"reach":3}},"tuning":{"scale":"catnap","instrument":"robot"},"tempo":120}`
+
+expect read(codec.base64_url(sample)) == Setup {
+  room: Room { ..kitchen.room, bin: [:blue, :red] },
+  habits: kitchen.habits,
+  tuning: Tuning { scale: :catnap, instrument: :robot },
+  tempo: 120,
+}
+
+test "a link is refused wherever it's garbled or cut short" {
+  code = codec.base64_url(sample)
+  for size in 0..code.size { expect read(code.first_bytes(size)) is none }
+  for at in 0..sample.size {
+    expect read(codec.base64_url(concat([sample.bytes[..at], "Q", sample.bytes[at + 1..]]))) is none
+  }
+}
