@@ -56,7 +56,7 @@ The compiler checks two more things: the habit controls change the tape only by 
 
 ### Checked as it runs
 
-A link is refused if it's damaged, or has a number that's out of range. A seek or a jump to a place that isn't on the tape would panic, which ends that one event and leaves the tape as it was.
+A link is refused if it's cut short, isn't written as the page writes it, or has a number that's out of range. It has no checksum, so damage that spells another possible room opens that room. A seek or a jump to a place that isn't on the tape would panic, which ends that one event and leaves the tape as it was.
 
 ### Only tested
 

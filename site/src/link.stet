@@ -33,8 +33,11 @@ pub fn read(code: Str) -> Setup? {
   claim if result is some(setup) { not setup.room.is_in_plant() }
 
   text = try (try codec.from_base64(code)).utf8()
-  Packed { floor, bin, position, heading, habits, tuning, tempo } =
-    try json.try_decode<Packed>(text)
+  packed = try json.try_decode<Packed>(text)
+
+  // The decoder skips a name that's damaged, and gives its field a default.
+  if json.encode(packed) != text { return none }
+  Packed { floor, bin, position, heading, habits, tuning, tempo } = packed
   room = Room { position, heading, bin, floor: try sketch.read(floor) }
   if room.floor[position] == :plant { none } else { Setup { room, habits, tuning, tempo } }
 }
