@@ -5,7 +5,7 @@ import widgets/menus
 import widgets/toasts
 import ./player
 import ./reel
-import ./take { Loop }
+import ./take { Loop, Take }
 
 pub view LoopPanel() {
   live found = reel.tape.loop_now()
@@ -40,6 +40,8 @@ pub view LoopPanel() {
 }
 
 fn skip_ahead() {
+  claim never uses Take.new except [reel.first_tape]
+
   player.skip_ahead()
   if reel.tape.loop_now() is none {
     toasts.show("There's no loop in the first {reel.tape.number.with_commas()} beats.")

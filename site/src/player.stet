@@ -98,6 +98,8 @@ fn play_beat() {
 task keep_time {
   run while @is_playing
 
+  claim never uses Take.new except [reel.first_tape]
+
   var due = Clock.monotonic()
   loop {
     play_beat()
