@@ -39,7 +39,7 @@ These hold for every room and all habits. The files are in site/src.
 | No tile holds two notes, since a `Tile` has no way to. The cat never covers a note or a plant either. | room, beat | |
 | The vacuum rolls, bumps, plays, turns and swallows just as its habits say, whichever way it faces. | grid, beat | That north is up, and the words on the controls. |
 | The cat paws a note just when her rules say, picks the one that they say, and lands it where they say. Nothing else in a beat moves a note. | beat | That the colors rise in pitch, for her "lowest" and "highest". |
-| The vacuum never rolls into a plant. No stroke, scatter, clearing, surprise or link puts it in one. | beat, take, stroke, chance, room, link | The presets, and that the page gets its rooms in no other way. |
+| No floor on the tape has the vacuum in a plant. It never rolls into one, and no stroke, scatter, clearing, surprise or link puts it in one. | beat, take, tape, stroke, chance, room, link | A take's first room is checked as it goes on the tape. That the presets pass is tested. |
 | A take has a loop only if the floor, the bin (in order), the position and the heading have all repeated. The first such repeat that it records is never missed. | take | |
 | That loop is the one to announce, just when the playhead has reached its start. The room that's showing then comes back a lap later. | tape | The panel's words, and telling a groove from a rut. |
 | However often a loop goes round, it plays back just what the vacuum and the cat would have done. The forecast is what they'll do next. | take, tape, beat | Drawing the path and the piano roll. |
@@ -56,11 +56,11 @@ The compiler checks two more things: the habit controls change the tape only by 
 
 ### Checked as it runs
 
-A link is refused if it's cut short, isn't written as the page writes it, or has a number that's out of range. It has no checksum, so damage that spells another possible room opens that room. A seek or a jump to a place that isn't on the tape would panic, which ends that one event and leaves the tape as it was.
+A link is refused if it's cut short, isn't written as the page writes it, or has a number that's out of range. It has no checksum, so damage that spells another possible room opens that room. A seek or a jump to a place that isn't on the tape would panic, and so would a new take whose vacuum is in a plant. That ends that one event and leaves the tape as it was.
 
 ### Only tested
 
-Besides the last column above, these are only tested: that the page draws what's on the tape, the tempo, the gestures and keys, that a link gives back its take, and the presets' descriptions. After every event, the page tests also check that the vacuum isn't in a plant.
+Besides the last column above, these are only tested: that the page draws what's on the tape, the tempo, the gestures and keys, that a link gives back its take, and the presets' descriptions.
 
 A page test can't hear, so two scripts in site/test open the built page in Chromium. live_sound.py plays it in real time, and checks that a signal reaches the browser's output, stops at Pause, and comes back after an interruption. recorded_sound.py records that output, and measures each voice, the pitches, the timing, left and right, the volume and clipping. No test says whether it sounds good.
 

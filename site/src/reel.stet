@@ -7,9 +7,6 @@ import ./tape { Tape }
 
 pub var tape = first_tape()
 
-// A take is proved to keep this, so only its first room could break it.
-tested claim not @tape.now().room.is_in_plant()
-
 // The page opens on the room in its address, if there is one.
 fn first_tape() -> Tape {
   if link.read(router.fragment()) is some(opened) {

@@ -12,8 +12,15 @@ pub type Tape {
   pub readonly number: Size,
 }
   claim @current < @takes.size and @takes[@current].reaches(@number)
+  // No floor on the tape has the vacuum in a plant, so each can be shared and opened again.
+  claim every recorded in @takes {
+    every beat in recorded.beats { not beat.room.is_in_plant() }
+  }
 
 pub fn Tape.new(room: Room, habits: Habits) -> Tape {
+  require not room.is_in_plant()
+  claim result.takes.size == 1 and result.now().room == room and result.playing().habits == habits
+
   Tape { takes: [Take(room, habits)], current: 0, number: 0 }
 }
 
@@ -72,6 +79,7 @@ pub fn Tape.jump(edit self, index: Size, number: Size) {
 
 // Begins a new take, unless this room and these habits are the ones at the playhead already.
 pub fn Tape.splice(edit self, room: Room, habits: Habits) {
+  require not room.is_in_plant()
   claim @keeps(old self)
   claim @now().room == room and @playing().habits == habits
 
