@@ -10,10 +10,17 @@ It's written in Stet, whose pages are experimental, and it has only been tried i
     stet prove           # proves the claims
     stet release         # writes the site to site/dist
 
+## Questions for the owner
+
+- **Should a reload keep the whole tape?** It keeps the start of one take, and the browser asks before the others are lost. A phone may not ask, and nor does a crash. Saving the tape in the browser would end both the loss and the question.
+- **May the listener change the collection?** The brief says that it's always the same, and also that you scatter the notes. Here it's the same within a take, and drawing or erasing begins another. The alternative is a fixed set of notes that a hand can only move.
+- **Should a loop be announced on its first lap, after a skip or a rewind?** It is, since its repeat is on the tape by then. The alternative is to wait until the playhead has reached the repeat.
+- **Should Step back undo a change?** From the start of a take it goes to the end of the take before. If the change was made after a rewind or in a loop, that's not the floor that was changed, which has to be found with the slider.
+
 ## How to use it
 
 - Press **Play**. The first room finds its groove in under a minute. **Rooms** has four more, and a surprise.
-- Pick a color, and click or drag on the floor. Other tools place plants, erase, move the vacuum, and scatter new notes. The arrow keys and Enter work on the floor too.
+- Pick a color, and click or drag on the floor. Other tools place plants, erase, move the vacuum, and scatter new notes. The arrow keys and Enter work on the floor too. Space plays and pauses, unless the focus is on a button, a choice or a switch.
 - Change **the vacuum's habits** or **the cat's rules** at any time. The dotted path and the faint end of the piano roll show what will happen next.
 - A loop is announced, and traced in gold. It's a *groove* if it plays a note, and a *rut* if it doesn't. **Skip ahead** runs up to 2,000 beats to look for one.
 - Drag the slider to rewind. Each change that you make begins a new *take* at the end of the tape, so nothing is recorded over. Play carries on with whichever take you're in.
@@ -25,7 +32,7 @@ A take that hasn't settled uses about 1 KB of memory a beat, or 16 MB an hour at
 
 On each beat the vacuum rolls one tile, or bumps into a wall or a plant and turns. Only the tile ahead counts, so on a slant it slips between two plants. If it meets a note it plays it, turns, and may swallow it, unless its bin already holds eight. Then the cat may paw out one note, if the tile that she aims at is bare. She goes by the bin and the heading as the vacuum has just left them. Neither has a memory or any dice.
 
-The brief says that the collection is always the same, and also that you scatter the notes. Here only you can add or remove a note, and that begins a new take with its own collection. A loop is never counted across such a change.
+Only you can add or remove a note, and that begins a new take with its own collection. A loop is never counted across such a change.
 
 A loop is announced once its repeat is on the tape. From then on it shows whenever the playhead is at or past its start, even on the first lap, as after a skip or a rewind.
 
@@ -50,7 +57,7 @@ These hold for every room and all habits. The files are in site/src.
 | A stroke leaves the bin, and every tile that it didn't touch, as they were. A note, a plant or the eraser goes on each tile that it did touch, except for a plant on the vacuum. The vacuum's tool changes no tile. | stroke | Which tiles a drag touches, and which way it aims the vacuum. |
 | A beat's melody is the note that the vacuum played, in the chosen scale and instrument. | score | The other sounds, and all of the synthesis. |
 
-`stet prove` lists nothing as assumed. A proof is about calls that return, though, and only seeking is also proved never to panic or hang.
+None of the page's own claims is assumed. A proof is about calls that return, though, and only seeking is also proved never to panic or hang.
 
 The compiler checks two more things: the habit controls change the tape only by `player.set_habits`, and playing, skipping and rewinding never begin a take.
 
@@ -60,9 +67,9 @@ A link is refused if it's cut short, isn't written as the page writes it, or has
 
 ### Only tested
 
-Besides the last column above, these are only tested: that the page draws what's on the tape, the tempo, the gestures and keys, that a link gives back its take, and the presets' descriptions.
+Besides the last column above, these are only tested: that the page draws what's on the tape, the tempo, the gestures and keys, that a link gives back its take, what a reload keeps and when it asks, and the presets' descriptions.
 
-A page test can't hear, so two scripts in site/test open the built page in Chromium. live_sound.py plays it in real time, and checks that a signal reaches the browser's output, stops at Pause, and comes back after an interruption. recorded_sound.py records that output, and measures each voice, the pitches, the timing, left and right, the volume and clipping. No test says whether it sounds good.
+A page test can't hear, so two scripts in site/test open the built page in Chromium. live_sound.py plays it in real time, and checks that a signal reaches the browser's output, stops at Pause, and comes back after an interruption. recorded_sound.py records that output, and measures each voice, the pitches, the timing at each speed, left and right, the volume and clipping. It also checks that only the latest sound is heard after an interruption. No test says whether it sounds good.
 
 ## The code
 
