@@ -1,6 +1,6 @@
 import test_tabs { BrowserTab, css, open_tab, wait }
 import ./ear { Ear }
-import ./reading { counter, drawn_row, step, vacuum }
+import ./reading { counter, drawn_row, enter, step, sum, vacuum }
 import ./speaker { Speaker }
 
 with test_tabs, Speaker = Ear {}
@@ -86,4 +86,17 @@ test "the slider's track gives each take its share, and marks the loop" {
     expect ((box.x - track.x) / track.width * 200.0).round() == start
     expect (box.width / track.width * 200.0).round() == floors
   }
+}
+
+test "Step back undoes a change that was made after a rewind" {
+  tab = open_tab("/")
+  tab.click("Skip ahead")
+  enter(tab, "Carousel")
+  tab.type("Rewind", "20")
+  tab.click("Clear all notes")
+  tab.click("Step back")
+  expect counter(tab) == "Take 1, beat 20" and vacuum(tab) == "column 8, row 3, heading west."
+  expect sum(tab) == "7 in here + 29 on the floor = 36 notes"
+  tab.press_in("Rewind", "end")
+  expect counter(tab) == "Take 3, beat 0"
 }

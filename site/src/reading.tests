@@ -26,5 +26,10 @@ pub fn step(tab: BrowserTab, beats: Int) {
   for _ in 0..beats { tab.click("Step forward") }
 }
 
+pub fn enter(tab: BrowserTab, name: Str) {
+  tab.click("Rooms")
+  tab.click(name)
+}
+
 pub fn verdict(tab: BrowserTab) -> Text { tab.texts(css(".verdict")).join("") }
 pub fn sum(tab: BrowserTab) -> Text { tab.texts(css(".sum")).join("") }

@@ -1,14 +1,9 @@
-import test_tabs { BrowserTab, open_tab }
+import test_tabs { open_tab }
 import ./ear { Ear }
-import ./reading { counter, drawn_row, sum, verdict }
+import ./reading { counter, drawn_row, enter, sum, verdict }
 import ./speaker { Speaker }
 
 with test_tabs, Speaker = Ear {}
-
-fn enter(tab: BrowserTab, name: Str) {
-  tab.click("Rooms")
-  tab.click(name)
-}
 
 test "each room's groove stays on the tape after another room is opened" {
   tab = open_tab("/")
