@@ -1,6 +1,6 @@
 import test_tabs { BrowserTab, css, open_tab, wait }
 import ./ear { Ear }
-import ./reading { counter, drawn_row, enter, step, sum, vacuum }
+import ./reading { counter, drawn_row, empty_room, enter, scene, step, sum, vacuum }
 import ./speaker { Speaker }
 
 with test_tabs, Speaker = Ear {}
@@ -99,4 +99,39 @@ test "Step back undoes a change that was made after a rewind" {
   expect sum(tab) == "7 in here + 29 on the floor = 36 notes"
   tab.press_in("Rewind", "end")
   expect counter(tab) == "Take 3, beat 0"
+}
+
+type Whereabouts = after_a_rewind | at_the_loop | on_a_later_lap | in_a_later_take
+type Change = stroke | habit | cat_rule | scatter | preset | surprise | link
+
+test "Step back returns to what was showing, wherever that was and whatever changed it" {
+  set_time_limit(120s)
+  tab = open_tab("/")
+  tab.click("Skip ahead")
+  enter(tab, "Carousel")
+  step(tab, 3)
+  match each(Whereabouts.all) {
+    :after_a_rewind => tab.type("Rewind", "20")
+    :at_the_loop => tab.type("Rewind", "157")
+    :on_a_later_lap => {
+      tab.type("Rewind", "189")
+      step(tab, 2)
+    }
+    :in_a_later_take => tab.click("Step back")
+  }
+
+  before = scene(tab)
+  match each(Change.all) {
+    :stroke => tab.press_in(css("#room"), "enter")
+    :habit => tab.type("Turn at red", "turn around")
+    :cat_rule => tab.type("When the cat paws", "after a bump")
+    :scatter => tab.click("Scatter new notes")
+    :preset => enter(tab, "Insomnia")
+    :surprise => enter(tab, "Surprise me")
+    :link => tab.visit(empty_room)
+  }
+
+  expect counter(tab) == "Take 3, beat 0"
+  tab.click("Step back")
+  expect scene(tab) == before
 }

@@ -1,5 +1,16 @@
 // Helpers that read the page back, for the page tests.
 import test_tabs { BrowserTab, css }
+import ./habits { Habits }
+import ./link { Setup }
+import ./room { Room }
+import ./score { Tuning }
+
+pub const empty_room = "/#" + link.write(Setup {
+  room: Room { position: 0, heading: :east },
+  habits: Habits {},
+  tuning: Tuning {},
+  tempo: 60,
+})
 
 pub fn vacuum(tab: BrowserTab) -> Text {
   tab.name_of(css("#room")).strip_prefix("The room. The vacuum is in ") else "nowhere"
@@ -33,3 +44,10 @@ pub fn enter(tab: BrowserTab, name: Str) {
 
 pub fn verdict(tab: BrowserTab) -> Text { tab.texts(css(".verdict")).join("") }
 pub fn sum(tab: BrowserTab) -> Text { tab.texts(css(".sum")).join("") }
+
+// The take and the beat, with the room and the habits as they're drawn.
+pub fn scene(tab: BrowserTab) -> List<Text> {
+  [counter(tab), vacuum(tab), tab.value("Turn at red"), tab.value("When the cat paws")]
+    + List.filled_by(8, row => drawn_row(tab, row))
+    + tab.texts(css(".bin .sr-only"))
+}

@@ -1,20 +1,10 @@
 import test_tabs { BrowserTab, open_tab, wait }
 import ./ear { Ear }
-import ./habits { Habits }
 import ./presets
-import ./reading { counter, step, sum, vacuum }
-import ./room { Room }
-import ./score { Tuning }
+import ./reading { counter, empty_room, step, sum, vacuum }
 import ./speaker { Speaker }
 
 with test_tabs, Speaker = Ear {}
-
-const empty_room = "/#" + link.write(Setup {
-  room: Room { position: 0, heading: :east },
-  habits: Habits {},
-  tuning: Tuning {},
-  tempo: 60,
-})
 
 // The second take begins after two beats, with two notes in the bin.
 fn composed() -> BrowserTab {

@@ -79,3 +79,36 @@ test "a loop is still announced many laps on, and skipping from there goes back 
   tape.skip_to_loop(2000)
   expect tape.number == 0 and tape.place_count() == 25
 }
+
+pub type Doing = play(u8) | skip(u8) | rewind(u16) | step_back | change(Room, Habits)
+pub type Doings = List<Doing> where it.size <= 12
+
+pub fn carry_out(edit tape: Tape, doing: Doing) {
+  match doing {
+    :play(beats) => for _ in 0..beats { tape.forward() }
+    :skip(limit) => tape.skip_to_loop(limit)
+    :rewind(place) => tape.seek(Int(place) % tape.place_count())
+    :step_back => tape.back()
+    :change(room, habits) => if not room.is_in_plant() { tape.splice(room, habits) }
+  }
+}
+
+fn showing(tape: Tape) -> (Int, Int, Room, Habits) {
+  (tape.current, tape.number, tape.now().room, tape.playing().habits)
+}
+
+test "every take steps back to what it changed, whatever has happened since" (doings: Doings) {
+  var tape = Tape(corner, shuttle)
+  var changed = [showing(tape)].list()
+  for doing in doings {
+    before = showing(tape)
+    carry_out(edit tape, doing)
+    if tape.takes.size > changed.size { changed.push(before) }
+  }
+
+  for index, expected in changed {
+    tape.jump(index, 0)
+    tape.back()
+    expect showing(tape) == expected and tape.takes.size == changed.size
+  }
+}
