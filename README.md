@@ -15,7 +15,6 @@ It's written in Stet, whose pages are experimental, and it has only been tried i
 - **Should a reload keep the whole tape?** It keeps the start of one take, and the browser asks before the others are lost. A phone may not ask, and nor does a crash. Saving the tape in the browser would end both the loss and the question.
 - **May the listener change the collection?** The brief says that it's always the same, and also that you scatter the notes. Here it's the same within a take, and drawing or erasing begins another. The alternative is a fixed set of notes that a hand can only move.
 - **Should a loop be announced on its first lap, after a skip or a rewind?** It is, since its repeat is on the tape by then. The alternative is to wait until the playhead has reached the repeat.
-- **Should Step back undo a change?** From the start of a take it goes to the end of the take before. If the change was made after a rewind or in a loop, that's not the floor that was changed, which has to be found with the slider.
 
 ## How to use it
 
@@ -24,6 +23,7 @@ It's written in Stet, whose pages are experimental, and it has only been tried i
 - Change **the vacuum's habits** or **the cat's rules** at any time. The dotted path and the faint end of the piano roll show what will happen next.
 - A loop is announced, and traced in gold. It's a *groove* if it plays a note, and a *rut* if it doesn't. **Skip ahead** runs up to 2,000 beats to look for one.
 - Drag the slider to rewind. Each change that you make begins a new *take* at the end of the tape, so nothing is recorded over. Play carries on with whichever take you're in.
+- From beat 0 of a take, **Step back** undoes the change that began it, by going to the take and beat that were showing then. The undone take stays on the tape.
 - **Share** copies a link to the start of the current take. A reload keeps that too, but not the rest of the tape. So the browser asks before you reload or leave, if that would lose a take that isn't one of the five rooms. A phone may not ask.
 
 A take that hasn't settled uses about 1 KB of memory a beat, or 16 MB an hour at the usual speed. One that has settled uses no more.
@@ -50,7 +50,7 @@ These hold for every room and all habits. The files are in site/src.
 | A take has a loop only if the floor, the bin (in order), the position and the heading have all repeated. The first such repeat that it records is never missed. | take | |
 | That loop is the one to announce, just when the playhead has reached its start. The room that's showing then comes back a lap later. | tape | The panel's words, and telling a groove from a rut. |
 | However often a loop goes round, it plays back just what the vacuum and the cat would have done. The forecast is what they'll do next. | take, tape, beat | Drawing the path and the piano roll. |
-| Stepping back goes back one beat, or to the end of the take before. Skipping stops at the loop's start, or after all its new beats if it found none. | tape | Which buttons and keys do this, and the limit of 2,000. |
+| Stepping back goes back one beat. From the start of a take, it gives exactly the take, beat, room and habits that were changed, whatever has been played since. Skipping stops at the loop's start, or after all its new beats if it found none. | tape | Which buttons and keys do this, and the limit of 2,000. |
 | Every recorded floor has its own place in the slider's range, and seeking that place shows that floor. | tape | That the slider is given this range, and passes its value on. |
 | No handler or task loses or alters a recorded floor. | reel, tape | It covers whatever is passed to `reel.change`, which is the only way for another file to change the tape. New code in reel.stet could go round it. A reload starts a new tape. |
 | Changing a habit leaves the room as it was, and changing the room by hand leaves the habits. | player | That each control sets the habit that it names. |

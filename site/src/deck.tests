@@ -121,17 +121,19 @@ test "Step back returns to what was showing, wherever that was and whatever chan
   }
 
   before = scene(tab)
-  match each(Change.all) {
-    :stroke => tab.press_in(css("#room"), "enter")
-    :habit => tab.type("Turn at red", "turn around")
-    :cat_rule => tab.type("When the cat paws", "after a bump")
-    :scatter => tab.click("Scatter new notes")
-    :preset => enter(tab, "Insomnia")
-    :surprise => enter(tab, "Surprise me")
-    :link => tab.visit(empty_room)
-  }
+  for made, change in Change.all {
+    match change {
+      :stroke => tab.press_in(css("#room"), "enter")
+      :habit => tab.type("Turn at red", "turn around")
+      :cat_rule => tab.type("When the cat paws", "after a bump")
+      :scatter => tab.click("Scatter new notes")
+      :preset => enter(tab, "Insomnia")
+      :surprise => enter(tab, "Surprise me")
+      :link => tab.visit(empty_room)
+    }
 
-  expect counter(tab) == "Take 3, beat 0"
-  tab.click("Step back")
-  expect scene(tab) == before
+    expect counter(tab) == "Take {made + 3}, beat 0"
+    tab.click("Step back")
+    expect scene(tab) == before
+  }
 }

@@ -45,6 +45,7 @@ view Explanation() {
     <strong>"You can't spoil it. "</strong>
     "Draw on the floor or change a habit whenever you like. Each change begins a new take at the "
     "end of the tape, and the slider goes back to any floor since you opened the page. "
+    "From the start of a take, Step back undoes the change that began it. "
     "A reload keeps only the take that you're in."
   </p>
 }

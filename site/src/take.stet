@@ -121,6 +121,19 @@ pub proof fn playback_follows_the_habits(recorded: Take, number: Size) {
   prove index > 0 and recorded.at(number - 1).room == recorded.beats[index - 1].room
 }
 
+// A take's first beat and its habits decide all the rest.
+pub proof fn same_start_same_beats(one: Take, other: Take, number: Size) {
+  require one.beats[0] == other.beats[0] and one.habits == other.habits
+  require one.reaches(number) and other.reaches(number)
+  claim one.at(number) == other.at(number)
+
+  if number > 0 {
+    same_start_same_beats(one, other, number - 1)
+    playback_follows_the_habits(one, number)
+    playback_follows_the_habits(other, number)
+  }
+}
+
 // The beats of one lap of the loop, or none of them if the take hasn't settled.
 pub fn Take.lap(self) -> [Beat] {
   claim if @settled is some(found) {

@@ -3,15 +3,24 @@
 import ./beat { Beat, next_beat }
 import ./habits { Habits }
 import ./room { Room, have_same_notes }
-import ./take { Loop, Take, playback_follows_the_habits }
+import ./take { Loop, Take, playback_follows_the_habits, same_start_same_beats }
+
+// Beat `number` of the take at `index`.
+pub data Mark { index: Size, number: Size }
 
 // The playhead is after beat `number` of `takes[current]`. In a loop, `number` goes on counting.
+// `origins` has where the playhead was as each take began. The first take's is its own start.
 pub type Tape {
   pub readonly takes: List<Take>,
+  pub readonly origins: List<Mark>,
   pub readonly current: Size,
   pub readonly number: Size,
 }
   claim @current < @takes.size and @takes[@current].reaches(@number)
+  claim @origins.size == @takes.size and @origins[0] == Mark { index: 0, number: 0 }
+  claim every later in 1..@origins.size {
+    @origins[later].index < later and @takes[@origins[later].index].reaches(@origins[later].number)
+  }
   // No floor on the tape has the vacuum in a plant, so each can be shared and opened again.
   claim every recorded in @takes {
     every beat in recorded.beats { not beat.room.is_in_plant() }
@@ -21,16 +30,23 @@ pub fn Tape.new(room: Room, habits: Habits) -> Tape {
   require not room.is_in_plant()
   claim result.takes.size == 1 and result.now().room == room and result.playing().habits == habits
 
-  Tape { takes: [Take(room, habits)], current: 0, number: 0 }
+  Tape {
+    takes: [Take(room, habits)],
+    origins: [Mark { index: 0, number: 0 }],
+    current: 0,
+    number: 0,
+  }
 }
 
 pub fn Tape.playing(self) -> read Take { @takes[@current] }
 pub fn Tape.now(self) -> read Beat { @playing().at(@number) }
+pub fn Tape.playhead(self) -> Mark { Mark { index: @current, number: @number } }
 
-// Every beat that was recorded in `before` is still in its place.
+// Every beat that was recorded in `before` is still in its place, and so is each take's origin.
 pub spec fn Tape.keeps(self, before: Tape) -> Bool {
   @takes.size >= before.takes.size and every index, earlier in before.takes {
     @takes[index].habits == earlier.habits
+      and @origins[index] == before.origins[index]
       and @takes[index].beats.size >= earlier.beats.size
       and every at, beat in earlier.beats { @takes[index].beats[at] == beat }
   }
@@ -51,22 +67,53 @@ pub fn Tape.forward(edit self) {
 
 pub fn Tape.is_at_start(self) -> Bool { @current == 0 and @number == 0 }
 
-// Goes back one beat, or from the start of a take to the end of the one before.
+// Goes back one beat, or from the start of a take to what was showing when it began.
 pub fn Tape.back(edit self) {
-  claim identical(@takes, old @takes)
+  claim identical(@takes, old @takes) and @origins == old @origins
   claim if old @number > 0 {
     @current == old @current and @number == old @number - 1
   } else if old @current > 0 {
-    @current == old @current - 1 and @number == @playing().beats.size - 1
+    @playhead() == @origins[old @current]
   } else {
     identical(self, old self)
   }
 
   if @number > 0 {
     @number -= 1
-  } else if @current > 0 {
-    @jump(@current - 1, @takes[@current - 1].last())
+  } else {
+    origin = @origins[@current]
+    @jump(origin.index, origin.number)
   }
+}
+
+// Stepping back from the start of a take gives exactly the room and the habits that were changed,
+// whatever has been played or recorded since.
+pub proof fn back_undoes_a_change(before: Tape, room: Room, habits: Habits, later: Tape) {
+  require not room.is_in_plant()
+  require room != before.now().room or habits != before.playing().habits
+  require later.keeps(spliced(before, room, habits))
+  require later.current == before.takes.size and later.number == 0
+
+  spec undone = stepped_back(later)
+  claim undone.current == before.current and undone.number == before.number
+  claim undone.now().room == before.now().room
+    and undone.playing().habits == before.playing().habits
+
+  same_start_same_beats(undone.playing(), before.playing(), before.number)
+}
+
+spec fn spliced(before: Tape, room: Room, habits: Habits) -> Tape {
+  require not room.is_in_plant()
+
+  var tape = before
+  tape.splice(room, habits)
+  tape
+}
+
+spec fn stepped_back(before: Tape) -> Tape {
+  var tape = before
+  tape.back()
+  tape
 }
 
 pub fn Tape.jump(edit self, index: Size, number: Size) {
@@ -87,10 +134,14 @@ pub fn Tape.splice(edit self, room: Room, habits: Habits) {
   claim if room == old @now().room and habits == old @playing().habits {
     identical(self, old self)
   } else {
-    @current == old @takes.size and @playing().beats == [Beat { room }] and @loop_now() is none
+    @current == old @takes.size
+      and @playing().beats == [Beat { room }]
+      and @loop_now() is none
+      and @origins[@current] == old @playhead()
   }
 
   if room == @now().room and habits == @playing().habits { return }
+  @origins.push(Mark { index: @current, number: @number })
   @takes.push(Take(room, habits))
   @current = @takes.size - 1
   @number = 0
