@@ -1,0 +1,1 @@
+// Keeps the tape in the tab, through a reload and through leaving the page.
