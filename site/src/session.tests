@@ -1,6 +1,6 @@
-import test_tabs { BrowserTab, css, open_tab, role }
+import test_tabs { BrowserTab, css, open_tab, role, wait }
 import ./ear { Ear }
-import ./reading { counter, enter, step, sum, vacuum, verdict }
+import ./reading { counter, empty_room, enter, step, sum, vacuum, verdict }
 import ./speaker { Speaker }
 
 with test_tabs, Speaker = Ear {}
@@ -51,4 +51,74 @@ test "after a reload, Step back still undoes a change that was made on a later l
   expect sum(tab) == "8 in here + 28 on the floor = 36 notes"
   step(tab, 1)
   expect counter(tab) == "Take 1, beat 198"
+}
+
+type Doing =
+  | draw
+  | flip_habit
+  | enter_preset
+  | paste_link
+  | step_on
+  | step_back
+  | skip_ahead
+  | rewind(u8)
+  | retune
+  | pause_a_while
+  | reload
+
+type Doings = List<Doing> where it.size <= 8
+
+fn last_place(tab: BrowserTab) -> Int {
+  (tab.attribute("Rewind", "max") else "").to_int() else panic("the slider has a range")
+}
+
+fn carry_out(tab: BrowserTab, doing: Doing) {
+  match doing {
+    :draw => tab.press_in(css("#room"), "enter")
+    :flip_habit => tab.click("Swallow red")
+    :enter_preset => enter(tab, "Carousel")
+    :paste_link => {
+      // Pasting the address that's there already does nothing, so this waits for it to be current.
+      wait(1s)
+      tab.visit(empty_room)
+    }
+    :step_on => step(tab, 1)
+    :step_back => tab.press(",")
+    :skip_ahead => if tab.is_visible("Skip ahead") { tab.click("Skip ahead") }
+    :rewind(share) => tab.type("Rewind", "{last_place(tab) * share / 255}")
+    :retune => {
+      tab.click("Sound")
+      tab.type("Scale", "Teahouse")
+      tab.type("Instrument", "Robot")
+      tab.type("Speed", "120")
+      tab.press("escape")
+    }
+    :pause_a_while => wait(1s)
+    :reload => tab.reload()
+  }
+}
+
+// Share's link has the take's first room, its habits and the sound, and those decide every beat.
+fn showing(tab: BrowserTab) -> List<Text> {
+  tab.click("Share")
+  [counter(tab), vacuum(tab), sum(tab), verdict(tab), tab.value("Rewind"), "{last_place(tab)}"]
+    + tab.texts(css(".loops button"))
+    + [(tab.copied() else "").cut('#').1 else ""]
+}
+
+test "a tab that's reloaded at any moment can't be told from one that isn't" (doings: Doings) {
+  set_time_limit(120s)
+  tab = open_tab("/")
+  twin = open_tab("/")
+  for doing in doings + [Doing.reload] {
+    carry_out(tab, doing)
+    if doing != :reload { carry_out(twin, doing) }
+  }
+
+  expect showing(tab) == showing(twin)
+  for doing in [Doing.step_back, :rewind(0), :rewind(128), :rewind(255), :step_back] {
+    carry_out(tab, doing)
+    carry_out(twin, doing)
+    expect showing(tab) == showing(twin)
+  }
 }
