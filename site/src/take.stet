@@ -21,7 +21,7 @@ pub type Take {
   pub readonly settled: Loop?,
   first_seen: Map<Room, Size>,
 }
-  claim not @beats.is_empty()
+  claim not @beats.is_empty() and @beats[0].move == :stood and @beats[0].toss is none
   claim every at in 1..@beats.size { @beats[at] == next_beat(@beats[at - 1].room, @habits) }
   // The floor and the bin always add up to the same collection.
   claim every at in 0..@beats.size { have_same_notes(@beats[at].room, @beats[0].room) }
@@ -131,6 +131,18 @@ pub proof fn same_start_same_beats(one: Take, other: Take, number: Size) {
     same_start_same_beats(one, other, number - 1)
     playback_follows_the_habits(one, number)
     playback_follows_the_habits(other, number)
+  }
+}
+
+// So of two takes that start alike, the longer has all of the shorter, and they settle alike.
+pub proof fn same_start_same_take(one: Take, other: Take) {
+  require one.beats[0].room == other.beats[0].room and one.habits == other.habits
+  require one.beats.size <= other.beats.size
+  claim every at in 0..one.beats.size { one.beats[at] == other.beats[at] }
+  claim one.settled == if one.beats.size == other.beats.size { other.settled } else { none }
+
+  prove every at in 0..one.beats.size { one.beats[at] == other.beats[at] } by {
+    same_start_same_beats(one, other, at)
   }
 }
 

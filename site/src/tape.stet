@@ -42,6 +42,10 @@ pub fn Tape.playing(self) -> read Take { @takes[@current] }
 pub fn Tape.now(self) -> read Beat { @playing().at(@number) }
 pub fn Tape.playhead(self) -> Mark { Mark { index: @current, number: @number } }
 
+pub fn Tape.has(self, mark: Mark) -> Bool {
+  mark.index < @takes.size and @takes[mark.index].reaches(mark.number)
+}
+
 // Every beat that was recorded in `before` is still in its place, and so is each take's origin.
 pub spec fn Tape.keeps(self, before: Tape) -> Bool {
   @takes.size >= before.takes.size and every index, earlier in before.takes {
@@ -140,7 +144,13 @@ pub fn Tape.splice(edit self, room: Room, habits: Habits) {
       and @origins[@current] == old @playhead()
   }
 
-  if room == @now().room and habits == @playing().habits { return }
+  if room != @now().room or habits != @playing().habits { @begin(room, habits) }
+}
+
+// Begins a new take, whose origin is the playhead.
+pub fn Tape.begin(edit self, room: Room, habits: Habits) {
+  require not room.is_in_plant()
+
   @origins.push(Mark { index: @current, number: @number })
   @takes.push(Take(room, habits))
   @current = @takes.size - 1
