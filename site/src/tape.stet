@@ -1,12 +1,13 @@
 // Every take so far, end to end, with a playhead. A change by hand begins a new take at the end,
 // wherever the playhead was, so no floor is ever recorded over.
+import json { Json }
 import ./beat { Beat, next_beat }
 import ./habits { Habits }
 import ./room { Room, have_same_notes }
 import ./take { Loop, Take, playback_follows_the_habits, same_start_same_beats }
 
 // Beat `number` of the take at `index`.
-pub data Mark { index: Size, number: Size }
+pub data Mark is Json { index: Size, number: Size }
 
 // The playhead is after beat `number` of `takes[current]`. In a loop, `number` goes on counting.
 // `origins` has where the playhead was as each take began. The first take's is its own start.

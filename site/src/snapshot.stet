@@ -1,0 +1,60 @@
+// What a tab keeps of the page, written as text.
+import crc
+import json { Json }
+import ./grid { Heading, Spot }
+import ./habits { Habits }
+import ./outline { Entry, Outline }
+import ./room { Bin, Room }
+import ./score { Tempo, Tuning }
+import ./sketch
+import ./tape { Mark }
+
+pub data Snapshot { outline: Outline, tuning: Tuning, tempo: Tempo }
+
+data Packed { takes: List<PackedTake>, playhead: Mark, tuning: Tuning, tempo: Tempo }
+
+// The floor goes as a sketch, as it does in a link.
+data PackedTake is Json {
+  floor: Text,
+  bin: Bin,
+  position: Spot,
+  heading: Heading,
+  habits: Habits,
+  origin: Mark,
+  last: Size,
+}
+
+Packed is Json { is_saved = true }
+
+// Without a checksum, a damaged number could quietly give another tape, or one that's so long that
+// the page never finishes replaying it.
+fn checksum_of(body: Str) -> Text { crc.crc32(0, body).hex(8) }
+
+pub fn write(snapshot: Snapshot) -> Text {
+  Snapshot { outline, tuning, tempo } = snapshot
+  takes = outline.takes.map(entry => pack(entry))
+  body = json.encode(Packed { takes, playhead: outline.playhead, tuning, tempo })
+  "{checksum_of(body)} {body}"
+}
+
+// Returns none if the text is damaged.
+pub fn read(text: Str) -> Snapshot? {
+  (checksum, some(body)) = text.cut(' ') else return none
+  if checksum != checksum_of(body) { return none }
+  Packed { takes, playhead, tuning, tempo } = try json.try_decode<Packed>(body)
+  var outline = Outline { takes: [], playhead }
+  for packed in takes { outline.takes.push(try unpack(packed)) }
+  Snapshot { outline, tuning, tempo }
+}
+
+fn pack(entry: Entry) -> PackedTake {
+  Entry { room, habits, origin, last } = entry
+  Room { position, heading, bin, floor } = room
+  PackedTake { floor: sketch.write(floor), bin, position, heading, habits, origin, last }
+}
+
+fn unpack(packed: PackedTake) -> Entry? {
+  PackedTake { floor, bin, position, heading, habits, origin, last } = packed
+  room = Room { position, heading, bin, floor: try sketch.read(floor) }
+  Entry { room, habits, origin, last }
+}
