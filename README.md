@@ -12,7 +12,6 @@ It's written in Stet, whose pages are experimental, and it has only been tried i
 
 ## Questions for the owner
 
-- **Should a reload keep the whole tape?** It keeps the start of one take, and the browser asks before the others are lost. A phone may not ask, and nor does a crash. Saving the tape in the browser would end both the loss and the question.
 - **May the listener change the collection?** The brief says that it's always the same, and also that you scatter the notes. Here it's the same within a take, and drawing or erasing begins another. The alternative is a fixed set of notes that a hand can only move.
 - **Should a loop be announced on its first lap, after a skip or a rewind?** It is, since its repeat is on the tape by then. The alternative is to wait until the playhead has reached the repeat.
 
@@ -24,7 +23,10 @@ It's written in Stet, whose pages are experimental, and it has only been tried i
 - A loop is announced, and traced in gold. It's a *groove* if it plays a note, and a *rut* if it doesn't. **Skip ahead** runs up to 2,000 beats to look for one.
 - Drag the slider to rewind. Each change that you make begins a new *take* at the end of the tape, so nothing is recorded over. Play carries on with whichever take you're in.
 - From beat 0 of a take, **Step back** undoes the change that began it, by going to the take and beat that were showing then. The undone take stays on the tape.
-- **Share** copies a link to the start of the current take. A reload keeps that too, but not the rest of the tape. So the browser asks before you reload or leave, if that would lose a take that isn't one of the five rooms. A phone may not ask.
+- **Share** copies a link to the start of the current take.
+- A tab keeps its tape through a reload, and through leaving the page and coming back. Every take returns, with the scale, the instrument and the speed, and the playhead is paused where it was. A link that's opened in the tab joins its tape. A new tab begins a new one, though a browser's Duplicate Tab begins with a copy.
+- Closing the tab ends its tape. So the browser asks first, if that would lose a take that's neither in the address nor one of the five rooms. It asks before a reload too, since a page can't tell the two apart. A phone may not ask.
+- If the browser won't store the tape, the page says so once and plays on. A reload then gives as much as was stored, followed by the address's take if that's missing. If what's stored is damaged, the page says so, and opens the address's take or else the first room.
 
 A take that hasn't settled uses about 1 KB of memory a beat, or 16 MB an hour at the usual speed. One that has settled uses no more.
 

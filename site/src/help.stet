@@ -44,8 +44,12 @@ view Explanation() {
   <p>
     <strong>"You can't spoil it. "</strong>
     "Draw on the floor or change a habit whenever you like. Each change begins a new take at the "
-    "end of the tape, and the slider goes back to any floor since you opened the page. "
-    "From the start of a take, Step back undoes the change that began it. "
-    "A reload keeps only the take that you're in."
+    "end of the tape, and the slider goes back to any floor since you opened this tab. "
+    "From the start of a take, Step back undoes the change that began it."
+  </p>
+  <p>
+    <strong>"The tape belongs to this tab. "</strong>
+    "It's still there if you reload, or leave and come back, and it ends when you close the tab. "
+    "Share copies a link that keeps the take that you're in."
   </p>
 }

@@ -1,5 +1,5 @@
 // Helpers that read the page back, for the page tests.
-import test_tabs { BrowserTab, css }
+import test_tabs { BrowserTab, css, role }
 import ./habits { Habits }
 import ./link { Setup }
 import ./room { Room }
@@ -34,7 +34,7 @@ pub fn drawn_row(tab: BrowserTab, row: Int) -> Text {
 pub fn counter(tab: BrowserTab) -> Text { tab.texts(css(".counter")).join("") }
 
 pub fn step(tab: BrowserTab, beats: Int) {
-  for _ in 0..beats { tab.click("Step forward") }
+  for _ in 0..beats { tab.click(role(:button, "Step forward")) }
 }
 
 pub fn enter(tab: BrowserTab, name: Str) {

@@ -3,17 +3,25 @@
 import router
 import ./link
 import ./presets
+import ./snapshot
 import ./tape { Tape }
 
 pub var tape = first_tape()
 
-// The page opens on the room in its address, if there is one.
+// The page opens on the tape that the tab has kept, or else on the room in its address, if any.
 fn first_tape() -> Tape {
-  if link.read(router.fragment()) is some(opened) {
+  if kept_tape() is some(kept) {
+    kept
+  } else if link.read(router.fragment()) is some(opened) {
     Tape(opened.room, opened.habits)
   } else {
     Tape(presets.kitchen.room, presets.kitchen.habits)
   }
+}
+
+fn kept_tape() -> Tape? {
+  kept = try snapshot.read(try Storage.get(:session, snapshot.key))
+  kept.outline.replay()
 }
 
 pub fn change(step: fn(edit Tape)) { without_loss(edit @tape, step) }

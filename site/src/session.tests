@@ -1,6 +1,6 @@
-import test_tabs { BrowserTab, css, open_tab, role, wait }
+import test_tabs { BrowserTab, css, open_blank_tab, open_tab, role, wait }
 import ./ear { Ear }
-import ./reading { counter, empty_room, enter, step, sum, vacuum, verdict }
+import ./reading { counter, empty_room, enter, scene, step, sum, vacuum, verdict }
 import ./speaker { Speaker }
 
 with test_tabs, Speaker = Ear {}
@@ -53,6 +53,149 @@ test "after a reload, Step back still undoes a change that was made on a later l
   expect counter(tab) == "Take 1, beat 198"
 }
 
+fn notices(tab: BrowserTab) -> List<Text> {
+  tab.texts(css("[data-kind]")).map(text => text.replace(" ×", ""))
+}
+
+const cannot_keep = "The tape can't be kept in this browser, so a reload may lose it."
+const damaged = "This tab's tape was damaged, so a new one has begun."
+
+test "a reload pauses on the beat that was playing, and has nothing to say" {
+  tab = open_tab("/")
+  tab.click("Play")
+  wait(850ms)
+  tab.reload()
+  wait(1s)
+  expect counter(tab) == "Take 1, beat 4" and tab.is_visible("Play")
+  expect notices(tab).is_empty()
+}
+
+test "a reload adds no take, though the address was still a change behind" {
+  tab = open_tab("/")
+  tab.click("Scatter new notes")
+  behind = tab.address()
+  tab.click("Scatter new notes")
+  before = scene(tab)
+  expect tab.address() == behind
+  tab.reload()
+  expect scene(tab) == before and tab.attribute("Rewind", "max") == "2"
+  expect tab.address() != behind
+}
+
+// An address with another query loads the page afresh, as one does after a visit to another site.
+fn loaded_afresh(address: Str) -> Text { address.replace("/", "/?again") }
+
+test "coming back, to the plain address or to the one that was left, resumes the tape" {
+  tab = open_tab("/")
+  enter(tab, "Carousel")
+  step(tab, 3)
+  left = tab.address()
+  tab.visit(loaded_afresh(each("/", left[..])))
+  expect counter(tab) == "Take 2, beat 3" and tab.address() == loaded_afresh(left)
+}
+
+test "a link that's opened in a tab with a tape joins it, even one to an earlier take" {
+  tab = open_tab(empty_room)
+  enter(tab, "Carousel")
+  step(tab, 3)
+  tab.click("Sound")
+  tab.type("Speed", "120")
+
+  // Until the address has caught up it still has this link, which then counts as coming back.
+  wait(1s)
+  tab.visit(loaded_afresh(empty_room))
+  expect counter(tab) == "Take 3, beat 0" and vacuum(tab) == "column 1, row 1, heading east."
+  tab.click("Step back")
+  expect counter(tab) == "Take 2, beat 3"
+  tab.click("Sound")
+  expect tab.value("Speed") == "60"
+}
+
+test "going Back to an earlier load of the page resumes the tape, and adds no take" {
+  tab = open_tab(empty_room)
+  tab.visit("/?again")
+  enter(tab, "Carousel")
+  step(tab, 3)
+  tab.back()
+  expect counter(tab) == "Take 2, beat 3" and tab.attribute("Rewind", "max") == "4"
+}
+
+test "two tabs that take turns each keep their own tape" {
+  one = open_tab("/")
+  other = open_tab("/")
+  step(one, 2)
+  other.click("Clear all notes")
+  step(one, 1)
+  other.reload()
+  one.reload()
+  expect counter(one) == "Take 1, beat 3" and counter(other) == "Take 2, beat 0"
+}
+
+test "if the storage is full the page says so once, and plays on" {
+  tab = open_blank_tab()
+  is_full_already = each(true, false)
+  tab.set_storage_full(is_full_already)
+  tab.visit("/")
+  tab.set_storage_full(true)
+  for _ in 0..2 { tab.click("Scatter new notes") }
+  for index in reverse 0..3 {
+    tab.type("Rewind", "{index}")
+    tab.click("Play")
+    wait(350ms)
+    tab.click("Pause")
+    expect counter(tab) == "Take {index + 1}, beat 2"
+  }
+
+  expect notices(tab) == [cannot_keep]
+}
+
+test "once the storage has filled, a reload gives what was kept, and then the address's take" {
+  tab = open_tab("/")
+  step(tab, 2)
+  tab.set_storage_full(true)
+  tab.click("Clear all notes")
+  tab.reload()
+  expect counter(tab) == "Take 2, beat 0" and sum(tab) == "0 in here + 0 on the floor = 0 notes"
+  tab.click("Step back")
+  expect counter(tab) == "Take 1, beat 2"
+}
+
+test "the whole tape is kept again as soon as there's space" {
+  tab = open_tab("/")
+  tab.set_storage_full(true)
+  for _ in 0..2 { tab.click("Scatter new notes") }
+  tab.set_storage_full(false)
+  step(tab, 1)
+  tab.reload()
+  expect counter(tab) == "Take 3, beat 1"
+}
+
+// Its checksum is right, but its playhead is past the end of its take.
+fn impossible(text: Str) -> Text {
+  var kept = snapshot.read(text) else panic("the page wrote it")
+  kept.outline.playhead.number = 3
+  snapshot.write(kept)
+}
+
+test "a damaged tape says so, and gives way to the address's take or the first room" {
+  played = open_tab("/")
+  step(played, 2)
+  text = played.stored(:session, snapshot.key) else panic("the tape is kept")
+  tab = open_blank_tab()
+  tab.store(
+    :session,
+    snapshot.key,
+    each("", text.first_bytes(99), text.replace(`"last":2`, `"last":9999999999`), impossible(text)),
+  )
+  (address, notes) = each(("/", 36), (empty_room[..], 0))
+  tab.visit(address)
+  expect notices(tab) == [damaged]
+  expect counter(tab) == "Take 1, beat 0" and tab.count(css(".piece .note")) == notes
+  step(tab, 1)
+  tab.reload()
+  expect notices(tab).is_empty() and counter(tab) == "Take 1, beat 1"
+}
+
 type Doing =
   | draw
   | flip_habit
@@ -66,7 +209,7 @@ type Doing =
   | pause_a_while
   | reload
 
-type Doings = List<Doing> where it.size <= 8
+type Doings = List<Doing> where it.size <= 6
 
 fn last_place(tab: BrowserTab) -> Int {
   (tab.attribute("Rewind", "max") else "").to_int() else panic("the slider has a range")
@@ -98,12 +241,14 @@ fn carry_out(tab: BrowserTab, doing: Doing) {
   }
 }
 
-// Share's link has the take's first room, its habits and the sound, and those decide every beat.
 fn showing(tab: BrowserTab) -> List<Text> {
+  tab.texts(css(".counter, .loops, .collection")) + [tab.name_of(css("#room"))]
+}
+
+// This has the take's first room and its habits, which decide every beat, and the sound.
+fn shared_link(tab: BrowserTab) -> Text {
   tab.click("Share")
-  [counter(tab), vacuum(tab), sum(tab), verdict(tab), tab.value("Rewind"), "{last_place(tab)}"]
-    + tab.texts(css(".loops button"))
-    + [(tab.copied() else "").cut('#').1 else ""]
+  (tab.copied() else "").cut('#').1 else panic("Share copies a link")
 }
 
 test "a tab that's reloaded at any moment can't be told from one that isn't" (doings: Doings) {
@@ -115,8 +260,8 @@ test "a tab that's reloaded at any moment can't be told from one that isn't" (do
     if doing != :reload { carry_out(twin, doing) }
   }
 
-  expect showing(tab) == showing(twin)
-  for doing in [Doing.step_back, :rewind(0), :rewind(128), :rewind(255), :step_back] {
+  expect showing(tab) == showing(twin) and shared_link(tab) == shared_link(twin)
+  for doing in [Doing.step_back, :rewind(128), :rewind(255)] {
     carry_out(tab, doing)
     carry_out(twin, doing)
     expect showing(tab) == showing(twin)

@@ -52,7 +52,7 @@ test "the address follows the take without disturbing it, so a reload keeps the 
   wait(1s)
   expect counter(tab) == "Take 2, beat 3"
   tab.reload()
-  expect is_at_second_take(tab)
+  expect counter(tab) == "Take 2, beat 3" and is_at_second_take(open_tab(tab.address()))
 }
 
 test "going Back to the link that the page opened on keeps all that was played since" {
@@ -78,7 +78,7 @@ test "a reload keeps the work after a damaged link was pasted" {
   tab.visit("/#eyJmbG9v")
   wait(1s)
   tab.reload()
-  expect is_at_second_take(tab)
+  expect counter(tab) == "Take 2, beat 3" and is_at_second_take(open_tab(tab.address()))
 }
 
 test "a reload keeps a change that was only just made" {
@@ -88,7 +88,7 @@ test "a reload keeps a change that was only just made" {
   expect sum(tab) == "0 in here + 0 on the floor = 0 notes"
 }
 
-test "a reload asks first when it would lose a room that was made by hand" {
+test "the browser asks before leaving, since closing would lose a room that was made by hand" {
   tab = open_tab("/")
   tab.click("Scatter new notes")
   tab.click("Rooms")
@@ -118,7 +118,7 @@ fn showing(tab: BrowserTab) -> Setup {
   link.read((tab.copied() else "").cut('#').1 else "") else panic("Share copies a link")
 }
 
-test "a reload opens the take that was showing, and asks just when it would lose another" (
+test "a reload opens the take that was showing, and asks just when closing would lose another" (
   doings: Doings,
 ) {
   set_time_limit(120s)

@@ -9,9 +9,13 @@ import ./score { Tempo, Tuning }
 import ./sketch
 import ./tape { Mark }
 
-pub data Snapshot { outline: Outline, tuning: Tuning, tempo: Tempo }
+// The name that it has in the tab's storage.
+pub const key = "cat-on-the-vacuum/tape"
 
-data Packed { takes: List<PackedTake>, playhead: Mark, tuning: Tuning, tempo: Tempo }
+// `link` is the one that was in the address.
+pub data Snapshot { outline: Outline, tuning: Tuning, tempo: Tempo, link: Text }
+
+data Packed { takes: List<PackedTake>, playhead: Mark, tuning: Tuning, tempo: Tempo, link: Text }
 
 // The floor goes as a sketch, as it does in a link.
 data PackedTake is Json {
@@ -31,9 +35,9 @@ Packed is Json { is_saved = true }
 fn checksum_of(body: Str) -> Text { crc.crc32(0, body).hex(8) }
 
 pub fn write(snapshot: Snapshot) -> Text {
-  Snapshot { outline, tuning, tempo } = snapshot
+  Snapshot { outline, tuning, tempo, link } = snapshot
   takes = outline.takes.map(entry => pack(entry))
-  body = json.encode(Packed { takes, playhead: outline.playhead, tuning, tempo })
+  body = json.encode(Packed { takes, playhead: outline.playhead, tuning, tempo, link })
   "{checksum_of(body)} {body}"
 }
 
@@ -41,10 +45,10 @@ pub fn write(snapshot: Snapshot) -> Text {
 pub fn read(text: Str) -> Snapshot? {
   (checksum, some(body)) = text.cut(' ') else return none
   if checksum != checksum_of(body) { return none }
-  Packed { takes, playhead, tuning, tempo } = try json.try_decode<Packed>(body)
+  Packed { takes, playhead, tuning, tempo, link } = try json.try_decode<Packed>(body)
   var outline = Outline { takes: [], playhead }
   for packed in takes { outline.takes.push(try unpack(packed)) }
-  Snapshot { outline, tuning, tempo }
+  Snapshot { outline, tuning, tempo, link }
 }
 
 fn pack(entry: Entry) -> PackedTake {

@@ -8,7 +8,7 @@ test "a snapshot is refused wherever it's changed or cut short" {
   start = Mark { index: 0, number: 0 }
   entry = Entry { room: kitchen.room, habits: kitchen.habits, origin: start, last: 20 }
   outline = Outline { takes: [entry], playhead: start }
-  text = write(Snapshot { outline, tuning: Tuning {}, tempo: 240 })
+  text = write(Snapshot { outline, tuning: Tuning {}, tempo: 240, link: "" })
   for at in 0..text.size {
     expect read(text[..at]) is none
 

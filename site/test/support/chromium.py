@@ -49,8 +49,9 @@ class Tab:
         return reply["result"]
 
     def load(self, *names):
-        """Loads the page afresh, and runs these scripts from this folder before the page's own."""
-        script = "\n".join(pathlib.Path(__file__).with_name(name).read_text() for name in names)
+        """Loads the page on a new tape, and runs these scripts from this folder before its own."""
+        scripts = [pathlib.Path(__file__).with_name(name).read_text() for name in names]
+        script = "\n".join(["sessionStorage.clear()", *scripts])
         added = self.call("Page.addScriptToEvaluateOnNewDocument", source=script)
         self.events.clear()
         self.call("Page.navigate", url=self.address)
