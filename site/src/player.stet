@@ -22,6 +22,7 @@ pub live has_groove = reel.tape.playing().has_groove()
 pub live beat_length = 1m / @beats_a_minute
 
 pub fn set_tempo(tempo: Tempo) { @beats_a_minute = tempo }
+pub fn pause() { @is_playing = false }
 pub fn toggle() { @is_playing = not @is_playing }
 
 pub fn load(next: Room, chosen: Habits) { reel.change((edit tape) => tape.splice(next, chosen)) }

@@ -48,15 +48,21 @@ class Tab:
             raise RuntimeError(f"{method}: {reply['error']}")
         return reply["result"]
 
-    def load(self, *names):
-        """Loads the page on a new tape, and runs these scripts from this folder before its own."""
-        scripts = [pathlib.Path(__file__).with_name(name).read_text() for name in names]
-        script = "\n".join(["sessionStorage.clear()", *scripts])
-        added = self.call("Page.addScriptToEvaluateOnNewDocument", source=script)
-        self.events.clear()
-        self.call("Page.navigate", url=self.address)
-        while "Page.loadEventFired" not in self.events:
+    def wait_for(self, event):
+        while event not in self.events:
             self.receive()
+
+    def load(self, *names):
+        """Loads the page on a new tape."""
+        self.visit(self.address, *names, first="sessionStorage.clear()")
+
+    def visit(self, address, *names, first=""):
+        """Goes to an address, and runs these scripts from this folder before the page's own."""
+        scripts = [pathlib.Path(__file__).with_name(name).read_text() for name in names]
+        added = self.call("Page.addScriptToEvaluateOnNewDocument", source="\n".join([first, *scripts]))
+        self.events.clear()
+        self.call("Page.navigate", url=address)
+        self.wait_for("Page.loadEventFired")
         self.call("Page.removeScriptToEvaluateOnNewDocument", **added)
 
     def run(self, code):
