@@ -15,9 +15,13 @@ import ./scene { Scene }
 import ./sharing { ShareButton }
 import ./sound_menu { SoundMenu }
 import ./speaker { Speaker, WebSpeaker }
+import ./tape { Tape }
 import ./toolbox { Toolbox }
 
 with Speaker = WebSpeaker {}
+
+// The page makes one tape, as it opens, so there's no other to put in its place.
+claim never uses Tape.new except [reel.first_tape]
 
 view Page() {
   <div class="page dark" style.--beat="{player.beat_length.ms()}ms" on.keydown={keys.press(event)}>

@@ -137,3 +137,13 @@ test "Step back returns to what was showing, wherever that was and whatever chan
     expect scene(tab) == before
   }
 }
+
+test "the first floor is still on the tape after sixty more takes, and so is each of those" {
+  set_time_limit(120s)
+  tab = open_tab("/")
+  first = scene(tab)
+  for _ in 0..60 { tab.click("Scatter new notes") }
+  expect counter(tab) == "Take 61, beat 0" and tab.attribute("Rewind", "max") == "60"
+  tab.press_in("Rewind", "home")
+  expect counter(tab) == "Take 1, beat 0" and scene(tab) == first
+}

@@ -1,5 +1,5 @@
-// The page's one tape. Only this file can assign to it, and only `change` does, so the claim
-// below covers every handler and task, including any that's added later.
+// The page's one tape. Only this file can assign to it, and package.stet lets other files call
+// only `change`. So the claim below covers their handlers and tasks, and any that's added later.
 import router
 import ./link
 import ./presets

@@ -20,6 +20,7 @@ pub var link_left: Text? = none
 // What the tab had stored when this page last read or wrote it.
 var stored = Storage.get(:session, snapshot.key)
 
+var last_seen = @current.outline
 var has_warned = false
 
 // The reel has replayed the tape already, unless it's damaged.
@@ -41,6 +42,10 @@ fn restore_sound(kept: Snapshot) {
 // A phone may end the page at any moment, so nothing is left for later.
 task keep {
   restart on @current
+
+  // Only reel.stet could get round the proofs. If it ever does, a reload still has the floors.
+  if not @current.outline.continues(@last_seen) { panic("the tape has lost a recorded floor") }
+  @last_seen = @current.outline
 
   text = snapshot.write(@current)
   if Storage.set(:session, snapshot.key, text) {

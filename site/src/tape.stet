@@ -26,6 +26,8 @@ pub type Tape {
   claim every recorded in @takes {
     every beat in recorded.beats { not beat.room.is_in_plant() }
   }
+  // No recorded floor is ever lost, even by a method that's added later.
+  claim every method { @keeps(old self) }
 
 pub fn Tape.new(room: Room, habits: Habits) -> Tape {
   require not room.is_in_plant()
