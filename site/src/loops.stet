@@ -64,15 +64,16 @@ view Settled(found: Loop, notes: Int) {
 }
 
 view Grooves() {
-  live count = reel.tape.takes.count(recorded => recorded.has_groove())
+  live grooves = reel.tape.grooves()
 
-  if @count > 0 {
+  if not @grooves.is_empty() {
     <menus.Menu class="small" placement={floating.Placement { align: :end }}>
       view label() {
-        <Icon name={icons.disc_3}/>{@count.with_noun("groove", "grooves")}
+        <Icon name={icons.disc_3}/>{@grooves.size.with_noun("groove", "grooves")}
       }
-      for index, recorded in reel.tape.takes key index {
-        if recorded.settled is some(found) and recorded.has_groove() {
+      for index in @grooves {
+        recorded = reel.tape.takes[index]
+        if recorded.settled is some(found) {
           <menus.MenuItem on.click={player.play_from(index, found.start)}>
             "Take {index + 1}: {recorded.notes_in_lap().with_noun("note", "notes")} in {found.length().with_commas()} beats"
           </menus.MenuItem>

@@ -1,6 +1,8 @@
 import test_tabs { css, open_tab, wait }
 import ./ear { Ear }
-import ./reading { counter, step, verdict }
+import ./habits { Habits }
+import ./reading { counter, grooves, link_to, step, verdict }
+import ./room { Room }
 import ./speaker { Speaker }
 
 with test_tabs, Speaker = Ear {}
@@ -43,4 +45,37 @@ test "the dotted path shows the left turn at red" {
   step(tab, 1)
   expect tab.attribute(css(".ahead"), "points")
     == "150,270 210,270 270,270 330,270 390,270 450,270 510,270 570,270 570,210"
+}
+
+test "a loop that plays a single note is a groove" {
+  tab = open_tab("/")
+  tab.click("Clear all notes")
+  tab.click("Place violet notes")
+  for key in ["right", "right", "right", "enter"] { tab.press_in(css("#room"), key) }
+  tab.click("Skip ahead")
+  expect verdict(tab)
+    == "In a groove of 56 beats Floor, bin, position and heading all repeat from beat 0. Each lap plays 1 note."
+  expect grooves(tab, "1 groove") == ["Take 3: 1 note in 56 beats"]
+}
+
+test "every loop that plays a note is announced and listed as a groove, and no other is" {
+  tab = open_tab("/")
+
+  // The vacuum shuttles along the top row, so a lap passes its ends once and the rest twice.
+  for (spots, notes) in [([11, 50], 1), ([50, 51], 0), ([0, 50], 1), ([5, 50], 2), ([5, 11], 3)] {
+    var room = Room { position: 0, heading: :east }
+    for spot in spots { room.floor[spot] = :note(:red) }
+    tab.visit(link_to(room, Habits { bounce: :back }))
+    tab.click("Skip ahead")
+    expect tab.texts(css(".verdict h2"))
+      == ["In a {if notes == 0 { "rut" } else { "groove" }} of 24 beats"]
+    expect tab.count(css(".grooving")) == min(notes, 1)
+  }
+
+  expect grooves(tab, "4 grooves") == [
+    "Take 2: 1 note in 24 beats",
+    "Take 4: 1 note in 24 beats",
+    "Take 5: 2 notes in 24 beats",
+    "Take 6: 3 notes in 24 beats",
+  ]
 }

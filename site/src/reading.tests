@@ -5,12 +5,11 @@ import ./link { Setup }
 import ./room { Room }
 import ./score { Tuning }
 
-pub const empty_room = "/#" + link.write(Setup {
-  room: Room { position: 0, heading: :east },
-  habits: Habits {},
-  tuning: Tuning {},
-  tempo: 60,
-})
+pub fn link_to(room: Room, habits: Habits = Habits {}) -> Text {
+  "/#" + link.write(Setup { room, habits, tuning: Tuning {}, tempo: 60 })
+}
+
+pub const empty_room = link_to(Room { position: 0, heading: :east })
 
 pub fn vacuum(tab: BrowserTab) -> Text {
   tab.name_of(css("#room")).strip_prefix("The room. The vacuum is in ") else "nowhere"
@@ -40,6 +39,14 @@ pub fn step(tab: BrowserTab, beats: Int) {
 pub fn enter(tab: BrowserTab, name: Str) {
   tab.click("Rooms")
   tab.click(name)
+}
+
+// Opens the menu that has this label, and reads its entries.
+pub fn grooves(tab: BrowserTab, label: Str) -> List<Text> {
+  tab.click(label)
+  listed = tab.texts(role(:menuitem))
+  tab.press("escape")
+  listed
 }
 
 pub fn verdict(tab: BrowserTab) -> Text { tab.texts(css(".verdict")).join("") }

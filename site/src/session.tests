@@ -1,16 +1,9 @@
-import test_tabs { BrowserTab, css, open_blank_tab, open_tab, role, wait }
+import test_tabs { BrowserTab, css, open_blank_tab, open_tab, wait }
 import ./ear { Ear }
-import ./reading { counter, empty_room, enter, scene, step, sum, vacuum, verdict }
+import ./reading { counter, empty_room, enter, grooves, scene, step, sum, vacuum, verdict }
 import ./speaker { Speaker }
 
 with test_tabs, Speaker = Ear {}
-
-fn grooves(tab: BrowserTab, label: Str) -> List<Text> {
-  tab.click(label)
-  listed = tab.texts(role(:menuitem))
-  tab.press("escape")
-  listed
-}
 
 test "a reload keeps both grooves, and a second tab has neither" {
   tab = open_tab("/")

@@ -159,7 +159,19 @@ pub fn Take.lap(self) -> [Beat] {
   @beats[found.start + 1..]
 }
 
-pub fn Take.notes_in_lap(self) -> Size { @lap().count(beat => beat.move.note() is not none) }
+pub fn Take.notes_in_lap(self) -> Size {
+  claim result == if @settled is some(found) {
+    @beats[found.start + 1..found.end + 1].count(beat => beat.move is :played(_) | :swallowed(_))
+  } else {
+    0
+  }
+
+  @lap().count(beat => beat.move.note() is not none)
+}
 
 // A groove is a loop with something to hear. One without is a rut.
-pub fn Take.has_groove(self) -> Bool { @lap().any(beat => beat.move.note() is not none) }
+pub fn Take.has_groove(self) -> Bool {
+  claim result == (@notes_in_lap() >= 1)
+
+  @lap().any(beat => beat.move.note() is not none)
+}

@@ -203,6 +203,20 @@ pub fn Tape.loop_now(self) -> Loop? {
   if @number >= found.start { found } else { none }
 }
 
+// The indexes of the takes that have a groove, each once and in order.
+pub fn Tape.grooves(self) -> List<Size> {
+  claim every index in result { index < @takes.size }
+  claim every index, recorded in @takes { result.has(index) == (recorded.notes_in_lap() >= 1) }
+  claim every at in 1..result.size { result[at - 1] < result[at] }
+
+  var found = List<Size>()
+  for index, recorded in @takes {
+    if recorded.has_groove() { found.push(index) }
+  }
+
+  found
+}
+
 // A place numbers the floors of all the takes together, as the rewind slider does.
 spec fn Tape.place_of(self, index: Int, number: Int) -> Int {
   @takes[..index].sum(recorded => recorded.beats.size) + number
