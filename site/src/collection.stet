@@ -12,7 +12,7 @@ pub view Collection() {
       <h2>"The bin"</h2>
       <p class="sum">
         "{@room.bin.size} in here + {@on_floor} on the floor = "
-        <strong>{(@on_floor + @room.bin.size).with_noun("note", "notes")}</strong>
+        <strong>{@room.note_count().with_noun("note", "notes")}</strong>
       </p>
     </header>
     <ol

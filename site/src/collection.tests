@@ -1,6 +1,7 @@
 import test_tabs { css, open_tab, role, wait }
 import ./ear { Ear }
-import ./reading { step, sum }
+import ./reading { link_to, step, sum }
+import ./room { Bin, Room, Tile }
 import ./speaker { Speaker }
 
 with test_tabs, Speaker = Ear {}
@@ -36,4 +37,39 @@ test "the keyboard can find out what the bin's order and the tally mean" {
     wait(1s)
     expect tab.texts(role(:tooltip)) == [tip]
   }
+}
+
+test "a full bin is counted" {
+  tab = open_tab("/")
+  step(tab, 21)
+  expect sum(tab) == "8 in here + 28 on the floor = 36 notes"
+}
+
+fn expect_whole_tally(room: Room) {
+  var in_bin = [0; 6], on_floor = [0; 6]
+  for color in room.bin { in_bin[Int(color)] += 1 }
+  for tile in room.floor {
+    if tile is :note(color) { on_floor[Int(color)] += 1 }
+  }
+
+  tab = open_tab(link_to(room))
+  total = in_bin.sum() + on_floor.sum()
+  noun = if total == 1 { "note" } else { "notes" }
+  expect sum(tab) == "{in_bin.sum()} in here + {on_floor.sum()} on the floor = {total} {noun}"
+  expect tab.texts(css(".bin .sr-only")) == room.bin.map(color => copy color.label)
+  expect tab.texts(css(".tally li"))
+    == Color.all.map(color => "{color.label} {in_bin[Int(color)]}+{on_floor[Int(color)]}")
+}
+
+test "the tally shows the whole collection, with a bin of any size and a bare or a covered floor" {
+  bin: Bin = List.filled(each(0..=bin_capacity), Color.violet)
+  floor = [each(Tile.bare, Tile.note(:violet)); 96]
+  expect_whole_tally(Room { position: 0, heading: :east, bin, floor })
+}
+
+test "the tally shows the whole collection of any room" (drawn: Room) {
+  // A link that has the vacuum in a plant is refused.
+  var room = drawn
+  if room.is_in_plant() { room.floor[room.position] = :bare }
+  expect_whole_tally(room)
 }

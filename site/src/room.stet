@@ -34,6 +34,13 @@ pub data Room {
 pub fn Room.on_floor(self, color: Color) -> Size { @floor.count(tile => tile == :note(color)) }
 pub fn Room.in_bin(self, color: Color) -> Size { @bin.count(stored => stored == color) }
 
+pub fn Room.note_count(self) -> Int {
+  // It's the whole collection, which is the one that a take keeps.
+  claim result == Color.all.sum(color => copies_in(self, color))
+
+  Color.all.sum(color => @on_floor(color)) + @bin.size
+}
+
 pub fn Room.is_in_plant(self) -> Bool { @floor[@position] == :plant }
 
 spec fn copies_in(room: Room, color: Color) -> Int {
