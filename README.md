@@ -6,14 +6,9 @@ It's written in Stet, whose pages are experimental, and it has only been tried i
 
     stet run --watch     # serves the page, and prints its address
     stet test            # runs the tests, some of which need Chromium
-    stet test --scripts  # measures the sound too, which needs Python 3
+    stet test --scripts  # tests the sound and Back too, which needs Python 3
     stet prove           # proves the claims
     stet release         # writes the site to site/dist
-
-## Questions for the owner
-
-- **May the listener change the collection?** The brief says that it's always the same, and also that you scatter the notes. Here it's the same within a take, and drawing or erasing begins another. The alternative is a fixed set of notes that a hand can only move.
-- **Should a loop be announced on its first lap, after a skip or a rewind?** It is, since its repeat is on the tape by then. The alternative is to wait until the playhead has reached the repeat.
 
 ## How to use it
 
@@ -28,7 +23,7 @@ It's written in Stet, whose pages are experimental, and it has only been tried i
 - Closing the tab ends its tape. So the browser asks first, if that would lose a take that's neither in the address nor one of the five rooms. It asks before a reload too, since a page can't tell the two apart. A phone may not ask.
 - If the browser won't store the tape, the page says so once and plays on. A reload then gives as much as was stored, followed by the address's take if that's missing. If what's stored is damaged, the page says so, and opens the address's take or else the first room.
 
-A take that hasn't settled uses about 1 KB of memory a beat, or 16 MB an hour at the usual speed. One that has settled uses no more.
+A take that hasn't settled uses about 1 KB of memory a beat, or 16 MB an hour at the usual speed. One that has settled uses no more. The tab stores about 600 bytes for a take of any length, so a browser's usual 5 MB holds some 8,000. It stores them all at each beat, which added about 20 ms with 1,000 takes, and too little to measure with 60. A reload plays them all again in silence, which took 0.3 s for 10,000 beats.
 
 ## The rules that it keeps
 
@@ -44,39 +39,44 @@ These hold for every room and all habits. The files are in site/src.
 
 | Rule | Where | Where the proof stops, and tests take over |
 |-|-|-|
-| All through a take, the floor and the bin together hold the same number of notes of each color. | room, beat, take | The tally that the page shows. |
+| All through a take, the floor and the bin together hold the same number of notes of each color. | room, beat, take | |
+| The tally's total is every note on the floor and in the bin. | room | Its other figures, and that the page shows them. |
 | No tile holds two notes, since a `Tile` has no way to. The cat never covers a note or a plant either. | room, beat | |
 | The vacuum rolls, bumps, plays, turns and swallows just as its habits say, whichever way it faces. | grid, beat | That north is up, and the words on the controls. |
 | The cat paws a note just when her rules say, picks the one that they say, and lands it where they say. Nothing else in a beat moves a note. | beat | That the colors rise in pitch, for her "lowest" and "highest". |
 | No floor on the tape has the vacuum in a plant. It never rolls into one, and no stroke, scatter, clearing, surprise or link puts it in one. | beat, take, tape, stroke, chance, room, link | A take's first room is checked as it goes on the tape. That the presets pass is tested. |
 | A take has a loop only if the floor, the bin (in order), the position and the heading have all repeated. The first such repeat that it records is never missed. | take | |
-| That loop is the one to announce, just when the playhead has reached its start. The room that's showing then comes back a lap later. | tape | The panel's words, and telling a groove from a rut. |
+| That loop is the one to announce, just when the playhead has reached its start. The room that's showing then comes back a lap later. | tape | The panel's words, of which "groove" or "rut" is one. |
+| A loop is a groove just when a lap plays a note. Its notes are counted rightly, and the list of grooves has each one once, in order. | take, tape | That the menu shows this list. |
 | However often a loop goes round, it plays back just what the vacuum and the cat would have done. The forecast is what they'll do next. | take, tape, beat | Drawing the path and the piano roll. |
 | Stepping back goes back one beat. From the start of a take, it gives exactly the take, beat, room and habits that were changed, whatever has been played since. Skipping stops at the loop's start, or after all its new beats if it found none. | tape | Which buttons and keys do this, and the limit of 2,000. |
 | Every recorded floor has its own place in the slider's range, and seeking that place shows that floor. | tape | That the slider is given this range, and passes its value on. |
-| No handler or task loses or alters a recorded floor. | reel, tape | It covers whatever is passed to `reel.change`, which is the only way for another file to change the tape. New code in reel.stet could go round it. A reload starts a new tape. |
+| No method of the tape, and nothing that's passed to `reel.change`, loses or alters a recorded floor. | reel, tape | Code inside reel.stet could still assign an older tape, which is checked as the page runs. |
+| Replaying a tape's outline gives back every floor in its place, with each take's habits, loop and way back, and the playhead. | outline, take | Writing the outline as text, storing it, and choosing it or the address as the page opens. |
 | Changing a habit leaves the room as it was, and changing the room by hand leaves the habits. | player | That each control sets the habit that it names. |
 | A stroke leaves the bin, and every tile that it didn't touch, as they were. A note, a plant or the eraser goes on each tile that it did touch, except for a plant on the vacuum. The vacuum's tool changes no tile. | stroke | Which tiles a drag touches, and which way it aims the vacuum. |
 | A beat's melody is the note that the vacuum played, in the chosen scale and instrument. | score | The other sounds, and all of the synthesis. |
 
 None of the page's own claims is assumed. A proof is about calls that return, though, and only seeking is also proved never to panic or hang.
 
-The compiler checks two more things: the habit controls change the tape only by `player.set_habits`, and playing, skipping and rewinding never begin a take.
+The compiler checks that only the code that opens the page makes a new tape, and that other files change it only by `reel.change`. It also checks that the habit controls change the tape only by `player.set_habits`, and that playing, skipping and rewinding never begin a take.
 
 ### Checked as it runs
 
 A link is refused if it's cut short, isn't written as the page writes it, or has a number that's out of range. It has no checksum, so damage that spells another possible room opens that room. A seek or a jump to a place that isn't on the tape would panic, and so would a new take whose vacuum is in a plant. That ends that one event and leaves the tape as it was.
 
+A stored tape does have a checksum. It's refused if that's wrong, or if no tape could have its outline. Before each save, the page checks that no take has gone, changed its start or grown shorter. If one has, it panics and leaves what's stored alone.
+
 ### Only tested
 
-Besides the last column above, these are only tested: that the page draws what's on the tape, the tempo, the gestures and keys, that a link gives back its take, what a reload keeps and when it asks, and the presets' descriptions.
+Besides the last column above, these are only tested: that the page draws what's on the tape, the tempo, the gestures and keys, that a link gives back its take, that the tab keeps its tape and its sound, when the browser asks, and the presets' descriptions.
 
-A page test can't hear, so two scripts in site/test open the built page in Chromium. live_sound.py plays it in real time, and checks that a signal reaches the browser's output, stops at Pause, and comes back after an interruption. recorded_sound.py records that output, and measures each voice, the pitches, the timing at each speed, left and right, the volume and clipping. It also checks that only the latest sound is heard after an interruption. No test says whether it sounds good.
+A page test can't hear, so two scripts in site/test open the built page in Chromium. live_sound.py plays it in real time, and checks that a signal reaches the browser's output, stops at Pause, and comes back after an interruption. recorded_sound.py records that output, and measures each voice, the pitches, the timing at each speed, left and right, the volume and clipping. It also checks that only the latest sound is heard after an interruption. No test says whether it sounds good. A third script, coming_back.py, leaves the page and goes Back to it, which wakes a page that Chromium had put to sleep.
 
 ## The code
 
-- **The rules** have no vars or views: grid, room, habits, beat, take, tape and stroke, best read in that order. So do score and timbres for the sound, and sketch, link, chance and presets for setting up a room.
-- **The state** is in reel, which holds the tape, and in player, hand and music. speaker has the Web Audio, behind a port that tests replace with ear.tests.
+- **The rules** have no vars or views: grid, room, habits, beat, take, tape and stroke, best read in that order. So do score and timbres for the sound, sketch, link, chance and presets for setting up a room, and outline and snapshot for storing the tape.
+- **The state** is in reel, which holds the tape, and in player, hand and music. session keeps it in the tab, and sharing keeps a take in the address. speaker has the Web Audio, behind a port that tests replace with ear.tests.
 - **The views** are the rest, starting from app.stet. Most have a style sheet of the same name.
 
 It uses Stet's look, icons, data_table, dialog, menus, toasts, tooltips and shortcuts. It leaves out extra/undo, which forgets old steps where the tape has to keep them all, and tabs, so that the bin and the habits stay in view together. list_keys is for a single row or column, and the floor is a grid.
