@@ -130,6 +130,8 @@ pub proof fn same_start_same_beats(one: Take, other: Take, number: Size) {
   if number > 0 {
     same_start_same_beats(one, other, number - 1)
     playback_follows_the_habits(one, number)
+
+    // The other take makes the same move from the same room.
     playback_follows_the_habits(other, number)
   }
 }
@@ -141,6 +143,7 @@ pub proof fn same_start_same_take(one: Take, other: Take) {
   claim every at in 0..one.beats.size { one.beats[at] == other.beats[at] }
   claim one.settled == if one.beats.size == other.beats.size { other.settled } else { none }
 
+  // With the same beats, the first repeat is the same.
   prove every at in 0..one.beats.size { one.beats[at] == other.beats[at] } by {
     same_start_same_beats(one, other, at)
   }
@@ -160,11 +163,12 @@ pub fn Take.lap(self) -> [Beat] {
 }
 
 pub fn Take.notes_in_lap(self) -> Size {
-  claim result == if @settled is some(found) {
-    @beats[found.start + 1..found.end + 1].count(beat => beat.move is :played(_) | :swallowed(_))
-  } else {
-    0
-  }
+  claim result
+    == if @settled is some(found) {
+      @beats[found.start + 1..found.end + 1].count(beat => beat.move is :played(_) | :swallowed(_))
+    } else {
+      0
+    }
 
   @lap().count(beat => beat.move.note() is not none)
 }
