@@ -25,6 +25,16 @@ It's written in Stet, whose pages are experimental, and it has only been tried i
 
 A take that hasn't settled uses about 1 KB of memory a beat, or 16 MB an hour at the usual speed. One that has settled uses no more. The tab stores about 600 bytes for a take of any length, so a browser's usual 5 MB holds some 8,000. It stores them all at each beat, which added about 20 ms with 1,000 takes, and too little to measure with 60. A reload plays them all again in silence, which took 0.3 s for 10,000 beats.
 
+### The songbook and the song
+
+- While a groove is announced, **Keep** adds it to the **Songbook**, below the room, as "Groove N" with the lowest N that's free. It keeps the room at the loop's start, the habits, the scale and the instrument. If a kept groove has the same habits and sound and goes through the same rooms, Keep names that one and adds nothing.
+- A name is trimmed, and has 1 to 40 characters as a reader counts them, so an emoji is one. Two names that differ only in capitals count as the same.
+- **Open** always begins a new take at the kept room, paused, in the groove's sound. Step back undoes the take, and leaves the sound, which isn't part of a take.
+- **Delete** asks first, and the groove's parts go with it.
+- The song has up to 32 parts, each a kept groove for 1 to 16 laps. **Play song** plays it once, as it stood then, at the page's speed and volume. Until it ends, or **Stop song** or Space ends it, nothing can change the tape or move its playhead. The songbook and the song can still be edited, and the scale and instrument under Sound are still the tape's. Opening a link in the tab, or leaving the page, stops the song.
+- **Save MIDI** downloads song.mid, in format 1, with a beat as an eighth note at the current speed. The first track has the tempo and a marker for each part. Melody, Bass, Cat and Drums follow, on channels 1, 2, 3 and 10.
+- The songbook and the song outlast the tab, and all tabs share them. If the browser won't store a change, the page says so, and the change isn't made. A damaged groove is reported until you discard it, and only it and its parts are left out.
+
 ## The rules that it keeps
 
 On each beat the vacuum rolls one tile, or bumps into a wall or a plant and turns. Only the tile ahead counts, so on a slant it slips between two plants. If it meets a note it plays it, turns, and may swallow it, unless its bin already holds eight. Then the cat may paw out one note, if the tile that she aims at is bare. She goes by the bin and the heading as the vacuum has just left them. Neither has a memory or any dice.
