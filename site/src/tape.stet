@@ -2,6 +2,7 @@
 // wherever the playhead was, so no floor is ever recorded over.
 import json { Json }
 import ./beat { Beat, next_beat }
+import ./groove { Groove }
 import ./habits { Habits }
 import ./room { Room, have_same_notes }
 import ./take { Loop, Take, playback_follows_the_habits, same_start_same_beats }
@@ -158,6 +159,17 @@ pub fn Tape.begin(edit self, room: Room, habits: Habits) {
   @takes.push(Take(room, habits))
   @current = @takes.size - 1
   @number = 0
+}
+
+// Begins a new take at the groove's room, even if that's showing, with its loop announced at once.
+pub fn Tape.open(edit self, groove: Groove) {
+  claim @keeps(old self)
+  claim @current == old @takes.size and @number == 0 and @origins[@current] == old @playhead()
+  claim @now().room == groove.room() and @playing().habits == groove.recording.habits
+  claim @loop_now() == Loop { start: 0, end: groove.length() }
+
+  @begin(groove.room(), groove.recording.habits)
+  @skip_to_loop(groove.length())
 }
 
 // Runs on in silence for up to `limit` beats, and stops at the start of the loop if there is one.

@@ -1,3 +1,5 @@
+import ./groove { groove_in }
+
 // The vacuum shuttles along the top row, and is back where it began after 24 beats.
 const corner = Room { position: 0, heading: :east }
 const shuttle = Habits { bounce: :back }
@@ -111,4 +113,16 @@ test "every take steps back to what it changed, whatever has happened since" (do
     tape.back()
     expect showing(tape) == expected and tape.takes.size == changed.size
   }
+}
+
+test "opening a groove begins a take in its loop, even if that very room is showing" {
+  var tape = two_takes()
+  for index in [2, 3] {
+    tape.open(groove_in("Carousel"))
+    expect tape.playhead() == Mark { index, number: 0 }
+    expect tape.loop_now() == Loop { start: 0, end: 28 }
+  }
+
+  for _ in 0..2 { tape.back() }
+  expect tape.playhead() == Mark { index: 1, number: 2 }
 }

@@ -1,0 +1,56 @@
+import ./presets
+
+// The groove that a preset settles into.
+pub fn groove_in(name: Str, tuning: Tuning = Tuning {}) -> Groove {
+  preset = presets.all.first_where(other => other.name == name) else panic("there's such a room")
+  var recorded = Take(preset.room, preset.habits)
+  recorded.record_up_to(2000)
+  from_take(recorded, tuning) else panic("the room has a groove")
+}
+
+test "a groove is the lap that follows the room at the loop's start" {
+  kitchen = groove_in("Midnight kitchen")
+  expect kitchen.length() == 32 and kitchen.recording.notes_in_lap() == 21
+  expect kitchen.room().position == 4 and kitchen.room().bin.size == 7
+  expect kitchen.at(1).room.position == 5 and kitchen.at(33) == kitchen.at(1)
+}
+
+test "a take gives a groove just when it has one, and it's that take's lap" (
+  room: Room,
+  habits: Habits,
+) {
+  var start = room
+  if start.is_in_plant() { start.floor[start.position] = :bare }
+  var recorded = Take(start, habits)
+  recorded.record_up_to(100)
+  made = from_take(recorded, Tuning {})
+  expect (made is not none) == recorded.has_groove()
+  if made is some(groove) { expect groove.recording.lap() == recorded.lap() }
+}
+
+test "there's no groove in a rut, in a room that isn't on its loop, or in half a lap" {
+  kitchen = groove_in("Midnight kitchen")
+  habits = kitchen.recording.habits
+  expect from_room(kitchen.room(), habits, Tuning {}, 32) is not none
+  expect from_room(kitchen.room(), habits, Tuning {}, 31) is none
+  expect from_room(kitchen.room().without_notes(), habits, Tuning {}, 500) is none
+  expect from_room(presets.kitchen.room, habits, Tuning {}, 500) is none
+}
+
+test "a groove is the same from whichever beat, but not in another sound or with other habits" {
+  kitchen = groove_in("Midnight kitchen")
+  habits = kitchen.recording.habits
+  later = from_room(kitchen.at(each(0..32)).room, habits, Tuning {}, 32) else panic("it's a lap")
+  expect kitchen.is_same_as(later) and later.is_same_as(kitchen)
+  expect not later.is_same_as(groove_in("Midnight kitchen", tuning: Tuning { scale: :catnap }))
+  expect not later.is_same_as(groove_in("Midnight kitchen", tuning: Tuning { instrument: :robot }))
+  expect not groove_in("Carousel").is_same_as(groove_in("Threadbare"))
+}
+
+test "two grooves that sound alike differ, if a tile that's off their path does" {
+  kitchen = groove_in("Midnight kitchen")
+  var room = copy kitchen.room()
+  room.floor[84] = :plant
+  other = from_room(room, kitchen.recording.habits, Tuning {}, 32) else panic("it still goes round")
+  expect not kitchen.is_same_as(other)
+}
