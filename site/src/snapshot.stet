@@ -1,6 +1,6 @@
 // What a tab keeps of the page, written as text.
-import crc
 import json { Json }
+import ./checksum
 import ./grid { Heading, Spot }
 import ./habits { Habits }
 import ./outline { Entry, Outline }
@@ -30,21 +30,15 @@ data PackedTake is Json {
 
 Packed is Json { is_saved = true }
 
-// Without a checksum, a damaged number could quietly give another tape, or one that's so long that
-// the page never finishes replaying it.
-fn checksum_of(body: Str) -> Text { crc.crc32(0, body).hex(8) }
-
 pub fn write(snapshot: Snapshot) -> Text {
   Snapshot { outline, tuning, tempo, link } = snapshot
   takes = outline.takes.map(entry => pack(entry))
-  body = json.encode(Packed { takes, playhead: outline.playhead, tuning, tempo, link })
-  "{checksum_of(body)} {body}"
+  checksum.seal(json.encode(Packed { takes, playhead: outline.playhead, tuning, tempo, link }))
 }
 
 // Returns none if the text is damaged.
 pub fn read(text: Str) -> Snapshot? {
-  (checksum, some(body)) = text.cut(' ') else return none
-  if checksum != checksum_of(body) { return none }
+  body = try checksum.unseal(text)
   Packed { takes, playhead, tuning, tempo, link } = try json.try_decode<Packed>(body)
   var outline = Outline { takes: [], playhead }
   for packed in takes { outline.takes.push(try unpack(packed)) }

@@ -1,0 +1,51 @@
+// What the browser stores of the songbook, written as text.
+import json { Json }
+import ./checksum
+import ./grid { Heading, Spot }
+import ./groove
+import ./habits { Habits }
+import ./room { Bin, Room }
+import ./score { Tuning }
+import ./sketch
+import ./songbook { Kept }
+
+// The lap follows from the room and the habits, so only its length is stored.
+data PackedGroove {
+  order: Int,
+  name: Text,
+  floor: Text,
+  bin: Bin,
+  position: Spot,
+  heading: Heading,
+  habits: Habits,
+  tuning: Tuning,
+  length: Size,
+}
+
+PackedGroove is Json { is_saved = true }
+
+// The id is left out, since it's in the key.
+pub fn write_groove(kept: Kept) -> Text {
+  Room { position, heading, bin, floor } = kept.groove.room()
+  packed = PackedGroove {
+    order: kept.order,
+    name: kept.name,
+    floor: sketch.write(floor),
+    bin,
+    position,
+    heading,
+    habits: kept.groove.recording.habits,
+    tuning: kept.groove.tuning,
+    length: kept.groove.length(),
+  }
+
+  checksum.seal(json.encode(packed))
+}
+
+// Returns none if the text is damaged.
+pub fn read_groove(id: Str, text: Str) -> Kept? {
+  PackedGroove { order, name, floor, bin, position, heading, habits, tuning, length } =
+    try json.try_decode<PackedGroove>(try checksum.unseal(text))
+  room = Room { position, heading, bin, floor: try sketch.read(floor) }
+  Kept { id, order, name, groove: try groove.from_room(room, habits, tuning, length) }
+}
