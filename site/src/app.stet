@@ -13,6 +13,7 @@ import ./reel
 import ./rooms_menu { RoomsMenu }
 import ./scene { Scene }
 import ./sharing { ShareButton }
+import ./songbook_panel { SongbookButton, SongbookPanel }
 import ./sound_menu { SoundMenu }
 import ./speaker { Speaker, WebSpeaker }
 import ./tape { Tape }
@@ -45,6 +46,7 @@ view Page() {
         <HabitTable/>
         <CatRules/>
       </aside>
+      <SongbookPanel/>
     </main>
     <toasts.ToastList/>
     <tooltips.Tooltips/>
@@ -57,6 +59,7 @@ view Masthead() {
     <p>"The vacuum eats the tune. The cat puts it back wrong."</p>
     <div class="actions">
       <RoomsMenu/>
+      <SongbookButton/>
       <SoundMenu/>
       <ShareButton/>
       <HelpButton/>

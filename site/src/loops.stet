@@ -3,8 +3,11 @@ import icons { Icon }
 import widgets/floating
 import widgets/menus
 import widgets/toasts
+import ./groove
+import ./music
 import ./player
 import ./reel
+import ./shelf
 import ./take { Loop, Take }
 
 pub view LoopPanel() {
@@ -34,6 +37,9 @@ pub view LoopPanel() {
           <Icon name={icons.fast_forward}/>"Skip ahead"
         </button>
       }
+      if @is_grooving {
+        <button class="small" on.click={keep()}><Icon name={icons.bookmark_plus}/>"Keep"</button>
+      }
       <Grooves/>
     </div>
   </section>
@@ -46,6 +52,10 @@ fn skip_ahead() {
   if reel.tape.loop_now() is none {
     toasts.show("There's no loop in the first {reel.tape.number.with_commas()} beats.")
   }
+}
+
+fn keep() {
+  shelf.keep(groove.from_take(reel.tape.playing(), music.tuning) else panic("it's in a groove"))
 }
 
 view Settled(found: Loop, notes: Int) {

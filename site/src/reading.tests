@@ -58,3 +58,21 @@ pub fn scene(tab: BrowserTab) -> List<Text> {
     + List.filled_by(8, row => drawn_row(tab, row))
     + tab.texts(css(".bin .sr-only"))
 }
+
+pub fn notices(tab: BrowserTab) -> List<Text> {
+  tab.texts(css("[data-kind]")).map(text => text.replace(" ×", ""))
+}
+
+pub fn set_sound(tab: BrowserTab, label: Str, value: Str) {
+  tab.click("Sound")
+  tab.type(label, value)
+  tab.press("escape")
+}
+
+pub fn skip_and_keep(tab: BrowserTab) {
+  tab.click("Skip ahead")
+  tab.click("Keep")
+}
+
+pub fn kept_names(tab: BrowserTab) -> List<Text> { tab.texts(css("#songbook h3")) }
+pub fn kept_sizes(tab: BrowserTab) -> List<Text> { tab.texts(css("#songbook .size")) }

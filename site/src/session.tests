@@ -1,6 +1,6 @@
 import test_tabs { BrowserTab, css, open_blank_tab, open_tab, wait }
 import ./ear { Ear }
-import ./reading { counter, empty_room, enter, grooves, scene, step, sum, vacuum, verdict }
+import ./reading { counter, empty_room, enter, grooves, notices, scene, step, sum, vacuum, verdict }
 import ./speaker { Speaker }
 
 with test_tabs, Speaker = Ear {}
@@ -44,10 +44,6 @@ test "after a reload, Step back still undoes a change that was made on a later l
   expect sum(tab) == "8 in here + 28 on the floor = 36 notes"
   step(tab, 1)
   expect counter(tab) == "Take 1, beat 198"
-}
-
-fn notices(tab: BrowserTab) -> List<Text> {
-  tab.texts(css("[data-kind]")).map(text => text.replace(" ×", ""))
 }
 
 const cannot_keep = "The tape can't be kept in this browser, so a reload may lose it."
