@@ -1,4 +1,5 @@
 // Cat on the Vacuum: a sequencer whose playhead rewrites its own score.
+import widgets/dialog
 import widgets/toasts
 import widgets/tooltips
 import ./cat_rules { CatRules }
@@ -13,6 +14,7 @@ import ./reel
 import ./rooms_menu { RoomsMenu }
 import ./scene { Scene }
 import ./sharing { ShareButton }
+import ./shelf
 import ./songbook_panel { SongbookButton, SongbookPanel }
 import ./sound_menu { SoundMenu }
 import ./speaker { Speaker, WebSpeaker }
@@ -23,6 +25,9 @@ with Speaker = WebSpeaker {}
 
 // The page makes one tape, as it opens, so there's no other to put in its place.
 claim never uses Tape.new except [reel.first_tape]
+
+// No groove is deleted unless the listener has been asked, and has agreed.
+claim before shelf.delete(_) { last dialog.confirm returned true }
 
 view Page() {
   <div class="page dark" style.--beat="{player.beat_length.ms()}ms" on.keydown={keys.press(event)}>
@@ -48,6 +53,7 @@ view Page() {
       </aside>
       <SongbookPanel/>
     </main>
+    <dialog.ConfirmDialog/>
     <toasts.ToastList/>
     <tooltips.Tooltips/>
   </div>

@@ -5,6 +5,12 @@ import ./reel
 import ./roll { Roll }
 import ./take { Take }
 
+// Brings the room back into view from further down the page, with the focus where Space is of use.
+pub fn return_to_room() {
+  Window.focus("play")
+  Window.scroll_into_view("room")
+}
+
 pub view Deck() {
   // Playing and rewinding never begin a take, which is the only way to get a new collection.
   claim never uses Take.new except [reel.first_tape]
@@ -21,7 +27,7 @@ pub view Deck() {
       >
         <Icon name={icons.step_back}/>
       </button>
-      <button class="primary play" on.click={player.toggle()}>
+      <button id="play" class="primary play" on.click={player.toggle()}>
         <Icon name={if player.is_playing { icons.pause } else { icons.play }}/>
         if player.is_playing { "Pause" } else { "Play" }
       </button>

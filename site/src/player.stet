@@ -2,6 +2,7 @@
 import random
 import ./beat { forecast }
 import ./chance
+import ./groove { Groove }
 import ./habits { Habits }
 import ./music
 import ./reel
@@ -26,6 +27,12 @@ pub fn pause() { @is_playing = false }
 pub fn toggle() { @is_playing = not @is_playing }
 
 pub fn load(next: Room, chosen: Habits) { reel.change((edit tape) => tape.splice(next, chosen)) }
+
+pub fn open(groove: Groove) {
+  @is_playing = false
+  reel.change((edit tape) => tape.open(groove))
+  music.tune(groove.tuning)
+}
 
 pub fn set_habits(chosen: Habits) {
   reel.change((edit tape) => {

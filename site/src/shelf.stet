@@ -63,3 +63,14 @@ pub fn keep(groove: Groove) {
     toasts.show("Kept in the songbook, as “{kept.name}”.", kind: :success)
   }
 }
+
+// Fails with the reason if the name is refused. Returns false if the browser won't store it.
+pub fn rename(id: Str, typed: Str) -> Bool {
+  catch_up()
+
+  // Another tab may have just deleted it, and it mustn't come back.
+  kept = @grooves.first_where(other => other.id == id) else return true
+  store(groove_prefix + id, sleeve.write_groove(kept.renamed(@grooves, typed)))
+}
+
+pub fn delete(id: Str) { store(groove_prefix + id, none) }

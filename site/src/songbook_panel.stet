@@ -1,10 +1,13 @@
 // The list of kept grooves.
 import icons { Icon }
+import widgets/dialog
+import ./deck
 import ./groove { Groove }
 import ./habits { color_count }
+import ./player
 import ./room { Color }
 import ./shelf
-import ./songbook { Kept }
+import ./songbook { Kept, Refusal }
 
 // The songbook is below the room, which may fill the window.
 pub view SongbookButton() {
@@ -34,6 +37,7 @@ pub view SongbookPanel() {
 view Entry(kept: Kept) {
   live groove = kept.groove
   live notes = @groove.recording.notes_in_lap()
+  var is_renaming = false
 
   <li>
     <div class="about">
@@ -44,7 +48,65 @@ view Entry(kept: Kept) {
       <p class="sound">"{@groove.tuning.scale.label}, {@groove.tuning.instrument.label}"</p>
     </div>
     <Tune groove={@groove} label="The tune of {kept.name}"/>
+    <div class="buttons">
+      <button class="small" aria-label="Open {kept.name}" on.click={open(@groove)}>"Open"</button>
+      <button class="small ghost" aria-label="Rename {kept.name}" on.click={@is_renaming = true}>
+        "Rename"
+      </button>
+      <button class="small ghost" aria-label="Delete {kept.name}" on.click={ask_to_delete(kept)}>
+        "Delete"
+      </button>
+    </div>
+    if @is_renaming { <Renaming kept={kept} on.close={@is_renaming = false}/> }
   </li>
+}
+
+fn open(groove: Groove) {
+  player.open(groove)
+  deck.return_to_room()
+}
+
+action ask_to_delete(kept: Kept) {
+  skip if running
+
+  if await dialog.confirm("Delete “{kept.name}”?", accept: "Delete", is_destructive: true) {
+    shelf.delete(kept.id)
+  }
+}
+
+view Renaming(kept: Kept, on.close) {
+  var typed = kept.name
+  var refusal: Refusal? = none
+
+  fn rename() {
+    @refusal = none
+    is_stored = shelf.rename(kept.id, @typed) catch Refusal(reason) {
+      @refusal = reason
+      return
+    }
+
+    if is_stored { on.close() }
+  }
+
+  <dialog.Dialog aria-label="Rename a groove" on.close={on.close()}>
+    <form on.submit={rename()}>
+      <h2>"Rename a groove"</h2>
+      <label>
+        "Name"
+        <input
+          autofocus
+          autocomplete="off"
+          aria-invalid={@refusal is not none}
+          value={edit @typed}
+        />
+      </label>
+      if @refusal is some(refusal) { <p class="danger" role="alert">{refusal.reason}</p> }
+      <footer>
+        <button type="button" on.click={on.close()}>"Cancel"</button>
+        <button class="primary">"Save"</button>
+      </footer>
+    </form>
+  </dialog.Dialog>
 }
 
 // A piano roll of one lap, with a path for each color however long the lap is.

@@ -1,7 +1,8 @@
-import test_tabs { css, open_tab, role }
+import test_tabs { BrowserTab, css, open_tab, role, wait }
 import ./ear { Ear }
 import ./reading {
-  counter, enter, kept_names, kept_sizes, notices, set_sound, skip_and_keep, step, verdict,
+  counter, enter, kept_names, kept_sizes, notices, set_sound, skip_and_keep, step, sum, vacuum,
+  verdict,
 }
 import ./speaker { Speaker }
 
@@ -66,4 +67,108 @@ test "the Songbook button takes the focus to the songbook" {
   tab = open_tab("/")
   tab.click("Songbook")
   expect tab.is_focused(css("#songbook"))
+}
+
+test "a groove outlasts its tab, and opens as a take that Step back undoes" {
+  first = open_tab("/")
+  first.click("Skip ahead")
+  step(first, 5)
+  first.click("Keep")
+  first.close()
+
+  tab = open_tab("/")
+  expect kept_names(tab) == ["Groove 1"] and kept_sizes(tab) == ["21 notes in 32 beats"]
+  tab.click("Open Groove 1")
+  expect counter(tab) == "Take 2, beat 0" and vacuum(tab) == "column 5, row 1, heading east."
+  expect verdict(tab).starts_with("In a groove of 32 beats") and verdict(tab).contains("beat 0.")
+  expect sum(tab) == "7 in here + 29 on the floor = 36 notes"
+  tab.click("Step back")
+  expect counter(tab) == "Take 1, beat 0"
+}
+
+test "Open always begins a take, paused and in the groove's sound, which a reload keeps" {
+  tab = open_tab("/")
+  set_sound(tab, "Scale", "Catnap")
+  set_sound(tab, "Instrument", "Robot")
+  skip_and_keep(tab)
+  set_sound(tab, "Scale", "Teahouse")
+  set_sound(tab, "Instrument", "Kalimba")
+  tab.click("Play")
+  for number in 2..=3 {
+    tab.click("Open Groove 1")
+    wait(1s)
+    expect counter(tab) == "Take {number}, beat 0" and tab.is_focused(role(:button, "Play"))
+  }
+
+  tab.reload()
+  expect counter(tab) == "Take 3, beat 0" and verdict(tab).starts_with("In a groove of 32 beats")
+  tab.click("Sound")
+  expect tab.value("Scale") == "catnap" and tab.value("Instrument") == "robot"
+}
+
+test "Share links to an opened groove itself, however long it took to find" {
+  set_time_limit(120s)
+  tab = open_tab("/")
+  enter(tab, "Insomnia")
+  for _ in 0..7 { tab.click("Skip ahead") }
+  expect counter(tab) == "Take 2, beat 13,439"
+  tab.click("Keep")
+  tab.click("Open Groove 1")
+  tab.click("Share")
+
+  friend = open_tab("/#{(tab.copied() else "").cut('#').1 else ""}", browser: "friend")
+  expect vacuum(friend) == "column 9, row 7, heading north."
+  expect sum(friend) == "6 in here + 28 on the floor = 34 notes"
+  friend.click("Skip ahead")
+  expect verdict(friend)
+    == "In a groove of 21 beats Floor, bin, position and heading all repeat from beat 0. Each lap plays 11 notes."
+}
+
+fn rename(tab: BrowserTab, name: Str, typed: Str) {
+  tab.click("Rename {name}")
+  tab.type("Name", typed)
+  tab.press("enter")
+}
+
+test "a groove can be renamed, unless the name is refused, and that frees its number" {
+  tab = open_tab("/")
+  skip_and_keep(tab)
+  set_sound(tab, "Scale", "Catnap")
+  tab.click("Keep")
+  rename(tab, "Groove 1", "  Supper ")
+  expect kept_names(tab) == ["Supper", "Groove 2"] and tab.is_focused("Rename Supper")
+  for (typed, reason) in [
+    ("Supper", "Another groove has that name."),
+    ("   ", "A name can't be blank."),
+    ("abcdefghijklmnopqrstuvwxyzabcdefghijklmno", "A name can have at most 40 characters."),
+  ] {
+    rename(tab, "Groove 2", typed)
+    expect tab.texts(css("form [role=alert]")) == [reason]
+    tab.click("Cancel")
+    expect kept_names(tab) == ["Supper", "Groove 2"]
+  }
+
+  set_sound(tab, "Scale", "Teahouse")
+  tab.click("Keep")
+  tab.reload()
+  expect kept_names(tab) == ["Supper", "Groove 2", "Groove 1"]
+}
+
+test "the keys that are typed into a name aren't shortcuts" {
+  tab = open_tab("/")
+  skip_and_keep(tab)
+  rename(tab, "Groove 1", "No. 5, why?")
+  expect kept_names(tab) == ["No. 5, why?"] and counter(tab) == "Take 1, beat 157"
+}
+
+test "Delete asks first, and leaves the tape alone" {
+  tab = open_tab("/")
+  skip_and_keep(tab)
+  tab.click("Delete Groove 1")
+  tab.click("Cancel")
+  expect kept_names(tab) == ["Groove 1"]
+  tab.click("Delete Groove 1")
+  tab.click("Delete")
+  expect kept_names(tab).is_empty() and tab.is_focused(css("#songbook"))
+  expect kept_names(open_tab("/")).is_empty() and tab.is_visible("1 groove")
 }
