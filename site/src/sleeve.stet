@@ -1,4 +1,4 @@
-// What the browser stores of the songbook, written as text.
+// What the browser stores of the songbook and the song, written as text.
 import json { Json }
 import ./checksum
 import ./grid { Heading, Spot }
@@ -7,6 +7,7 @@ import ./habits { Habits }
 import ./room { Bin, Room }
 import ./score { Tuning }
 import ./sketch
+import ./song { Laps, Part, Parts, Song }
 import ./songbook { Kept }
 
 // The lap follows from the room and the habits, so only its length is stored.
@@ -23,6 +24,11 @@ data PackedGroove {
 }
 
 PackedGroove is Json { is_saved = true }
+
+data PackedPart is Json { id: Text, groove_id: Text, laps: Laps }
+data PackedSong { parts: List<PackedPart> }
+
+PackedSong is Json { is_saved = true }
 
 // The id is left out, since it's in the key.
 pub fn write_groove(kept: Kept) -> Text {
@@ -48,4 +54,22 @@ pub fn read_groove(id: Str, text: Str) -> Kept? {
     try json.try_decode<PackedGroove>(try checksum.unseal(text))
   room = Room { position, heading, bin, floor: try sketch.read(floor) }
   Kept { id, order, name, groove: try groove.from_room(room, habits, tuning, length) }
+}
+
+pub fn write_song(song: Song) -> Text {
+  parts =
+    song.parts.map(part => PackedPart { id: part.id, groove_id: part.kept.id, laps: part.laps })
+  checksum.seal(json.encode(PackedSong { parts }))
+}
+
+// Leaves out the parts whose grooves aren't in the book. Returns none if the text is damaged.
+pub fn read_song(text: Str, book: [Kept]) -> Song? {
+  packed = try json.try_decode<PackedSong>(try checksum.unseal(text))
+  var parts = List<Part>()
+  for PackedPart { id, groove_id, laps } in packed.parts {
+    kept = book.first_where(other => other.id == groove_id) else continue
+    parts.push(Part { id, kept, laps })
+  }
+
+  Song { parts: try Parts.of(parts) }
 }

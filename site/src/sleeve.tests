@@ -1,4 +1,5 @@
 import ./groove { groove_in }
+import ./song { Plans, song_of }
 
 const supper = Kept { id: "a", order: 7, name: "Supper", groove: groove_in("Carousel") }
 
@@ -22,4 +23,17 @@ test "a groove is refused if its room doesn't come back, though its checksum is 
   body = checksum.unseal(write_groove(supper)) else panic("it was just sealed")
   expect read_groove("a", checksum.seal(body)) == supper
   expect read_groove("a", checksum.seal(body.replace(`"length":28`, `"length":27`))) is none
+}
+
+test "a song reads back, less the parts whose grooves have gone" (plans: Plans) {
+  song = song_of(plans)
+  book = song.parts.map(part => copy part.kept)
+  expect read_song(write_song(song), book) == song
+  expect read_song(write_song(song), book.filter(kept => kept.name == "Waltz"))?.parts
+    == song.parts.filter(part => part.kept.name == "Waltz")
+}
+
+test "a song is refused if it's damaged" {
+  text = write_song(song_of([(true, 2)]))
+  expect read_song(each("", text.first_bytes(30), text.replace(`"laps":2`, `"laps":3`)), []) is none
 }

@@ -1,0 +1,124 @@
+// A song is kept grooves end to end, each for some laps. Its beats count from 0.
+import ./beat { Beat, next_beat }
+import ./score { Tempo, Tuning }
+import ./songbook { Kept }
+import ./take { playback_follows_the_habits }
+
+pub const most_parts = 32
+pub const most_laps = 16
+
+pub type Laps = Int where 1 <= it <= most_laps
+
+// A groove may be in several parts, so each has an id of its own.
+pub data Part { key id: Text, kept: Kept, laps: Laps = 1 }
+
+pub type Parts = List<Part> where it.size <= most_parts
+
+pub data Song { parts: Parts = [] }
+
+// Beat `number` of the part at `index`. It counts from 1, on through all of the part's laps.
+pub data Place { index: Size, number: Size }
+
+pub fn Part.length(self) -> Int { @laps * @kept.groove.length() }
+
+// The lap that a part's beat is in, and which of that lap's beats it is. Both count from 1.
+pub fn Part.lap_and_beat(self, number: Size) -> (Int, Int) {
+  require 1 <= number <= @length()
+  claim 1 <= result.0 <= @laps and 1 <= result.1 <= @kept.groove.length()
+  claim (result.0 - 1) * @kept.groove.length() + result.1 == number
+
+  lap_length = @kept.groove.length()
+  ((number - 1) / lap_length + 1, (number - 1) % lap_length + 1)
+}
+
+pub fn Song.is_full(self) -> Bool { @parts.size == most_parts }
+
+// Returns false if the song is full.
+pub fn Song.add(edit self, id: Str, kept: Kept) -> Bool {
+  claim result == (old @parts.size < 32)
+  claim if result { @parts == old @parts + [Part { id, kept, laps: 1 }] } else { self == old self }
+
+  if @is_full() { return false }
+  @parts.push(Part { id, kept })
+  true
+}
+
+pub fn Song.remove(edit self, id: Str) {
+  claim @parts == (old @parts).filter(part => part.id != id)
+
+  @parts.retain(part => part.id != id)
+}
+
+pub fn Song.set_laps(edit self, id: Str, laps: Laps) {
+  claim @parts.size == old @parts.size and every index, part in old @parts {
+    @parts[index] == if part.id == id { Part { ..part, laps } } else { part }
+  }
+
+  for edit part in @parts {
+    if part.id == id { part.laps = laps }
+  }
+}
+
+pub fn Song.parts_with(self, groove_id: Str) -> Size {
+  @parts.count(part => part.kept.id == groove_id)
+}
+
+// How many beats come before the part at `index`.
+pub fn Song.start_of(self, index: Size) -> Int {
+  require index <= @parts.size
+  claim result == @parts[..index].sum(part => part.laps * part.kept.groove.length())
+
+  @parts[..index].sum(part => part.length())
+}
+
+pub fn Song.length(self) -> Int { @start_of(@parts.size) }
+
+pub fn Song.seconds(self, tempo: Tempo) -> Int {
+  // It's within half a second of the truth.
+  claim 2 * (result * tempo - 60 * @length()).abs() <= tempo
+
+  (120 * @length() + tempo) / (2 * tempo)
+}
+
+pub fn Song.place_of(self, at: Int) -> Place {
+  require 0 <= at < @length()
+  claim result.index < @parts.size and 1 <= result.number <= @parts[result.index].length()
+  claim @start_of(result.index) + result.number - 1 == at
+
+  var index: Size = 0, rest = at
+  while rest >= @parts[index].length() {
+    rest -= @parts[index].length()
+    index += 1
+  }
+
+  Place { index, number: rest + 1 }
+}
+
+pub fn Song.beat_at(self, at: Int) -> read Beat {
+  require 0 <= at < @length()
+
+  place = @place_of(at)
+  @parts[place.index].kept.groove.at(place.number)
+}
+
+pub fn Song.tuning_at(self, at: Int) -> Tuning {
+  require 0 <= at < @length()
+
+  @parts[@place_of(at).index].kept.groove.tuning
+}
+
+// With no gap between parts, each is beat for beat what the vacuum and the cat would play from its
+// groove's room, and it has that groove's sound.
+pub proof fn each_part_follows_its_habits(song: Song, index: Size, number: Size) {
+  require index < song.parts.size and 1 <= number <= song.parts[index].length()
+
+  spec groove = song.parts[index].kept.groove
+  spec at = song.start_of(index) + number - 1
+  claim at < song.length() and song.tuning_at(at) == groove.tuning
+  claim song.beat_at(at) == next_beat(
+    if number == 1 { groove.room() } else { song.beat_at(at - 1).room },
+    groove.recording.habits,
+  )
+
+  playback_follows_the_habits(groove.recording, number)
+}

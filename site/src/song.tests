@@ -1,0 +1,75 @@
+import ./groove { groove_in }
+
+const supper = Kept { id: "a", order: 1, name: "Supper", groove: groove_in("Midnight kitchen") }
+
+const waltz = Kept {
+  id: "b",
+  order: 2,
+  name: "Waltz",
+  groove: groove_in("Carousel", tuning: Tuning { scale: :rainy_day, instrument: :robot }),
+}
+
+// Each plan says whether the part is Supper or Waltz, and gives its laps.
+pub type Plans = List<(Bool, Laps)> where it.size <= 4
+
+// A part's id is its index.
+pub fn song_of(plans: [(Bool, Laps)]) -> Song {
+  var song = Song {}
+  for index, (is_supper, laps) in plans {
+    _ = song.add("{index}", if is_supper { supper } else { waltz })
+    song.set_laps("{index}", laps)
+  }
+
+  song
+}
+
+// Drives the vacuum round each part until its room has come back often enough.
+pub fn played_by_hand(song: Song) -> List<(Beat, Tuning)> {
+  var played = List<(Beat, Tuning)>()
+  for part in song.parts {
+    groove = part.kept.groove
+    var room = copy groove.room(), laps = 0
+    while laps < part.laps {
+      beat = next_beat(room, groove.recording.habits)
+      room = beat.room
+      played.push((beat, groove.tuning))
+      if room == groove.room() { laps += 1 }
+    }
+  }
+
+  played
+}
+
+test "a song is what the vacuum and the cat would play in its grooves" (plans: Plans) {
+  song = song_of(plans)
+  played = played_by_hand(song)
+  expect song.length() == played.size
+  for at, (beat, tuning) in played {
+    expect song.beat_at(at) == beat and song.tuning_at(at) == tuning
+  }
+}
+
+test "a beat's part, lap and beat change just where they should" {
+  song = song_of([(true, 2), (false, 3)])
+  for (at, index, lap, beat) in [
+    (0, 0, 1, 1), (31, 0, 1, 32), (32, 0, 2, 1), (64, 1, 1, 1), (147, 1, 3, 28),
+  ] {
+    place = song.place_of(at)
+    expect place.index == index and song.parts[index].lap_and_beat(place.number) == (lap, beat)
+  }
+}
+
+test "a song's time is to the nearest second" {
+  song = song_of([(true, 2), (false, 3)])
+  expect song.seconds(240) == 37 and song.seconds(120) == 74
+  expect song.seconds(100) == 89 and song.seconds(140) == 63 and song.seconds(480) == 19
+  expect Song {}.seconds(60) == 0
+}
+
+test "a song takes 32 parts, and no more" {
+  var song = Song {}
+  for number in 1..=33 { expect song.add("{number}", supper) == (number <= 32) }
+  expect song.length() == 32 * 32 and song.parts_with("a") == 32 and song.parts_with("b") == 0
+  song.remove("7")
+  expect song.parts.size == 31 and song.parts[6].id == "8" and not song.is_full()
+}
