@@ -15,6 +15,7 @@ import ./rooms_menu { RoomsMenu }
 import ./scene { Scene }
 import ./sharing { ShareButton }
 import ./shelf
+import ./song_panel { SongPanel }
 import ./songbook_panel { SongbookButton, SongbookPanel }
 import ./sound_menu { SoundMenu }
 import ./speaker { Speaker, WebSpeaker }
@@ -52,6 +53,7 @@ view Page() {
         <CatRules/>
       </aside>
       <SongbookPanel/>
+      <SongPanel/>
     </main>
     <dialog.ConfirmDialog/>
     <toasts.ToastList/>

@@ -76,3 +76,23 @@ pub fn skip_and_keep(tab: BrowserTab) {
 
 pub fn kept_names(tab: BrowserTab) -> List<Text> { tab.texts(css("#songbook h3")) }
 pub fn kept_sizes(tab: BrowserTab) -> List<Text> { tab.texts(css("#songbook .size")) }
+
+// Each part's number, name and laps.
+pub fn parts(tab: BrowserTab) -> List<Text> {
+  titles = tab.texts(css("#song .title"))
+  List.filled_by(titles.size, at => "{titles[at]} × {tab.value("Laps of part {at + 1}")}")
+}
+
+pub fn song_length(tab: BrowserTab) -> Text { tab.texts(css("#song .length")).join("") }
+
+// The kitchen's groove for two laps, and then Carousel's for three, in Rainy day.
+pub fn compose(tab: BrowserTab) {
+  skip_and_keep(tab)
+  enter(tab, "Carousel")
+  set_sound(tab, "Scale", "Rainy day")
+  skip_and_keep(tab)
+  for number in 1..=2 {
+    tab.click("Add to song: Groove {number}")
+    tab.type("Laps of part {number}", "{number + 1} laps")
+  }
+}

@@ -1,23 +1,31 @@
-// Keeps the songbook in the browser, where all tabs share it. The page shows only what's stored.
-// Each groove has a key of its own, so no other groove's change or damage can touch it.
+// Keeps the songbook and the song in the browser, where all tabs share them. The page shows only
+// what's stored. Each groove has a key of its own, so no other change or damage can touch it.
 import page
 import storage
 import widgets/toasts
 import ./groove { Groove }
 import ./sleeve
+import ./song { Song }
 import ./songbook { Kept }
 
 // Unlike `:local`, this area outlasts a browser that's killed.
 const area = page.StorageArea.unsent
 const prefix = "cat-on-the-vacuum/songbook/"
 const groove_prefix = prefix + "groove/"
+const song_key = prefix + "song"
 
 // What's stored under a groove's key, and the groove unless that's damaged.
 data Slot { text: Text, kept: Kept? }
 
 var slots = read_slots(Map())
+var song_text = Storage.get(area, song_key)
 
 pub live grooves = songbook.oldest_first(@slots.values().filter_map(slot => slot.kept))
+
+// This is none if the song is damaged.
+live stored_song = if @song_text is some(text) { sleeve.read_song(text, @grooves) } else { some(Song {}) }
+
+pub live song = @stored_song else Song {}
 
 live other_tabs = storage.watch(prefix, on.outside_change: catch_up())
 
@@ -38,7 +46,10 @@ fn read_slots(known: Map<Text, Slot>) -> Map<Text, Slot> {
 }
 
 // Each change begins with this too, since a tab may not have heard of the latest one.
-fn catch_up() { @slots = read_slots(@slots) }
+fn catch_up() {
+  @slots = read_slots(@slots)
+  @song_text = Storage.get(area, song_key)
+}
 
 // Returns false if the browser refuses.
 fn store(key: Str, text: Str?) -> ignorable Bool {
@@ -73,4 +84,20 @@ pub fn rename(id: Str, typed: Str) -> Bool {
   store(groove_prefix + id, sleeve.write_groove(kept.renamed(@grooves, typed)))
 }
 
+// Its parts go with it, since the song is read without those whose groove has gone.
 pub fn delete(id: Str) { store(groove_prefix + id, none) }
+
+pub fn change_song(step: fn(edit Song)) {
+  catch_up()
+  var changed = copy @song
+  step(edit changed)
+  store(song_key, sleeve.write_song(changed))
+}
+
+pub fn add_part(groove_id: Str) {
+  id = page.uuid()
+  change_song((edit song) => {
+    // Another tab may have just deleted the groove, or filled the song. The page then shows that.
+    if @grooves.first_where(kept => kept.id == groove_id) is some(kept) { _ = song.add(id, kept) }
+  })
+}

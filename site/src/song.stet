@@ -16,6 +16,8 @@ pub type Parts = List<Part> where it.size <= most_parts
 
 pub data Song { parts: Parts = [] }
 
+pub type Way = up | down
+
 // Beat `number` of the part at `index`. It counts from 1, on through all of the part's laps.
 pub data Place { index: Size, number: Size }
 
@@ -47,6 +49,15 @@ pub fn Song.remove(edit self, id: Str) {
   claim @parts == (old @parts).filter(part => part.id != id)
 
   @parts.retain(part => part.id != id)
+}
+
+// Swaps a part with the one above or below it, if there is one.
+pub fn Song.move(edit self, id: Str, way: Way) {
+  claim is_permutation(@parts, old @parts)
+
+  from = @parts.find_where(part => part.id == id) else return
+  to = if way == :up { from - 1 } else { from + 1 }
+  if 0 <= to < @parts.size { @parts.swap(from, to) }
 }
 
 pub fn Song.set_laps(edit self, id: Str, laps: Laps) {

@@ -50,6 +50,14 @@ view Entry(kept: Kept) {
     <Tune groove={@groove} label="The tune of {kept.name}"/>
     <div class="buttons">
       <button class="small" aria-label="Open {kept.name}" on.click={open(@groove)}>"Open"</button>
+      <button
+        class="small"
+        aria-label="Add to song: {kept.name}"
+        disabled={shelf.song.is_full()}
+        on.click={shelf.add_part(kept.id)}
+      >
+        "Add to song"
+      </button>
       <button class="small ghost" aria-label="Rename {kept.name}" on.click={@is_renaming = true}>
         "Rename"
       </button>
@@ -69,8 +77,19 @@ fn open(groove: Groove) {
 action ask_to_delete(kept: Kept) {
   skip if running
 
-  if await dialog.confirm("Delete “{kept.name}”?", accept: "Delete", is_destructive: true) {
-    shelf.delete(kept.id)
+  loop {
+    parts = shelf.song.parts_with(kept.id)
+    is_agreed = await dialog.confirm(
+      "Delete “{kept.name}”?",
+      detail: "{parts.with_noun("part", "parts")} of the song will go too.",
+      accept: "Delete",
+      is_destructive: true,
+    )
+
+    if not is_agreed { return }
+
+    // Another tab may have added parts while the question was up, and then it's asked again.
+    if shelf.song.parts_with(kept.id) <= parts { return shelf.delete(kept.id) }
   }
 }
 

@@ -1,0 +1,85 @@
+import test_tabs { css, open_tab }
+import ./ear { Ear }
+import ./reading { compose, kept_names, parts, set_sound, skip_and_keep, song_length }
+import ./speaker { Speaker }
+
+with test_tabs, Speaker = Ear {}
+
+test "the song shows its parts, its beats and its time at the current speed, in any tab" {
+  tab = open_tab("/")
+  other = open_tab("/")
+  expect parts(tab).is_empty() and song_length(tab) == "0 beats, 0:00"
+  compose(tab)
+  for reader in [tab, other, open_tab("/")] {
+    expect parts(reader) == ["1. Groove 1 × 2", "2. Groove 2 × 3"]
+    expect song_length(reader) == "148 beats, 0:37"
+  }
+
+  set_sound(tab, "Speed", "120")
+  expect song_length(tab) == "148 beats, 1:14"
+  set_sound(tab, "Speed", "140")
+  expect song_length(tab) == "148 beats, 1:03"
+}
+
+test "a part is added at the end for one lap, and can be moved and removed by the keys" {
+  tab = open_tab("/")
+  compose(tab)
+  tab.press_in("Add to song: Groove 1", "enter")
+  expect parts(tab) == ["1. Groove 1 × 2", "2. Groove 2 × 3", "3. Groove 1 × 1"]
+  tab.focus("Move part 3 up")
+  for _ in 0..3 { tab.press("space") }
+  expect parts(tab) == ["1. Groove 1 × 1", "2. Groove 1 × 2", "3. Groove 2 × 3"]
+  expect tab.is_focused("Move part 1 up") and tab.is_disabled("Move part 1 up")
+  tab.focus("Move part 2 down")
+  for _ in 0..2 { tab.press("enter") }
+  expect parts(tab) == ["1. Groove 1 × 1", "2. Groove 2 × 3", "3. Groove 1 × 2"]
+  expect tab.is_focused("Move part 3 down") and tab.is_disabled("Move part 3 down")
+  tab.press_in("Remove part 3", "enter")
+  expect tab.is_focused(css("#song"))
+  tab.reload()
+  expect parts(tab) == ["1. Groove 1 × 1", "2. Groove 2 × 3"]
+}
+
+test "the song stops at 32 parts of 16 laps" {
+  set_time_limit(120s)
+  tab = open_tab("/")
+  skip_and_keep(tab)
+  for _ in 0..32 { tab.click("Add to song: Groove 1") }
+  expect tab.is_disabled("Add to song: Groove 1")
+  expect tab.is_visible("A song can have at most 32 parts.")
+  expect tab.count(css("[aria-label='Laps of part 32'] option")) == 16
+  tab.type("Laps of part 32", "16 laps")
+  expect song_length(tab) == "1,504 beats, 6:16"
+  tab.click("Remove part 1")
+  expect tab.is_enabled("Add to song: Groove 1")
+}
+
+test "Delete says how many parts will go, and they don't come back with the name" {
+  tab = open_tab("/")
+  compose(tab)
+  tab.click("Add to song: Groove 1")
+  expect song_length(tab) == "180 beats, 0:45"
+  tab.click("Delete Groove 1")
+  expect tab.is_visible("2 parts of the song will go too.")
+  tab.click("Cancel")
+  expect song_length(tab) == "180 beats, 0:45" and kept_names(tab) == ["Groove 1", "Groove 2"]
+  tab.click("Delete Groove 1")
+  tab.click("Delete")
+  expect song_length(tab) == "84 beats, 0:21" and tab.is_visible("2 grooves")
+
+  tab.type("Rewind", "157")
+  tab.click("Keep")
+  expect kept_names(tab) == ["Groove 2", "Groove 1"] and parts(tab) == ["1. Groove 2 × 3"]
+}
+
+test "Delete asks again if another tab adds a part while it's asking" {
+  tab = open_tab("/")
+  skip_and_keep(tab)
+  tab.click("Delete Groove 1")
+  expect tab.is_visible("0 parts of the song will go too.")
+  open_tab("/").click("Add to song: Groove 1")
+  tab.click("Delete")
+  expect tab.is_visible("1 part of the song will go too.") and kept_names(tab) == ["Groove 1"]
+  tab.click("Delete")
+  expect kept_names(tab).is_empty() and parts(tab).is_empty()
+}
