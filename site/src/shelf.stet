@@ -21,11 +21,17 @@ var slots = read_slots(Map())
 var song_text = Storage.get(area, song_key)
 
 pub live grooves = songbook.oldest_first(@slots.values().filter_map(slot => slot.kept))
+pub live damaged_count = @slots.count((_, slot) => slot.kept is none)
 
 // This is none if the song is damaged.
-live stored_song = if @song_text is some(text) { sleeve.read_song(text, @grooves) } else { some(Song {}) }
+live stored_song = if @song_text is some(text) {
+  sleeve.read_song(text, @grooves)
+} else {
+  some(Song {})
+}
 
 pub live song = @stored_song else Song {}
+pub live is_song_damaged = @stored_song is none
 
 live other_tabs = storage.watch(prefix, on.outside_change: catch_up())
 
@@ -86,6 +92,13 @@ pub fn rename(id: Str, typed: Str) -> Bool {
 
 // Its parts go with it, since the song is read without those whose groove has gone.
 pub fn delete(id: Str) { store(groove_prefix + id, none) }
+
+pub fn discard_damaged() {
+  catch_up()
+  for id, slot in copy @slots {
+    if slot.kept is none { store(groove_prefix + id, none) }
+  }
+}
 
 pub fn change_song(step: fn(edit Song)) {
   catch_up()

@@ -15,7 +15,9 @@ pub view SongPanel() {
         "{@song.length().with_commas()} beats, {@seconds / 60}:{(@seconds % 60).zero_pad(2)}"
       </p>
     </header>
-    if @song.parts.is_empty() {
+    if shelf.is_song_damaged {
+      <p class="alert danger" role="alert">"The song is damaged. Add a groove to begin a new one."</p>
+    } else if @song.parts.is_empty() {
       <p class="muted">"Add a groove from the songbook to begin a song."</p>
     } else {
       <ol>

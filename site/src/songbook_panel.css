@@ -17,3 +17,5 @@ h3 { margin: 0; color: var(--gold); font-size: 1rem; overflow-wrap: anywhere; }
 
 .tune { flex: 2 1 9rem; width: 0; height: 3.4rem; padding: 0.3rem; border-radius: 8px; background: var(--background); }
 .tune path { stroke: var(--ink); stroke-width: 0.8; }
+
+.damage { display: flex; align-items: center; justify-content: space-between; margin-block: 0.4rem; }

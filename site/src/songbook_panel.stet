@@ -25,6 +25,7 @@ pub view SongbookButton() {
 pub view SongbookPanel() {
   <section id="songbook" class="panel" tabindex="-1" aria-label="The songbook">
     <h2>"The songbook"</h2>
+    if shelf.damaged_count > 0 { <Damage count={shelf.damaged_count}/> }
     if shelf.grooves.is_empty() {
       <p class="muted">"When the tune is in a groove, press Keep, and it will stay here."</p>
     }
@@ -32,6 +33,17 @@ pub view SongbookPanel() {
       for kept in shelf.grooves { <Entry kept={kept}/> }
     </ol>
   </section>
+}
+
+view Damage(count: Int) {
+  <div class="alert danger damage" role="alert">
+    if count == 1 {
+      <p>"A kept groove is damaged, so it and its parts are left out."</p>
+    } else {
+      <p>"{count} kept grooves are damaged, so they and their parts are left out."</p>
+    }
+    <button class="small" on.click={shelf.discard_damaged()}>"Discard"</button>
+  </div>
 }
 
 view Entry(kept: Kept) {
