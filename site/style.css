@@ -42,6 +42,9 @@
   line-height: 1.2;
 }
 
+/* The habits can't be changed during the song, but they're still there to be read. */
+.panel select:disabled { background: none; opacity: 1; }
+
 .sentence { display: block; font-size: 0.875rem; font-weight: 400; line-height: 2rem; }
 
 @media (prefers-reduced-motion: reduce) {

@@ -10,12 +10,13 @@ import ./help { HelpButton }
 import ./keys
 import ./loops { LoopPanel }
 import ./player
+import ./recital
 import ./reel
 import ./rooms_menu { RoomsMenu }
 import ./scene { Scene }
 import ./sharing { ShareButton }
 import ./shelf
-import ./song_panel { SongPanel }
+import ./song_panel { NowPlaying, SongPanel }
 import ./songbook_panel { SongbookButton, SongbookPanel }
 import ./sound_menu { SoundMenu }
 import ./speaker { Speaker, WebSpeaker }
@@ -39,7 +40,7 @@ view Page() {
           <Toolbox/>
           <div class="picture">
             <Scene/>
-            if reel.tape.place_count() == 1 {
+            if reel.tape.place_count() == 1 and not recital.is_playing {
               <p class="invitation">"Press Play, then draw on the floor"</p>
             }
           </div>
@@ -47,7 +48,11 @@ view Page() {
         <Deck/>
       </div>
       <aside>
-        <LoopPanel/>
+        if recital.current is some(current) {
+          <NowPlaying current={current}/>
+        } else {
+          <LoopPanel/>
+        }
         <Collection/>
         <HabitTable/>
         <CatRules/>

@@ -1,10 +1,10 @@
 // What's in the bin, and how the collection is split between there and the floor.
 import ./pieces { Swatch }
-import ./player
 import ./room { Color, bin_capacity }
+import ./stage
 
 pub view Collection() {
-  live room = player.now.room
+  live room = stage.now.room
   live on_floor = Color.all.sum(color => @room.on_floor(color))
 
   <section class="panel collection" aria-label="The bin">

@@ -1,6 +1,6 @@
 .deck { display: grid; gap: 0.5rem; }
 .transport { display: flex; flex-wrap: wrap; align-items: center; gap: 0.25rem; }
-.play { width: 6.2rem; border-radius: 2rem; font-weight: 700; }
+.play { min-width: 6.2rem; border-radius: 2rem; font-weight: 700; }
 
 .counter {
   min-width: 8.3rem;
@@ -35,6 +35,9 @@ input {
   background: none;
   cursor: ew-resize;
 }
+
+.rewinder:has(:disabled) { opacity: 0.4; }
+input:disabled { opacity: 1; cursor: default; }
 
 input::-webkit-slider-thumb {
   width: 12px;

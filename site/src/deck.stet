@@ -1,6 +1,7 @@
 // The buttons that play the tape, and the slider that rewinds it.
 import icons { Icon }
 import ./player
+import ./recital { Recital }
 import ./reel
 import ./roll { Roll }
 import ./take { Take }
@@ -9,6 +10,11 @@ import ./take { Take }
 pub fn return_to_room() {
   Window.focus("play")
   Window.scroll_into_view("room")
+}
+
+// The big button and Space both do this.
+pub fn press_play() {
+  if recital.is_playing { recital.stop() } else { player.toggle() }
 }
 
 pub view Deck() {
@@ -22,19 +28,24 @@ pub view Deck() {
         class="ghost icon"
         aria-label="Step back"
         data-tip="Step back"
-        disabled={reel.tape.is_at_start()}
+        disabled={reel.tape.is_at_start() or recital.is_playing}
         on.click={player.step_back()}
       >
         <Icon name={icons.step_back}/>
       </button>
-      <button id="play" class="primary play" on.click={player.toggle()}>
-        <Icon name={if player.is_playing { icons.pause } else { icons.play }}/>
-        if player.is_playing { "Pause" } else { "Play" }
+      <button id="play" class="primary play" on.click={press_play()}>
+        if recital.is_playing {
+          <Icon name={icons.square}/>"Stop song"
+        } else {
+          <Icon name={if player.is_playing { icons.pause } else { icons.play }}/>
+          if player.is_playing { "Pause" } else { "Play" }
+        }
       </button>
       <button
         class="ghost icon"
         aria-label="Step forward"
         data-tip="Step forward"
+        disabled={recital.is_playing}
         on.click={player.step_forward()}
       >
         <Icon name={icons.step_forward}/>
@@ -65,10 +76,19 @@ view Rewinder() {
       min="0"
       max={reel.tape.place_count() - 1}
       value={reel.tape.place()}
+      disabled={recital.is_playing}
       on.input={player.rewind_to(value)}
     />
   </div>
-  <span class="counter">{@counter}</span>
+  <span class="counter">
+    if recital.current is some(current) { {song_counter(current)} } else { {@counter} }
+  </span>
+}
+
+fn song_counter(current: Recital) -> Text {
+  place = current.song.place_of(current.at)
+  (lap, beat) = current.part().lap_and_beat(place.number)
+  "Part {place.index + 1}, lap {lap}, beat {beat.with_commas()}"
 }
 
 // One take's share of the slider's track, of which the last `looping` floors are its loop.

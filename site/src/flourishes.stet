@@ -3,17 +3,16 @@ import ./beat { Beat }
 import ./grid { Spot }
 import ./layout { onto, x_of, y_of }
 import ./pieces { Note }
-import ./player
-import ./reel
+import ./stage
 
 // A ripple outlasts its beat, so a few earlier ones stay in the picture.
 const beats_rippling = 4
 
 pub view Ripples() {
-  live newest = reel.tape.number
+  live newest = stage.number
 
   for number in max(0, @newest - beats_rippling)..=@newest {
-    beat = reel.tape.playing().at(number)
+    beat = stage.beat_at(number)
     if beat.move.note() is some(color) {
       <g transform={onto(beat.room.position)}><circle class="ripple ink-{color.name}" r="26"/></g>
     }

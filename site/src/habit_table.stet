@@ -3,11 +3,12 @@ import fields
 import extra/data_table
 import ./grid { Turn }
 import ./habits { Bounce, Habit, Habits }
-import ./music
 import ./pieces { Swatch }
 import ./player
+import ./recital
 import ./reel
 import ./room { Color }
+import ./stage
 
 data Row { color: Color }
 Row is fields.Fields
@@ -43,11 +44,11 @@ view BounceChoice() {
   // No control here can change the room.
   claim never uses reel.change except [player.set_habits]
 
-  live bounce: Turn = player.habits.bounce
+  live bounce: Turn = stage.habits.bounce
 
   <label class="sentence">
     "At a wall or a plant it will "
-    <select value={@bounce} on.change={set_bounce(value)}>
+    <select value={@bounce} disabled={recital.is_playing} on.change={set_bounce(value)}>
       for turn in Turn.all {
         if Bounce.of(turn) is not none { <option value={turn.name}>{turn.label}</option> }
       }
@@ -59,15 +60,16 @@ view Cell(color: Color, field: Str) {
   // No control here can change the room.
   claim never uses reel.change except [player.set_habits]
 
-  live habit = player.habits.at(color)
+  live habit = stage.habits.at(color)
 
   match field {
     "color" => <span class="name">
-      <Swatch color={color}/>{color.label}<small>{music.tuning.scale.name_of(color)}</small>
+      <Swatch color={color}/>{color.label}<small>{stage.tuning.scale.name_of(color)}</small>
     </span>
     "turn" => <select
       aria-label="Turn at {color.name}"
       value={@habit.turn}
+      disabled={recital.is_playing}
       on.change={set_habit(color, Habit { ..@habit, turn: value })}
     >
       for turn in Turn.all { <option value={turn.name}>{turn.label}</option> }
@@ -77,6 +79,7 @@ view Cell(color: Color, field: Str) {
       role="switch"
       aria-label="Swallow {color.name}"
       checked={@habit.swallows}
+      disabled={recital.is_playing}
       on.change={set_habit(color, Habit { ..@habit, swallows: checked })}
     />
   }

@@ -3,6 +3,7 @@
 import ./grid { Heading, Spot, toward }
 import ./music
 import ./player
+import ./recital
 import ./stroke { Stroke, Tool }
 
 pub var tool = Tool.put(:note(:red))
@@ -20,6 +21,7 @@ pub fn pick(chosen: Tool) {
 }
 
 pub fn press(pointer: Int, spot: Spot) {
+  if recital.is_playing { return }
   if @unfinished is not none and pointer != @pointer_id { return }
   @pointer_id = pointer
   @unfinished = Stroke { tool: @tool, spots: [spot] }
@@ -54,6 +56,7 @@ task cancel_when_away {
 pub fn move_cursor(heading: Heading) { @cursor = toward(@cursor, heading, 1) else @cursor }
 
 pub fn tap_cursor() {
+  if recital.is_playing { return }
   apply(Stroke { tool: @tool, spots: [@cursor] })
   sound_tool()
 }

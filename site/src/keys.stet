@@ -1,15 +1,17 @@
 // The keyboard's shortcuts.
 import widgets/shortcuts { Command }
+import ./deck
 import ./hand
 import ./help
 import ./player
+import ./recital
 import ./room { Color }
 import ./stroke { Tool }
 
 pub type Action = play | step_back | step_forward | pick(Tool) | help
 
 pub const commands: List<Command<Action>> = [
-  Command { id: Action.play, label: "Play or pause", keys: "space" },
+  Command { id: Action.play, label: "Play, pause or stop", keys: "space" },
   Command { id: Action.step_back, label: "Step back", keys: "," },
   Command { id: Action.step_forward, label: "Step forward", keys: "." },
 ]
@@ -36,9 +38,9 @@ pub fn press(event: KeyEvent) {
   if event.key == " " and is_space_taken() { return }
   chosen = @listener.press(event, commands) else return
   match chosen {
-    :play => if not event.repeat { player.toggle() }
-    :step_back => player.step_back()
-    :step_forward => player.step_forward()
+    :play => if not event.repeat { deck.press_play() }
+    :step_back => if not recital.is_playing { player.step_back() }
+    :step_forward => if not recital.is_playing { player.step_forward() }
     :pick(tool) => hand.pick(tool)
     :help => help.open()
   }

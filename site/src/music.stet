@@ -16,8 +16,8 @@ task follow_volume {
   Speaker.set_volume(@volume)
 }
 
-pub fn play_beat(beat: Beat, length: Duration) {
-  Speaker.play_beat(sounds_of(beat, @tuning), length)
+pub fn play_beat(beat: Beat, chosen: Tuning, length: Duration) {
+  Speaker.play_beat(sounds_of(beat, chosen), length)
 }
 
 pub fn play_note(color: Color) { Speaker.play_now(@tuning.note(color)) }

@@ -1,6 +1,5 @@
 // What the listener can do with the page's tape, and the clock that plays it.
 import random
-import ./beat { forecast }
 import ./chance
 import ./groove { Groove }
 import ./habits { Habits }
@@ -10,7 +9,6 @@ import ./room { Room }
 import ./score { Tempo }
 import ./take { Take }
 
-pub const beats_ahead = 24
 const longest_skip = 2000
 
 pub var is_playing = false
@@ -18,7 +16,6 @@ pub var beats_a_minute: Tempo = 240
 
 pub live now = reel.tape.now()
 pub live habits = reel.tape.playing().habits
-pub live upcoming = forecast(@now.room, @habits, beats_ahead)
 pub live has_groove = reel.tape.playing().has_groove()
 pub live beat_length = 1m / @beats_a_minute
 
@@ -99,7 +96,7 @@ fn play_beat() {
 
   had_groove = @has_groove
   reel.change((edit tape) => tape.forward())
-  music.play_beat(@now, @beat_length)
+  music.play_beat(@now, music.tuning, @beat_length)
   if @has_groove and not had_groove { music.meow() }
 }
 
@@ -111,10 +108,14 @@ task keep_time {
   var due = Clock.monotonic()
   loop {
     play_beat()
-
-    // Counting from when the beat was due keeps the tempo true. After a stall, the beats that were
-    // missed aren't rushed through.
-    due = max(due + @beat_length, Clock.monotonic() + @beat_length / 2)
-    await sleep(due - Clock.monotonic())
+    due = await wait_out_beat(due)
   }
+}
+
+// Returns once the next beat is due, and says when that was. Counting from when this one was due
+// keeps the tempo true. After a stall, the beats that were missed aren't rushed through.
+pub fn wait_out_beat(due: MonotonicTime) -> MonotonicTime {
+  next = max(due + @beat_length, Clock.monotonic() + @beat_length / 2)
+  await sleep(next - Clock.monotonic())
+  next
 }

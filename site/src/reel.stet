@@ -3,6 +3,7 @@
 import router
 import ./link
 import ./presets
+import ./recital
 import ./snapshot
 import ./tape { Tape }
 
@@ -24,7 +25,11 @@ fn kept_tape() -> Tape? {
   kept.outline.replay()
 }
 
-pub fn change(step: fn(edit Tape)) { without_loss(edit @tape, step) }
+// While the song plays, the controls that lead here are unavailable. One that was missed panics.
+pub fn change(step: fn(edit Tape)) {
+  if recital.is_playing { panic("the tape can't change while the song plays") }
+  without_loss(edit @tape, step)
+}
 
 // This is proved for each step that the page passes to `change`.
 fn without_loss(edit tape: Tape, step: fn(edit Tape)) {

@@ -1,14 +1,15 @@
 // The tune as a piano roll, which scrolls under a fixed playhead.
 import ./beat { Beat }
 import ./habits { color_count }
-import ./player
+import ./recital
 import ./reel
 import ./room { Color }
+import ./stage
 
 const beats_behind = 40
 const beat_width = 12
 const lane_height = 10
-const width = (beats_behind + player.beats_ahead + 1) * beat_width
+const width = (beats_behind + stage.beats_ahead + 1) * beat_width
 
 // Each color has a lane, and the one below those is for bumps.
 const height = (color_count + 1) * lane_height
@@ -16,7 +17,7 @@ const height = (color_count + 1) * lane_height
 fn lane_of(color: Color) -> Int { (color_count - 1 - Int(color)) * lane_height }
 
 pub view Roll() {
-  live number = reel.tape.number
+  live number = stage.number
 
   <svg
     id="roll"
@@ -31,11 +32,15 @@ pub view Roll() {
         d="M{-beats_behind * beat_width} {lane_of(color) + lane_height / 2} h{width}"
       />
     }
-    <g key={reel.tape.current} class="paper" style.translate="{-@number * beat_width}px">
+    <g
+      key={(recital.is_playing, reel.tape.current)}
+      class="paper"
+      style.translate="{-@number * beat_width}px"
+    >
       for heard in max(0, @number - beats_behind)..=@number {
-        <g class="heard"><Column number={heard} beat={reel.tape.playing().at(heard)}/></g>
+        <g class="heard"><Column number={heard} beat={stage.beat_at(heard)}/></g>
       }
-      for index, beat in player.upcoming key @number + index {
+      for index, beat in stage.upcoming key @number + index {
         <g class="coming"><Column number={@number + 1 + index} beat={beat}/></g>
       }
     </g>

@@ -3,9 +3,10 @@ import icons { Icon }
 import widgets/menus
 import ./player
 import ./presets
+import ./recital
 
 pub view RoomsMenu() {
-  <menus.Menu class="ghost">
+  <menus.Menu class="ghost" disabled={recital.is_playing}>
     view label() { <Icon name={icons.door_open}/>"Rooms" }
     for preset in presets.all {
       <menus.MenuItem aria-label={preset.name} on.click={player.load(preset.room, preset.habits)}>

@@ -1,22 +1,18 @@
 // The vacuum's path on the floor: its loop once it has one, and until then the next few tiles.
-import ./beat { Beat }
+import ./grid { Spot }
 import ./layout { x_of, y_of }
-import ./player
-import ./reel
+import ./stage
 
 const beats_shown = 8
 
-fn points(beats: [Beat]) -> Text {
-  beats.map(beat => "{x_of(beat.room.position)},{y_of(beat.room.position)}").join(" ")
+fn points(spots: [Spot]) -> Text {
+  spots.map(spot => "{x_of(spot)},{y_of(spot)}").join(" ")
 }
 
 pub view Route() {
-  if reel.tape.loop_now() is none {
-    <polyline
-      class="ahead"
-      points="{points([player.now])} {points(player.upcoming[..beats_shown])}"
-    />
+  if stage.lap.is_empty() {
+    <polyline class="ahead" points={points([stage.now.room.position] + stage.spots_of(stage.upcoming[..beats_shown]))}/>
   } else {
-    <polygon class="lap" points={points(reel.tape.playing().lap())}/>
+    <polygon class="lap" points={points(stage.lap)}/>
   }
 }

@@ -7,6 +7,8 @@
   user-select: none;
 }
 
+#room.locked { cursor: default; touch-action: auto; }
+
 /* A touch belongs to the room, and not to a note that may be swallowed from under it. */
 #room :global(*) { pointer-events: none; }
 

@@ -1,14 +1,15 @@
-// The picture of the room at the playhead.
+// The picture of the room that the tape or the song has reached.
 import ./flourishes { Gulp, Landing, Ripples }
 import ./grid { Heading, Spot, column_of, row_of }
 import ./hand
 import ./layout { floor_height, floor_width, onto, picture_height, spot_near, tile, wall_height }
 import ./pieces { Piece }
 import ./player
-import ./reel
+import ./recital
 import ./rider { Rider, Vacuum }
 import ./room { Room }
 import ./route { Route }
+import ./stage
 import ./stroke { Stroke }
 import ./wall { Wall }
 
@@ -58,16 +59,17 @@ fn press_key(event: KeyEvent) {
 }
 
 pub view Scene() {
-  live room = player.now.room
+  live room = stage.now.room
 
   // A toss may leave too few notes to keep the cat awake, but it doesn't nod off in the act.
-  live is_awake = player.habits.cat.is_awake(@room.bin) or player.now.toss is not none
+  live is_awake = stage.habits.cat.is_awake(@room.bin) or stage.now.toss is not none
 
   <svg
     id="room"
     viewBox="0 {-wall_height} {floor_width} {picture_height}"
     role="application"
     tabindex="0"
+    class.locked={recital.is_playing}
     aria-label={describe(@room)}
     on.pointerdown={press(event)}
     on.pointermove={drag(event)}
@@ -75,29 +77,33 @@ pub view Scene() {
     on.pointercancel={hand.lose(event.id)}
     on.keydown={press_key(event)}
   >
-    <Wall lit={player.now.move.note()}/>
+    <Wall lit={stage.now.move.note()}/>
     <Tiles/>
     <Route/>
     <Ripples/>
-    <Gulp key={reel.tape.number} beat={player.now}/>
+    <Gulp key={stage.number} beat={stage.now}/>
     for spot, held in @room.floor key spot {
       if held != :bare {
         <g class="piece" transform={onto(spot)}>
-          <Landing beat={player.now} spot={spot}><Piece tile={held}/></Landing>
+          <Landing beat={stage.now} spot={spot}><Piece tile={held}/></Landing>
         </g>
       }
     }
-    <Rider beat={player.now} number={reel.tape.number} is_awake={@is_awake}/>
+    <Rider beat={stage.now} number={stage.number} is_awake={@is_awake}/>
     if hand.unfinished is some(unfinished) { <Preview unfinished={unfinished}/> }
     <g class="cursor" transform={onto(hand.cursor)}><Square/></g>
   </svg>
-  <p id="cursor-says" class="sr-only" aria-live={if player.is_playing { "off" } else { "polite" }}>
+  <p
+    id="cursor-says"
+    class="sr-only"
+    aria-live={if player.is_playing or recital.is_playing { "off" } else { "polite" }}
+  >
     {describe_tile(@room, hand.cursor)}
   </p>
 }
 
 view Preview(unfinished: Stroke) {
-  live outcome = unfinished.applied_to(player.now.room)
+  live outcome = unfinished.applied_to(stage.now.room)
 
   <g class="preview">
     if unfinished.tool is :put(held) {

@@ -4,6 +4,7 @@ import widgets/toasts
 import ./music
 import ./outline
 import ./player
+import ./recital
 import ./reel
 import ./snapshot { Snapshot }
 
@@ -66,6 +67,7 @@ task sleep_while_away {
   loop {
     await Window.wait_for(["pagehide"])
     player.pause()
+    recital.stop()
     await Window.wait_for(["pageshow"])
     text = Storage.get(:session, snapshot.key) else continue
     if text != @stored and snapshot.read(text) is some(kept) {

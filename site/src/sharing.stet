@@ -8,6 +8,7 @@ import ./link { Setup }
 import ./music
 import ./player
 import ./presets
+import ./recital
 import ./reel
 import ./session
 import ./take { Take }
@@ -34,6 +35,8 @@ task open_link {
   }
 
   if router.arrival == :loaded and is_left_over(opened) { return }
+
+  recital.stop()
 
   // If the page has just begun a tape with this link, that starts there already and gains no take.
   player.load(opened.room, opened.habits)

@@ -1,6 +1,8 @@
-// The song's parts, and how long it is.
+// The song's parts, how long it is, and what's playing of it.
 import icons { Icon }
+import ./deck
 import ./player
+import ./recital { Recital }
 import ./shelf
 import ./song { Part, Way, most_laps, most_parts }
 
@@ -16,7 +18,9 @@ pub view SongPanel() {
       </p>
     </header>
     if shelf.is_song_damaged {
-      <p class="alert danger" role="alert">"The song is damaged. Add a groove to begin a new one."</p>
+      <p class="alert danger" role="alert">
+        "The song is damaged. Add a groove to begin a new one."
+      </p>
     } else if @song.parts.is_empty() {
       <p class="muted">"Add a groove from the songbook to begin a song."</p>
     } else {
@@ -27,6 +31,37 @@ pub view SongPanel() {
     if @song.is_full() {
       <p class="muted">"A song can have at most {most_parts} parts."</p>
     }
+    <div class="row">
+      if recital.is_playing {
+        <button on.click={recital.stop()}><Icon name={icons.square}/>"Stop song"</button>
+      } else {
+        <button disabled={@song.parts.is_empty()} on.click={play()}>
+          <Icon name={icons.play}/>"Play song"
+        </button>
+      }
+    </div>
+  </section>
+}
+
+fn play() {
+  recital.play(shelf.song)
+  deck.return_to_room()
+}
+
+// This takes the place of the panel on the tape's loops.
+pub view NowPlaying(current: Recital) {
+  live kept = current.part().kept
+
+  <section class="panel now-playing" aria-label="Now playing">
+    <h2><Icon name={icons.list_music}/>"Playing the song"</h2>
+    <p role="status">
+      "{@kept.name}: {@kept.groove.tuning.scale.label}, {@kept.groove.tuning.instrument.label}"
+    </p>
+    <progress
+      aria-label="The song so far"
+      value={current.at + 1}
+      max={current.song.length()}
+    ></progress>
   </section>
 }
 

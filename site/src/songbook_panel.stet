@@ -5,6 +5,7 @@ import ./deck
 import ./groove { Groove }
 import ./habits { color_count }
 import ./player
+import ./recital
 import ./room { Color }
 import ./shelf
 import ./songbook { Kept, Refusal }
@@ -61,7 +62,14 @@ view Entry(kept: Kept) {
     </div>
     <Tune groove={@groove} label="The tune of {kept.name}"/>
     <div class="buttons">
-      <button class="small" aria-label="Open {kept.name}" on.click={open(@groove)}>"Open"</button>
+      <button
+        class="small"
+        aria-label="Open {kept.name}"
+        disabled={recital.is_playing}
+        on.click={open(@groove)}
+      >
+        "Open"
+      </button>
       <button
         class="small"
         aria-label="Add to song: {kept.name}"

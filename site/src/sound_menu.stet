@@ -4,6 +4,7 @@ import widgets/floating
 import widgets/menus
 import ./music
 import ./player
+import ./recital
 import ./score { Instrument, Scale, Tuning, fastest, slowest }
 
 pub view SoundMenu() {
@@ -37,6 +38,9 @@ pub view SoundMenu() {
           }
         </select>
       </label>
+      if recital.is_playing {
+        <small class="muted">"Those two are the tape's. Each part of the song has its own."</small>
+      }
       <label>
         "Speed: {player.beats_a_minute} beats a minute"
         <input

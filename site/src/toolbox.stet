@@ -3,6 +3,7 @@ import icons { Icon }
 import ./hand
 import ./pieces { Swatch }
 import ./player
+import ./recital
 import ./room { Color }
 import ./stroke { Tool }
 
@@ -21,6 +22,7 @@ pub view Toolbox() {
       class="ghost"
       aria-label="Scatter new notes"
       data-tip="Scatter new notes"
+      disabled={recital.is_playing}
       on.click={player.scatter()}
     >
       <Icon name={icons.dices}/>
@@ -29,6 +31,7 @@ pub view Toolbox() {
       class="ghost"
       aria-label="Clear all notes"
       data-tip="Clear all notes"
+      disabled={recital.is_playing}
       on.click={player.set_room(player.now.room.without_notes())}
     >
       <Icon name={icons.trash_2}/>
