@@ -172,7 +172,7 @@ test "a link that's opened during the song stops it, and joins the tape" {
 test "the song plays as it stood, though another tab deletes its groove" {
   first = open_tab("/")
   second = open_tab("/")
-  expect first.is_disabled("Play song")
+  expect first.is_disabled("Play song") and first.is_disabled("Save MIDI")
   skip_and_keep(first)
   enter(second, "Threadbare")
   skip_and_keep(second)
@@ -184,5 +184,6 @@ test "the song plays as it stood, though another tab deletes its groove" {
   expect parts(first).is_empty() and counter(first).starts_with("Part 1")
   wait(10s)
   expect heard().size == 28 and melody(heard()).size == 8
-  expect song_length(first) == "0 beats, 0:00" and first.is_disabled("Play song")
+  expect song_length(first) == "0 beats, 0:00"
+  expect first.is_disabled("Play song") and first.is_disabled("Save MIDI")
 }

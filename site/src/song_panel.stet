@@ -1,6 +1,7 @@
 // The song's parts, how long it is, and what's playing of it.
 import icons { Icon }
 import ./deck
+import ./midi
 import ./player
 import ./recital { Recital }
 import ./shelf
@@ -39,6 +40,9 @@ pub view SongPanel() {
           <Icon name={icons.play}/>"Play song"
         </button>
       }
+      <button disabled={@song.parts.is_empty()} on.click={save_midi()}>
+        <Icon name={icons.download}/>"Save MIDI"
+      </button>
     </div>
   </section>
 }
@@ -46,6 +50,11 @@ pub view SongPanel() {
 fn play() {
   recital.play(shelf.song)
   deck.return_to_room()
+}
+
+fn save_midi() {
+  bytes = midi.write(shelf.song, player.beats_a_minute)
+  Files.download(Files.from_bytes("song.mid", "audio/midi", bytes))
 }
 
 // This takes the place of the panel on the tape's loops.

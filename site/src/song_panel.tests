@@ -1,5 +1,6 @@
 import test_tabs { css, open_tab }
 import ./ear { Ear }
+import ./midi { Note, parse }
 import ./reading { compose, kept_names, parts, set_sound, skip_and_keep, song_length }
 import ./speaker { Speaker }
 
@@ -82,4 +83,29 @@ test "Delete asks again if another tab adds a part while it's asking" {
   expect tab.is_visible("1 part of the song will go too.") and kept_names(tab) == ["Groove 1"]
   tab.click("Delete")
   expect kept_names(tab).is_empty() and parts(tab).is_empty()
+}
+
+test "Save MIDI downloads the song, in its parts' scales and at the page's speed" {
+  tab = open_tab("/")
+  compose(tab)
+  set_sound(tab, "Scale", "Catnap")
+  tab.click("Save MIDI")
+  expect tab.downloads().map(file => copy file.name) == ["song.mid"]
+  tracks = parse(tab.downloads()[0].body)
+  expect tracks.map(track => copy track.name) == ["", "Melody", "Bass", "Cat", "Drums"]
+  expect tracks.all(track => track.end == 35_520)
+  [first, melody, bass, cat, drums] = tracks else panic("there are five")
+  expect first.tempos == [(0, 500_000)] and first.markers == [(0, "Groove 1"), (15_360, "Groove 2")]
+  expect melody.notes.size == 102
+  expect melody.notes[0] == Note { channel: 1, pitch: 79, from: 240, to: 480 }
+  expect melody.notes.first_where(note => note.from == 15_600)?.pitch == 72
+  expect bass.notes.size == 76
+    and bass.notes[0] == Note { channel: 2, pitch: 50, from: 480, to: 720 }
+  expect cat.notes.size == 76 and cat.notes[0] == Note { channel: 3, pitch: 83, from: 120, to: 240 }
+  expect cat.notes[75] == Note { channel: 3, pitch: 91, from: 35_400, to: 35_520 }
+  expect [36, 42].map(pitch => drums.notes.count(note => note.pitch == pitch)) == [8, 38]
+
+  set_sound(tab, "Speed", "120")
+  tab.click("Save MIDI")
+  expect parse(tab.downloads()[1].body)[0].tempos == [(0, 1_000_000)]
 }
