@@ -45,4 +45,5 @@ aside :global(.panel) { flex-grow: 1; align-content: center; }
 
 @media (width < 40rem) {
   .workbench { grid-template-columns: minmax(0, 1fr); }
+  .actions > :global(button) { flex-direction: column; gap: 0.1rem; height: auto; padding: 0.3rem 0.4rem; font-size: 0.8rem; }
 }

@@ -4,6 +4,7 @@ import widgets/dialog
 import widgets/shortcuts
 import ./keys
 import ./room { bin_capacity }
+import ./song { most_laps, most_parts }
 
 var is_open = false
 
@@ -51,5 +52,17 @@ view Explanation() {
     <strong>"The tape belongs to this tab. "</strong>
     "It's still there if you reload, or leave and come back, and it ends when you close the tab. "
     "Share copies a link that keeps the take that you're in."
+  </p>
+  <p>
+    <strong>"The songbook is for keeps. "</strong>
+    "While the tune is in a groove, Keep adds it to the songbook, with its scale and instrument. "
+    "Open puts it on the tape as a new take. The songbook and the song stay in this browser, and "
+    "all its tabs share them."
+  </p>
+  <p>
+    <strong>"Grooves make a song. "</strong>
+    "Add up to {most_parts} parts, each a kept groove for 1 to {most_laps} laps. Play song plays it "
+    "once while the tape waits, and Stop song or Space ends it early. Save MIDI downloads it for "
+    "music software, with tracks for the melody, the bass, the cat and the drums."
   </p>
 }

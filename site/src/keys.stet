@@ -11,7 +11,7 @@ import ./stroke { Tool }
 pub type Action = play | step_back | step_forward | pick(Tool) | help
 
 pub const commands: List<Command<Action>> = [
-  Command { id: Action.play, label: "Play, pause or stop", keys: "space" },
+  Command { id: Action.play, label: "Play or pause", keys: "space" },
   Command { id: Action.step_back, label: "Step back", keys: "," },
   Command { id: Action.step_forward, label: "Step forward", keys: "." },
 ]

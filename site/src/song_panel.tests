@@ -1,4 +1,4 @@
-import test_tabs { css, open_tab }
+import test_tabs { css, open_blank_tab, open_tab, wait }
 import ./ear { Ear }
 import ./midi { Note, parse }
 import ./reading { compose, kept_names, parts, set_sound, skip_and_keep, song_length }
@@ -60,6 +60,7 @@ test "Delete says how many parts will go, and they don't come back with the name
   compose(tab)
   tab.click("Add to song: Groove 1")
   expect song_length(tab) == "180 beats, 0:45"
+  expect tab.texts(css(".uses")) == ["In 2 parts", "In 1 part"]
   tab.click("Delete Groove 1")
   expect tab.is_visible("2 parts of the song will go too.")
   tab.click("Cancel")
@@ -108,4 +109,32 @@ test "Save MIDI downloads the song, in its parts' scales and at the page's speed
   set_sound(tab, "Speed", "120")
   tab.click("Save MIDI")
   expect parse(tab.downloads()[1].body)[0].tempos == [(0, 1_000_000)]
+}
+
+test "on a phone, a song with a long name fits, and Play song brings the room into view" {
+  set_time_limit(120s)
+  tab = open_blank_tab()
+  tab.add_touch_screen()
+  tab.visit("/")
+  tab.resize(340, 640)
+  for label in ["Skip ahead", "Keep", "Songbook", "Rename Groove 1"] {
+    tab.tap(label)
+
+    // A quicker tap in the same place would be taken for a double one.
+    wait(1s)
+  }
+
+  name = "W".repeat(40)
+  tab.type("Name", name)
+  tab.tap("Save")
+  wait(6s)
+  for label in ["Add to song: {name}", "Play song"] { tab.tap(label) }
+  expect not tab.overflows_horizontally(css("html, .panel"))
+  for selector in ["#room", "#play", ".counter"] {
+    box = tab.bounding_box(css(selector))
+    expect box.y > -1.0 and box.y + box.height <= 640.0
+  }
+
+  tab.tap(css("#play"))
+  expect tab.texts(css(".counter")) == ["Take 1, beat 157"]
 }

@@ -50,6 +50,7 @@ view Damage(count: Int) {
 view Entry(kept: Kept) {
   live groove = kept.groove
   live notes = @groove.recording.notes_in_lap()
+  live parts = shelf.song.parts_with(kept.id)
   var is_renaming = false
 
   <li>
@@ -84,6 +85,7 @@ view Entry(kept: Kept) {
       <button class="small ghost" aria-label="Delete {kept.name}" on.click={ask_to_delete(kept)}>
         "Delete"
       </button>
+      if @parts > 0 { <small class="uses">"In {@parts.with_noun("part", "parts")}"</small> }
     </div>
     if @is_renaming { <Renaming kept={kept} on.close={@is_renaming = false}/> }
   </li>
