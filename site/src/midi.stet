@@ -63,10 +63,14 @@ fn notes(song: Song, track: Track) -> Events {
 
   // The file counts channels from 0.
   channel = u8(track.channel - 1)
-  for at, note in track.pitches(song) {
-    pitch = u8(note else continue)
-    events.put(at * ticks_a_beat + track.delay, [note_on | channel, pitch, velocity])
-    events.put((at + 1) * ticks_a_beat, [note_off | channel, pitch, 0])
+  for index, part in song.parts {
+    start = song.start_of(index)
+    for at, note in track.pitches(part) {
+      pitch = u8(note else continue)
+      tick = (start + at) * ticks_a_beat
+      events.put(tick + track.delay, [note_on | channel, pitch, velocity])
+      events.put(tick + ticks_a_beat, [note_off | channel, pitch, 0])
+    }
   }
 
   events

@@ -1,7 +1,7 @@
 // Which notes go on each of a saved song's tracks. They're taken from the sounds that are heard.
 import ./beat { Beat }
 import ./score { Sound, Tuning, sounds_of }
-import ./song { Song }
+import ./song { Part }
 
 pub const ticks_a_quarter = 480
 
@@ -51,12 +51,14 @@ fn Track.pitch_in(self, beat: Beat, tuning: Tuning) -> Int? {
   none
 }
 
-// The track's note on each of the song's beats, or none where it rests.
-pub fn Track.pitches(self, song: Song) -> List<Int?> {
-  claim result.size == song.length()
-  claim every at, pitch in result { pitch == wanted(self, song.beat_at(at), song.tuning_at(at)) }
+// The track's note on each of the part's beats, or none where it rests.
+pub fn Track.pitches(self, part: Part) -> List<Int?> {
+  claim result.size == part.length()
+  claim every at, pitch in result {
+    pitch == wanted(self, part.kept.groove.at(at + 1), part.kept.groove.tuning)
+  }
 
-  var pitches = List<Int?>()
-  for at in 0..song.length() { pitches.push(@pitch_in(song.beat_at(at), song.tuning_at(at))) }
-  pitches
+  groove = part.kept.groove
+  one_lap = groove.recording.beats.map(beat => @pitch_in(beat, groove.tuning))
+  List.filled_by(part.length(), at => one_lap[groove.recording.index_of(at + 1)])
 }

@@ -23,10 +23,14 @@ async function click(label) {
   await pause(0)
 }
 
-async function setSound(label, value) {
-  await click("Sound")
+async function choose(label, value) {
   const field = await control(label)
   field.value = value
   for (const kind of ["input", "change"]) field.dispatchEvent(new Event(kind, { bubbles: true }))
+}
+
+async function setSound(label, value) {
+  await click("Sound")
+  await choose(label, value)
   await click("Sound")
 }
