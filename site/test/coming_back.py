@@ -55,3 +55,22 @@ with open_site(os.environ["SITE"]) as tab:
         await click("Step back")
         await until("the floor that was cleared", () => {COUNTER} === "{paused_at}")
     """)
+
+    # A song stops as its page is left, and the page wakes to the songbook as it is by then.
+    tab.run("""
+        for (const label of ["Skip ahead", "Keep", "Add to song: Groove 1", "Play song"]) await click(label)
+        await control("Stop song")
+    """)
+    leave()
+    tab.visit(tab.address, "controls.js")
+    tab.run("""
+        await setSound("Scale", "catnap")
+        await click("Keep")
+        await click("Add to song: Groove 2")
+    """)
+    go_back(2)
+    tab.run("""
+        await control("Laps of part 2")
+        await control("Open Groove 2")
+    """)
+    assert tab.run(f"return {COUNTER}") == "Take 1, beat 157"
