@@ -7,4 +7,7 @@ limits site
   // Every change to the tape goes through the one function that's proved to lose no floor.
   only site/src/reel may use site/src/reel.stet except site/src/reel.tape, site/src/reel.change
 
+  // Nothing that's done to the tape, or by a view, can write over a kept groove.
+  only site/src/session, site/src/shelf may use Storage.set
+
 ui site/

@@ -29,7 +29,7 @@ with Speaker = WebSpeaker {}
 claim never uses Tape.new except [reel.first_tape]
 
 // No groove is deleted unless the listener has been asked, and has agreed.
-claim before shelf.delete(_) { last dialog.confirm returned true }
+claim before shelf.delete(_) { dialog.confirm returned true }
 
 view Page() {
   <div class="page dark" style.--beat="{player.beat_length.ms()}ms" on.keydown={keys.press(event)}>

@@ -1,9 +1,9 @@
 // A groove that has been lifted off the tape: one lap from the loop's start, and its sound.
-import ./beat { Beat }
+import ./beat { Beat, next_beat }
 import ./habits { Habits }
 import ./room { Room }
 import ./score { Tuning }
-import ./take { Loop, Take }
+import ./take { Loop, Take, a_loop_stands_alone, playback_follows_the_habits }
 
 // No method changes a groove, and its copies share one recording.
 pub type Groove { pub readonly recording: Frozen<Take>, pub readonly tuning: Tuning }
@@ -24,14 +24,47 @@ pub fn Groove.length(self) -> Size {
 // Beats count from 1, and go on through any number of laps.
 pub fn Groove.at(self, number: Size) -> read Beat { @recording.at(number) }
 
+// From its room on, a groove is beat for beat what the vacuum and the cat would play.
+pub proof fn a_groove_follows_its_habits(groove: Groove, number: Size) {
+  require number > 0
+  claim groove.at(0).room == groove.room()
+  claim groove.at(number) == next_beat(groove.at(number - 1).room, groove.recording.habits)
+
+  playback_follows_the_habits(groove.recording, number)
+}
+
+spec fn starts_groove(recorded: Take, room: Room, habits: Habits, length: Size) -> Bool {
+  recorded.settled is some(found)
+    and recorded.beats[found.start].room == room
+    and recorded.habits == habits
+    and found.length() == length
+    and recorded.has_groove()
+    and not room.is_in_plant()
+}
+
 // Returns none unless the room comes back within `limit` beats, having played a note.
 pub fn from_room(room: Room, habits: Habits, tuning: Tuning, limit: Size) -> Groove? {
   claim if result is some(made) {
     made.room() == room and made.recording.habits == habits and made.tuning == tuning
   }
 
+  // The room that any take's groove starts from gives that groove.
+  claim every recorded: Take {
+    if starts_groove(recorded, room, habits, limit) {
+      result is some(made) and made.recording.lap() == recorded.lap()
+    }
+  }
+
   var recording = Take(room, habits)
   recording.record_up_to(limit)
+  prove every recorded: Take {
+    if starts_groove(recorded, room, habits, limit) {
+      recording.settled?.start == 0 and recording.lap() == recorded.lap()
+    }
+  } by {
+    a_loop_stands_alone(recorded, recording)
+  }
+
   if recording.settled?.start != 0 or not recording.has_groove() or room.is_in_plant() {
     return none
   }
@@ -52,12 +85,45 @@ pub fn from_take(recorded: Take, tuning: Tuning) -> Groove? {
   }
 
   found = try recorded.settled
+  if not recorded.has_groove() { return none }
   from_room(recorded.beats[found.start].room, recorded.habits, tuning, found.length())
 }
 
+spec fn Groove.goes_through(self, room: Room) -> Bool {
+  any beat in @recording.beats { beat.room == room }
+}
+
 spec fn Groove.has_all_rooms_of(self, other: Groove) -> Bool {
-  every theirs in other.recording.beats {
-    any ours in @recording.beats { ours.room == theirs.room }
+  every beat in other.recording.beats { @goes_through(beat.room) }
+}
+
+// A groove that goes through one of another's rooms goes through the later ones too.
+proof fn keeps_in_step(one: Groove, other: Groove, from: Size, to: Size) {
+  require one.recording.habits == other.recording.habits
+  require from <= to < other.recording.beats.size
+  require one.goes_through(other.recording.beats[from].room)
+  claim one.goes_through(other.recording.beats[to].room)
+
+  if to > from {
+    keeps_in_step(one, other, from, to - 1)
+    prove any at in 0..one.length() {
+      one.recording.beats[at].room == other.recording.beats[to - 1].room
+    }
+  }
+}
+
+proof fn one_room_is_enough(one: Groove, other: Groove) {
+  require one.recording.habits == other.recording.habits and one.goes_through(other.room())
+  claim one.has_all_rooms_of(other) and other.goes_through(one.room())
+
+  prove every at, beat in other.recording.beats { one.goes_through(beat.room) } by {
+    keeps_in_step(one, other, 0, at)
+  }
+
+  prove every at, beat in one.recording.beats {
+    if beat.room == other.room() { other.goes_through(one.room()) }
+  } by {
+    keeps_in_step(other, one, at, one.length())
   }
 }
 
@@ -70,7 +136,9 @@ pub fn Groove.is_same_as(self, other: Groove) -> Bool {
       and @has_all_rooms_of(other)
       and other.has_all_rooms_of(self))
 
-  @recording.habits == other.recording.habits
-    and @tuning == other.tuning
-    and @recording.beats.any(beat => beat.room == other.room())
+  if @recording.habits != other.recording.habits or @tuning != other.tuning { return false }
+  if not @recording.beats.any(beat => beat.room == other.room()) { return false }
+  proof one_room_is_enough(self, other)
+  proof one_room_is_enough(other, self)
+  true
 }

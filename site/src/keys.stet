@@ -10,7 +10,7 @@ import ./stroke { Tool }
 
 pub type Action = play | step_back | step_forward | pick(Tool) | help
 
-pub const commands: List<Command<Action>> = [
+pub live commands: List<Command<Action>> = [
   Command { id: Action.play, label: "Play or pause", keys: "space" },
   Command { id: Action.step_back, label: "Step back", keys: "," },
   Command { id: Action.step_forward, label: "Step forward", keys: "." },
@@ -36,7 +36,7 @@ fn is_space_taken() -> Bool {
 pub fn press(event: KeyEvent) {
   // Space belongs to the control that has the focus, if that has a use for it.
   if event.key == " " and is_space_taken() { return }
-  chosen = @listener.press(event, commands) else return
+  chosen = @listener.press(event, @commands) else return
   match chosen {
     :play => if not event.repeat { deck.press_play() }
     :step_back => if not recital.is_playing { player.step_back() }

@@ -5,13 +5,14 @@ import ./stage
 
 const beats_shown = 8
 
-fn points(spots: [Spot]) -> Text {
-  spots.map(spot => "{x_of(spot)},{y_of(spot)}").join(" ")
-}
+fn points(spots: [Spot]) -> Text { spots.map(spot => "{x_of(spot)},{y_of(spot)}").join(" ") }
 
 pub view Route() {
   if stage.lap.is_empty() {
-    <polyline class="ahead" points={points([stage.now.room.position] + stage.spots_of(stage.upcoming[..beats_shown]))}/>
+    <polyline
+      class="ahead"
+      points={points([stage.now.room.position] + stage.spots_of(stage.upcoming[..beats_shown]))}
+    />
   } else {
     <polygon class="lap" points={points(stage.lap)}/>
   }

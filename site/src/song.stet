@@ -1,8 +1,7 @@
 // A song is kept grooves end to end, each for some laps. Its beats count from 0.
-import ./beat { Beat, next_beat }
+import ./beat { Beat }
 import ./score { Tempo, Tuning }
 import ./songbook { Kept }
-import ./take { playback_follows_the_habits }
 
 pub const most_parts = 32
 pub const most_laps = 16
@@ -74,27 +73,41 @@ pub fn Song.parts_with(self, groove_id: Str) -> Size {
   @parts.count(part => part.kept.id == groove_id)
 }
 
+spec fn Song.beats_before(self, index: Int) -> Int {
+  @parts[..index].sum(part => part.laps * part.kept.groove.length())
+}
+
 // How many beats come before the part at `index`.
 pub fn Song.start_of(self, index: Size) -> Int {
   require index <= @parts.size
-  claim result == @parts[..index].sum(part => part.laps * part.kept.groove.length())
+  claim result == @beats_before(index)
 
   @parts[..index].sum(part => part.length())
 }
 
-pub fn Song.length(self) -> Int { @start_of(@parts.size) }
+pub fn Song.length(self) -> Int {
+  claim result == @parts.sum(part => part.laps * part.kept.groove.length())
+
+  @start_of(@parts.size)
+}
 
 pub fn Song.seconds(self, tempo: Tempo) -> Int {
   // It's within half a second of the truth.
-  claim 2 * (result * tempo - 60 * @length()).abs() <= tempo
+  claim 2 * (result * tempo - 60 * @beats_before(@parts.size)).abs() <= tempo
 
   (120 * @length() + tempo) / (2 * tempo)
 }
 
+// Whether this is the song's beat `at`, when its parts are laid end to end with no gap.
+spec fn Song.has_at(self, at: Int, place: Place) -> Bool {
+  place.index < @parts.size
+    and 1 <= place.number <= @parts[place.index].laps * @parts[place.index].kept.groove.length()
+    and @beats_before(place.index) + place.number - 1 == at
+}
+
 pub fn Song.place_of(self, at: Int) -> Place {
   require 0 <= at < @length()
-  claim result.index < @parts.size and 1 <= result.number <= @parts[result.index].length()
-  claim @start_of(result.index) + result.number - 1 == at
+  claim every place: Place { @has_at(at, place) == (place == result) }
 
   var index: Size = 0, rest = at
   while rest >= @parts[index].length() {
@@ -107,29 +120,19 @@ pub fn Song.place_of(self, at: Int) -> Place {
 
 pub fn Song.beat_at(self, at: Int) -> read Beat {
   require 0 <= at < @length()
+  claim every place: Place {
+    if @has_at(at, place) { result == @parts[place.index].kept.groove.at(place.number) }
+  }
 
-  place = @place_of(at)
-  @parts[place.index].kept.groove.at(place.number)
+  found = @place_of(at)
+  @parts[found.index].kept.groove.at(found.number)
 }
 
 pub fn Song.tuning_at(self, at: Int) -> Tuning {
   require 0 <= at < @length()
+  claim every place: Place {
+    if @has_at(at, place) { result == @parts[place.index].kept.groove.tuning }
+  }
 
   @parts[@place_of(at).index].kept.groove.tuning
-}
-
-// With no gap between parts, each is beat for beat what the vacuum and the cat would play from its
-// groove's room, and it has that groove's sound.
-pub proof fn each_part_follows_its_habits(song: Song, index: Size, number: Size) {
-  require index < song.parts.size and 1 <= number <= song.parts[index].length()
-
-  spec groove = song.parts[index].kept.groove
-  spec at = song.start_of(index) + number - 1
-  claim at < song.length() and song.tuning_at(at) == groove.tuning
-  claim song.beat_at(at) == next_beat(
-    if number == 1 { groove.room() } else { song.beat_at(at - 1).room },
-    groove.recording.habits,
-  )
-
-  playback_follows_the_habits(groove.recording, number)
 }

@@ -1,3 +1,4 @@
+import ./beat { next_beat }
 import ./groove { groove_in }
 
 const supper = Kept { id: "a", order: 1, name: "Supper", groove: groove_in("Midnight kitchen") }

@@ -85,7 +85,9 @@ view Entry(kept: Kept) {
       <button class="small ghost" aria-label="Delete {kept.name}" on.click={ask_to_delete(kept)}>
         "Delete"
       </button>
-      if @parts > 0 { <small class="uses">"In {@parts.with_noun("part", "parts")}"</small> }
+      if @parts > 0 {
+        <small class="uses">"In {@parts.with_noun("part", "parts")}"</small>
+      }
     </div>
     if @is_renaming { <Renaming kept={kept} on.close={@is_renaming = false}/> }
   </li>

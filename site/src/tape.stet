@@ -5,7 +5,9 @@ import ./beat { Beat, next_beat }
 import ./groove { Groove }
 import ./habits { Habits }
 import ./room { Room, have_same_notes }
-import ./take { Loop, Take, playback_follows_the_habits, same_start_same_beats }
+import ./take {
+  Loop, Take, a_loop_stands_alone, playback_follows_the_habits, same_start_same_beats,
+}
 
 // Beat `number` of the take at `index`.
 pub data Mark is Json { index: Size, number: Size }
@@ -170,6 +172,7 @@ pub fn Tape.open(edit self, groove: Groove) {
 
   @begin(groove.room(), groove.recording.habits)
   @skip_to_loop(groove.length())
+  proof a_loop_stands_alone(groove.recording, @playing())
 }
 
 // Runs on in silence for up to `limit` beats, and stops at the start of the loop if there is one.
