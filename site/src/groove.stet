@@ -104,22 +104,19 @@ proof fn keeps_in_step(one: Groove, other: Groove, from: Size, to: Size) {
   require one.goes_through(other.recording.beats[from].room)
   claim one.goes_through(other.recording.beats[to].room)
 
-  if to > from {
-    keeps_in_step(one, other, from, to - 1)
-    prove any at in 0..one.length() {
-      one.recording.beats[at].room == other.recording.beats[to - 1].room
-    }
-  }
+  if to > from { keeps_in_step(one, other, from, to - 1) }
 }
 
 proof fn one_room_is_enough(one: Groove, other: Groove) {
   require one.recording.habits == other.recording.habits and one.goes_through(other.room())
   claim one.has_all_rooms_of(other) and other.goes_through(one.room())
 
+  // All of the other's rooms come after its first.
   prove every at, beat in other.recording.beats { one.goes_through(beat.room) } by {
     keeps_in_step(one, other, 0, at)
   }
 
+  // This one's first room is also its last, so it comes after the room that they share.
   prove every at, beat in one.recording.beats {
     if beat.room == other.room() { other.goes_through(one.room()) }
   } by {
@@ -139,6 +136,8 @@ pub fn Groove.is_same_as(self, other: Groove) -> Bool {
   if @recording.habits != other.recording.habits or @tuning != other.tuning { return false }
   if not @recording.beats.any(beat => beat.room == other.room()) { return false }
   proof one_room_is_enough(self, other)
+
+  // The other goes through this one's room too, so the same holds the other way round.
   proof one_room_is_enough(other, self)
   true
 }

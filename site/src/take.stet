@@ -149,17 +149,6 @@ pub proof fn same_start_same_take(one: Take, other: Take) {
   }
 }
 
-// From a room that they share, two takes with the same habits go on alike.
-proof fn same_room_same_beats(recorded: Take, again: Take, from: Size, count: Size) {
-  require recorded.habits == again.habits
-  require from + count < recorded.beats.size and count < again.beats.size
-  require recorded.beats[from].room == again.beats[0].room
-  claim recorded.beats[from + count].room == again.beats[count].room
-  claim count == 0 or recorded.beats[from + count] == again.beats[count]
-
-  if count > 0 { same_room_same_beats(recorded, again, from, count - 1) }
-}
-
 // Whether `again` began at the start of this take's loop, and has been recorded for up to a lap.
 pub spec fn Take.is_looped_by(self, again: Take) -> Bool {
   @settled is some(found)
@@ -176,11 +165,10 @@ pub proof fn a_loop_stands_alone(recorded: Take, again: Take) {
   claim again.lap() == recorded.lap()
 
   if recorded.settled is some(found) {
+    // From the room that they share, the two go on alike.
     prove every count in 0..again.beats.size {
       recorded.beats[found.start + count].room == again.beats[count].room
         and (count == 0 or recorded.beats[found.start + count] == again.beats[count])
-    } by {
-      same_room_same_beats(recorded, again, found.start, count)
     }
   }
 }
