@@ -6,7 +6,7 @@ It's written in Stet, whose pages are experimental, and it has only been tried i
 
     stet run --watch     # serves the page, and prints its address
     stet test            # runs the tests, some of which need Chromium
-    stet test --scripts  # tests the sound and Back too, which needs Python 3
+    stet test --scripts  # tests the sound, Back and the longest song too, which needs Python 3
     stet prove           # proves the claims
     stet release         # writes the site to site/dist
 
@@ -31,9 +31,12 @@ A take that hasn't settled uses about 1 KB of memory a beat, or 16 MB an hour at
 - A name is trimmed, and has 1 to 40 characters as a reader counts them, so an emoji is one. Two names that differ only in capitals count as the same.
 - **Open** always begins a new take at the kept room, paused, in the groove's sound. Step back undoes the take, and leaves the sound, which isn't part of a take.
 - **Delete** asks first, and the groove's parts go with it.
-- The song has up to 32 parts, each a kept groove for 1 to 16 laps. **Play song** plays it once, as it stood then, at the page's speed and volume. Until it ends, or **Stop song** or Space ends it, nothing can change the tape or move its playhead. The songbook and the song can still be edited, and the scale and instrument under Sound are still the tape's. Opening a link in the tab, or leaving the page, stops the song.
+- The song has up to 32 parts, each a kept groove for 1 to 16 laps. **Add to song** puts one at the end, and its arrows move it. **Play song** plays it once, as it stood then, at the page's speed and volume. Until it ends, or **Stop song** or Space ends it, nothing can change the tape or move its playhead. As ever, Space works a button or a choice that has the focus instead. The songbook and the song can still be edited, and the scale and instrument under Sound are still the tape's. Opening a link in the tab, or leaving the page, stops the song.
 - **Save MIDI** downloads song.mid, in format 1, with a beat as an eighth note at the current speed. The first track has the tempo and a marker for each part. Melody, Bass, Cat and Drums follow, on channels 1, 2, 3 and 10.
-- The songbook and the song outlast the tab, and all tabs share them. If the browser won't store a change, the page says so, and the change isn't made. A damaged groove is reported until you discard it, and only it and its parts are left out.
+- The songbook and the song outlast the tab, and all tabs share them. If the browser won't store a change, the page says so, and the change isn't made. A damaged groove is reported until you discard it, and only it and its parts are left out. A damaged song is reported too, and is empty until you add a part.
+- A browser has no lock on this storage. So if two tabs make changes within a few milliseconds, one change to the song or to a name may be lost, a groove may be kept twice or come back from being deleted, and two may share a name. No groove is lost that way.
+
+The browser stores about 700 bytes for a groove of any length, and the page plays one silent lap of each as it opens. With 1,000 grooves of 32 beats, opening took 1.4 s, and each beat about 20 ms more. The longest groove that 6,000 surprises turned up has 18,720 beats, and took 0.7 s to keep. A song of 512 such laps keeps time, and took 12 s to save.
 
 ## The rules that it keeps
 
@@ -65,11 +68,19 @@ These hold for every room and all habits. The files are in site/src.
 | Replaying a tape's outline gives back every floor in its place, with each take's habits, loop and way back, and the playhead. | outline, take | Writing the outline as text, storing it, and choosing it or the address as the page opens. |
 | Changing a habit leaves the room as it was, and changing the room by hand leaves the habits. | player | That each control sets the habit that it names. |
 | A stroke leaves the bin, and every tile that it didn't touch, as they were. A note, a plant or the eraser goes on each tile that it did touch, except for a plant on the vacuum. The vacuum's tool changes no tile. | stroke | Which tiles a drag touches, and which way it aims the vacuum. |
-| A beat's melody is the note that the vacuum played, in the chosen scale and instrument. | score | The other sounds, and all of the synthesis. |
+| A beat's melody is the note that the vacuum played, in the chosen scale and instrument. | score | The other sounds' instruments, timing and places, and all of the synthesis. |
+| A take gives a groove just when its loop plays a note. That groove has the room at the loop's start, the take's habits and the same lap. | groove, take | That Keep passes it the current take and sound. Storing it, reading it back, and that it stays as it was kept. |
+| A groove counts as kept already just when one has the same habits and sound, and each goes through all of the other's rooms. | groove, songbook | That Keep then adds nothing. |
+| A new groove has the lowest number that's free, and is listed after the others. A name is accepted just when, trimmed, it has 1 to 40 characters and is no other groove's. Renaming changes nothing else. | songbook | The words "Groove N", which names count as the same, and the reason that's given. |
+| Opening a groove always begins a take at its room, with its habits, and with its whole lap announced from beat 0. The take's way back is the playhead. | tape | Pausing, and setting the sound. |
+| Delete removes a groove only after a question has been answered yes. | app | The question's words and its count of parts. |
+| A part is added, at the end and for one lap, just when the song has fewer than 32. Removing a part or setting its laps changes only that one, and moving loses none. The song's beats are its parts' added up, and its time is within half a second. | song | The limit of 16 laps, where a moved part lands, and leaving out a groove's parts once it has gone. |
+| A song's parts follow each other with no gap. Each is beat for beat what the vacuum and the cat would play from its groove's room, in its groove's sound. | song, groove | That Play song sounds and shows each of those beats once, in time. |
+| On each beat of a part, the Melody, Bass, Cat and Drums have just the note that the beat calls for, in the part's scale. | tracks | The ticks, the channels, the markers and all of the file's bytes. |
 
-None of the page's own claims is assumed. A proof is about calls that return, though, and only seeking is also proved never to panic or hang.
+None of the page's own claims is assumed, but the one about Delete relies on Stet's experimental model of how a page runs. A proof is about calls that return, though, and only seeking is also proved never to panic or hang.
 
-The compiler checks that only the code that opens the page makes a new tape, and that other files change it only by `reel.change`. It also checks that the habit controls change the tape only by `player.set_habits`, and that playing, skipping and rewinding never begin a take.
+The compiler checks that only the code that opens the page makes a new tape, and that other files change it only by `reel.change`. It also checks that the habit controls change the tape only by `player.set_habits`, and that playing, skipping and rewinding never begin a take. The code that plays a song never calls `reel.change`, and only session and shelf write to the browser's storage.
 
 ### Checked as it runs
 
@@ -77,16 +88,18 @@ A link is refused if it's cut short, isn't written as the page writes it, or has
 
 A stored tape does have a checksum. It's refused if that's wrong, or if no tape could have its outline. Before each save, the page checks that no take has gone, changed its start or grown shorter. If one has, it panics and leaves what's stored alone.
 
+A stored groove and the stored song each have a checksum too. A groove is also refused unless its room comes back, having played a note. While the song plays, any call to change the tape would panic and leave it as it was. That the controls are unavailable, so that none does, is tested.
+
 ### Only tested
 
-Besides the last column above, these are only tested: that the page draws what's on the tape, the tempo, the gestures and keys, that a link gives back its take, that the tab keeps its tape and its sound, when the browser asks, and the presets' descriptions.
+Besides the last column above, these are only tested: that the page draws what's on the tape, the tempo, the gestures and keys, that a link gives back its take, that the tab keeps its tape and its sound, that tabs share the songbook and the song, when the browser asks, and the presets' descriptions.
 
-A page test can't hear, so two scripts in site/test open the built page in Chromium. live_sound.py plays it in real time, and checks that a signal reaches the browser's output, stops at Pause, and comes back after an interruption. recorded_sound.py records that output, and measures each voice, the pitches, the timing at each speed, left and right, the volume and clipping. It also checks that only the latest sound is heard after an interruption. No test says whether it sounds good. A third script, coming_back.py, leaves the page and goes Back to it, which wakes a page that Chromium had put to sleep.
+A page test can't hear, so two scripts in site/test open the built page in Chromium. live_sound.py plays it in real time, and checks that a signal reaches the browser's output, stops at Pause, and comes back after an interruption. recorded_sound.py records that output, and measures each voice, the pitches, the timing at each speed, left and right, the volume and clipping. It also checks that only the latest sound is heard after an interruption. No test says whether it sounds good. A third script, coming_back.py, leaves the page and goes Back to it, which wakes a page that Chromium had put to sleep. A fourth, longest_song.py, plays the start of the longest song above, and saves it. Saved files are read back by the tests' own readers, and haven't been opened in music software. That the songbook outlasts a killed browser was tried by hand.
 
 ## The code
 
-- **The rules** have no vars or views: grid, room, habits, beat, take, tape and stroke, best read in that order. So do score and timbres for the sound, sketch, link, chance and presets for setting up a room, and outline and snapshot for storing the tape.
-- **The state** is in reel, which holds the tape, and in player, hand and music. session keeps it in the tab, and sharing keeps a take in the address. speaker has the Web Audio, behind a port that tests replace with ear.tests.
+- **The rules** have no vars or views: grid, room, habits, beat, take, tape and stroke, best read in that order. So do score and timbres for the sound, sketch, link, chance and presets for setting up a room, and outline, snapshot and checksum for storing the tape. groove, songbook and song are the songbook's rules, sleeve writes those as text, and tracks and midi write the file.
+- **The state** is in reel, which holds the tape, and in player, hand and music. session keeps it in the tab, and sharing keeps a take in the address. shelf keeps the songbook and the song in the browser, recital plays the song, and stage says whether the page shows that or the tape. speaker has the Web Audio, behind a port that tests replace with ear.tests.
 - **The views** are the rest, starting from app.stet. Most have a style sheet of the same name.
 
-It uses Stet's look, icons, data_table, dialog, menus, toasts, tooltips and shortcuts. It leaves out extra/undo, which forgets old steps where the tape has to keep them all, and tabs, so that the bin and the habits stay in view together. list_keys is for a single row or column, and the floor is a grid.
+It uses Stet's look, icons, data_table, dialog, menus, toasts, tooltips and shortcuts. It leaves out extra/undo, which forgets old steps where the tape has to keep them all, and tabs, so that the bin and the habits stay in view together. list_keys is for a single row or column, and the floor is a grid. The songbook and the song are lists in a fixed order, with no columns for data_table. extra/sortable would suit the song, but once it's imported the compiler can't check the rules above on the habit controls and on playing, so parts move by buttons.
