@@ -15,9 +15,6 @@ test "only a groove that's announced can be kept" {
   expect tab.is_visible(role(:button, "Keep"))
   tab.click("Step back")
   expect not tab.is_visible(role(:button, "Keep"))
-  tab.click("Clear all notes")
-  tab.click("Skip ahead")
-  expect verdict(tab).starts_with("In a rut") and not tab.is_visible(role(:button, "Keep"))
 }
 
 test "a kept groove is listed with its notes, its beats, its sound and its tune" {
@@ -84,6 +81,9 @@ test "a groove outlasts its tab, and opens as a take that Step back undoes" {
   expect sum(tab) == "7 in here + 29 on the floor = 36 notes"
   tab.click("Step back")
   expect counter(tab) == "Take 1, beat 0"
+  tab.click("Clear all notes")
+  tab.click("Skip ahead")
+  expect verdict(tab).starts_with("In a rut") and not tab.is_visible(role(:button, "Keep"))
 }
 
 test "Open always begins a take, paused and in the groove's sound, which a reload keeps" {
