@@ -129,7 +129,8 @@ test "while the song plays, no control or key changes the tape" {
   tab = with_short_song()
   before = scene(tab)
   stored = stored_tape(tab)
-  tab.click("Play song")
+  tab.press_in("Play song", "enter")
+  expect tab.is_focused(css("#play"))
   for label in [
     "Rooms", "Scatter new notes", "Clear all notes", "Step back", "Step forward", "Rewind",
     "Open Groove 1",
@@ -186,4 +187,12 @@ test "the song plays as it stood, though another tab deletes its groove" {
   expect heard().size == 28 and melody(heard()).size == 8
   expect song_length(first) == "0 beats, 0:00"
   expect first.is_disabled("Play song") and first.is_disabled("Save MIDI")
+}
+
+test "random use during the song never breaks the page" {
+  set_time_limit(120s)
+  tab = with_short_song()
+  tab.type("Laps of part 1", "16 laps")
+  tab.click("Play song")
+  tab.run_random_steps(40)
 }
