@@ -19,7 +19,7 @@ It's written in Stet, whose pages are experimental, and it has only been tried i
 - Drag the slider to rewind. Each change that you make begins a new *take* at the end of the tape, so nothing is recorded over. Play carries on with whichever take you're in.
 - From beat 0 of a take, **Step back** undoes the change that began it, by going to the take and beat that were showing then. The undone take stays on the tape.
 - **Share** copies a link to the start of the current take.
-- A tab keeps its tape through a reload, and through leaving the page and coming back. Every take returns, with the scale, the instrument and the speed, and the playhead is paused where it was. A link that's opened in the tab joins its tape. A new tab begins a new one, though a browser's Duplicate Tab begins with a copy.
+- A tab keeps its tape through a reload, and through leaving the page and coming back. Every take returns, with the scale, the instrument and the speed, and the playhead is paused where it was. A link that's opened in the tab joins its tape, as a new take unless its room and habits are showing already and the cat isn't partway through a bar. A new tab begins a new one, though a browser's Duplicate Tab begins with a copy.
 - Closing the tab ends its tape. So the browser asks first, if that would lose a take that's neither in the address nor one of the five rooms. It asks before a reload too, since a page can't tell the two apart. A phone may not ask.
 - If the browser won't store the tape, the page says so once and plays on. A reload then gives as much as was stored, followed by the address's take if that's missing. If what's stored is damaged, the page says so, and opens the address's take or else the first room.
 
@@ -40,9 +40,13 @@ The browser stores about 700 bytes for a groove of any length, and the page play
 
 ## The rules that it keeps
 
-On each beat the vacuum rolls one tile, or bumps into a wall or a plant and turns. Only the tile ahead counts, so on a slant it slips between two plants. If it meets a note it plays it, turns, and may swallow it, unless its bin already holds eight. Then the cat may paw out one note, if the tile that she aims at is bare. She goes by the bin and the heading as the vacuum has just left them. Neither has a memory or any dice.
+On each beat the vacuum rolls one tile, or bumps into a wall or a plant and turns. Only the tile ahead counts, so on a slant it slips between two plants. If it meets a note it plays it, turns, and may swallow it, unless its bin already holds eight. Then the cat may paw out one note, if the tile that she aims at is bare. She goes by the bin and the heading as the vacuum has just left them. Neither has any dice, or any memory but the take's beat number.
+
+The cat can keep time by that number, as the counter shows it. With "on every 2nd beat", "on every 3rd beat" or "on every 4th beat", she has a go on the last beat of each *bar* of two, three or four, and on no other. Every beat counts, even a bump or one that she sleeps through, and a go that she can't use is lost. Each new take begins her count again, whatever the change was. With her other choices, a bar is one beat.
 
 Only you can add or remove a note, and that begins a new take with its own collection. A loop is never counted across such a change.
+
+A loop is whole bars: it starts and ends between two bars, where the room is the same. A room that comes back at another point in the bar isn't a loop, since the cat may do something else from there. So when she keeps time, a loop can start up to three beats after the tune has settled, and a lap can go round the room several times, even if she never paws. A kept groove thus starts where a bar does, and plays the same from beat 0 of a new take, or in a song.
 
 A loop is announced once its repeat is on the tape. From then on it shows whenever the playhead is at or past its start, even on the first lap, as after a skip or a rewind.
 
