@@ -24,7 +24,8 @@ pub fn Move.note(self) -> Color? {
   }
 }
 
-pub fn next_beat(before: Room, habits: Habits) -> Beat {
+// Plays the beat that has this number in its take. The first is beat 1.
+pub fn next_beat(before: Room, habits: Habits, number: Size) -> Beat {
   claim have_same_notes(result.room, before)
 
   // A tile that was taken keeps what it had, unless the vacuum is on it and has swallowed that.
@@ -74,15 +75,15 @@ pub fn next_beat(before: Room, habits: Habits) -> Beat {
 
   var room = copy before
   move = drive(edit room, habits)
-  toss = paw(edit room, habits.cat, move)
+  toss = paw(edit room, habits.cat, move, number)
   Beat { room, move, toss }
 }
 
 // The cat does just what her sentence on the page says, and nothing else moves a note. The spec
 // functions below say her rules again on purpose, so that a slip in the code isn't in them too.
-pub proof fn the_cat_follows_her_rules(before: Room, habits: Habits) {
+pub proof fn the_cat_follows_her_rules(before: Room, habits: Habits, number: Size) {
   spec cat = habits.cat
-  spec beat = next_beat(before, habits)
+  spec beat = next_beat(before, habits, number)
 
   // She goes by the bin as the vacuum has left it.
   spec bin = bin_after(before, beat.move)
@@ -91,7 +92,7 @@ pub proof fn the_cat_follows_her_rules(before: Room, habits: Habits) {
   claim every spot: Spot {
     (beat.toss?.spot == spot)
       == (bin.size >= cat.wakes_at
-        and has_come(cat.cue, beat)
+        and has_come(cat.cue, beat, number)
         and is_aimed_at(cat, beat.room, spot)
         and before.floor[spot] == :bare)
   }
@@ -127,13 +128,16 @@ spec fn bin_after(before: Room, move: Move) -> [Color] {
   if move is :swallowed(color) { before.bin + [color] } else { before.bin }
 }
 
-spec fn has_come(cue: Cue, beat: Beat) -> Bool {
+spec fn has_come(cue: Cue, beat: Beat, number: Int) -> Bool {
   match cue {
     :any_beat => true
     :dark_tile => column_of(beat.room.position) % 2 != row_of(beat.room.position) % 2
     :note => beat.move is :played(_) | :swallowed(_)
     :rest => beat.move == :rolled
     :bump => beat.move == :bumped
+    :second_beat => number % 2 == 0
+    :third_beat => number % 3 == 0
+    :fourth_beat => number % 4 == 0
   }
 }
 
@@ -159,16 +163,17 @@ spec fn is_picked(pick: Pick, bin: [Color], slot: Int) -> Bool {
   }
 }
 
-// The beats that will follow if nobody steps in.
-pub fn forecast(room: Room, habits: Habits, count: Size) -> List<Beat> {
+// The beats that will follow beat `number`, which left this room, if nobody steps in.
+pub fn forecast(room: Room, habits: Habits, number: Size, count: Size) -> List<Beat> {
   claim result.size == count
   claim every at in 0..count {
-    result[at] == next_beat(if at == 0 { room } else { result[at - 1].room }, habits)
+    result[at]
+      == next_beat(if at == 0 { room } else { result[at - 1].room }, habits, number + at + 1)
   }
 
   var beats = List<Beat>(), beat = Beat { room }
-  for _ in 0..count {
-    beat = next_beat(beat.room, habits)
+  for at in 0..count {
+    beat = next_beat(beat.room, habits, number + at + 1)
     beats.push(beat)
   }
 
@@ -194,21 +199,22 @@ fn way_ahead(room: Room) -> Spot? {
 }
 
 // If the cat aims at a wall or at a tile that's taken, the note stays in the bin.
-fn paw(edit room: Room, cat: Cat, move: Move) -> Toss? {
-  if not cat.is_awake(room.bin) or not is_cued(cat.cue, move, room.position) { return none }
+fn paw(edit room: Room, cat: Cat, move: Move, number: Size) -> Toss? {
+  if not cat.is_awake(room.bin) or not is_cued(cat, move, room.position, number) { return none }
   spot = try aim(cat, room)
   slot = choose(cat.pick, room.bin)
   color = room.bin[slot]
   if room.drop(slot, spot) { Toss { color, spot } } else { none }
 }
 
-fn is_cued(cue: Cue, move: Move, position: Spot) -> Bool {
-  match cue {
+fn is_cued(cat: Cat, move: Move, position: Spot, number: Size) -> Bool {
+  match cat.cue {
     :any_beat => true
     :dark_tile => is_dark(position)
     :note => move.note() is not none
     :rest => move == :rolled
     :bump => move == :bumped
+    :second_beat | :third_beat | :fourth_beat => cat.ends_bar(number)
   }
 }
 

@@ -16,25 +16,25 @@ fn with_habit(color: Color, habit: Habit) -> Habits {
 }
 
 test "the vacuum rolls over a bare tile in silence" {
-  expect next_beat(facing(:bare), Habits {})
+  expect next_beat(facing(:bare), Habits {}, 1)
     == Beat { room: Room { position: 40, heading: :east }, move: :rolled }
 }
 
 test "it turns left at red, and leaves it there" {
-  beat = next_beat(facing(:note(:red)), with_habit(:red, Habit { turn: :left }))
+  beat = next_beat(facing(:note(:red)), with_habit(:red, Habit { turn: :left }), 1)
   expect beat.move == :played(:red) and beat.room.heading == :north
   expect beat.room.floor[40] == :note(:red) and beat.room.bin.is_empty()
 }
 
 test "it plays blue as it swallows it" {
-  beat = next_beat(facing(:note(:blue)), with_habit(:blue, Habit { swallows: true }))
+  beat = next_beat(facing(:note(:blue)), with_habit(:blue, Habit { swallows: true }), 1)
   expect beat.move == :swallowed(:blue)
   expect beat.room == Room { position: 40, heading: :east, bin: [:blue] }
 }
 
 test "with a full bin it still plays and turns" {
   room = facing(:note(:blue), bin: List.filled(8, Color.red))
-  beat = next_beat(room, with_habit(:blue, Habit { turn: :right, swallows: true }))
+  beat = next_beat(room, with_habit(:blue, Habit { turn: :right, swallows: true }), 1)
   expect beat.move == :played(:blue)
   expect beat.room == Room { ..room, position: 40, heading: :south }
 }
@@ -42,7 +42,7 @@ test "with a full bin it still plays and turns" {
 test "a bump into a wall or a plant takes a beat, and doesn't replay the note underneath" {
   var room = each(facing(:plant), Room { position: 11, heading: :east })
   room.floor[room.position] = :note(:red)
-  expect next_beat(room, Habits { bounce: :left })
+  expect next_beat(room, Habits { bounce: :left }, 1)
     == Beat { room: Room { ..room, heading: :north }, move: :bumped }
 }
 
@@ -56,12 +56,12 @@ test "whichever way it faces, it rolls that way and turns to its own left" {
   ]
   var room = Room { position: 40, heading: Heading.all[index] }
   room.floor[neighbors[index]] = :note(:green)
-  expect next_beat(room, with_habit(:green, Habit { turn: :left, swallows: true })).room
+  expect next_beat(room, with_habit(:green, Habit { turn: :left, swallows: true }), 1).room
     == Room { position: neighbors[index], heading: lefts[index], bin: [:green] }
 }
 
 fn heading_after_bump(position: Spot, heading: Heading) -> Heading? {
-  beat = next_beat(Room { position, heading }, Habits { bounce: :hard_right })
+  beat = next_beat(Room { position, heading }, Habits { bounce: :hard_right }, 1)
   if beat.move == :bumped and beat.room.position == position { beat.room.heading } else { none }
 }
 
@@ -81,7 +81,7 @@ test heading_after_bump {
 test "ringed by plants, it turns on the spot" {
   var room = Room { position: 40, heading: :north }
   for spot in neighbors { room.floor[spot] = :plant }
-  beats = forecast(room, Habits { bounce: :veer_left }, 8)
+  beats = forecast(room, Habits { bounce: :veer_left }, 0, 8)
   expect beats.map(beat => beat.room)
     == Heading.all.reversed().map(heading => Room { ..room, heading })
 }
@@ -90,25 +90,26 @@ test "on a slant, it slips between two plants that touch at their corners" {
   var room = Room { position: 40, heading: :northwest }
   room.floor[28] = :plant
   room.floor[39] = :plant
-  expect next_beat(room, Habits {}).room == Room { ..room, position: 27 }
+  expect next_beat(room, Habits {}, 1).room == Room { ..room, position: 27 }
 }
 
 test "the cat sleeps until the bin holds enough" {
   habits = Habits { cat: Cat { wakes_at: 2 } }
-  expect next_beat(facing(:bare, bin: [:red]), habits).toss is none
-  expect next_beat(facing(:bare, bin: [:red, :blue]), habits).toss == Toss { color: :red, spot: 39 }
+  expect next_beat(facing(:bare, bin: [:red]), habits, 1).toss is none
+  expect next_beat(facing(:bare, bin: [:red, :blue]), habits, 1).toss
+    == Toss { color: :red, spot: 39 }
 }
 
 test "the cat picks its note, and the older of two that are alike" {
   room = facing(:bare, bin: [:green, :red, :violet, :red, :violet, :yellow])
-  left = Pick.all.map(pick => next_beat(room, Habits { cat: Cat { pick } }).room.bin)
+  left = Pick.all.map(pick => next_beat(room, Habits { cat: Cat { pick } }, 1).room.bin)
   expect left[0] == [:red, :violet, :red, :violet, :yellow]
   expect left[1] == [:green, :red, :violet, :red, :violet]
   expect left[2] == [:green, :violet, :red, :violet, :yellow]
   expect left[3] == [:green, :red, :red, :violet, :yellow]
 }
 
-fn landing(room: Room, cat: Cat) -> Int? { next_beat(room, Habits { cat }).toss?.spot }
+fn landing(room: Room, cat: Cat) -> Int? { next_beat(room, Habits { cat }, 1).toss?.spot }
 
 test "the cat paws to its chosen side, as far as it reaches" {
   room = facing(:bare, bin: [:red])
@@ -138,7 +139,7 @@ test "a swallow can wake the cat, who throws that note the way that the vacuum h
     cat: Cat { wakes_at: 1, side: :ahead },
   }
 
-  expect next_beat(facing(:note(:blue)), habits).toss == Toss { color: :blue, spot: 52 }
+  expect next_beat(facing(:note(:blue)), habits, 1).toss == Toss { color: :blue, spot: 52 }
 }
 
 test "the cat waits for its cue" {
@@ -151,10 +152,25 @@ fn cues_in(room: Room) -> List<Cue> {
   Cue.all.filter(cue => landing(room, Cat { wakes_at: 1, cue }) is not none)
 }
 
+// The beats, of a take's first twelve, on which she'd paw in this room.
+fn goes(room: Room, cat: Cat) -> List<Int> {
+  List
+    .filled_by(12, at => at + 1)
+    .filter(number => next_beat(room, Habits { cat }, number).toss is not none)
+}
+
+test "a cat that keeps time goes by the beat's number, whether the vacuum rolls, plays or bumps" {
+  room = facing(each(Tile.bare, :note(:blue), :plant), bin: [:red])
+  expect goes(room, Cat { wakes_at: 1, cue: :second_beat }) == [2, 4, 6, 8, 10, 12]
+  expect goes(room, Cat { wakes_at: 1, cue: :third_beat }) == [3, 6, 9, 12]
+  expect goes(room, Cat { wakes_at: 1, cue: :fourth_beat }) == [4, 8, 12]
+  expect goes(room, Cat { wakes_at: 2, cue: :second_beat }).is_empty()
+}
+
 test "a note that has nowhere to land stays in the bin" {
   var room = facing(:bare, bin: [:red])
   room.floor[28] = each(Tile.plant, Tile.note(:blue))
   cat = Cat { wakes_at: 1, side: :left }
-  expect next_beat(room, Habits { cat }).room == Room { ..room, position: 40 }
+  expect next_beat(room, Habits { cat }, 1).room == Room { ..room, position: 40 }
   expect landing(Room { position: 3, heading: :east, bin: [:red] }, cat) is none
 }

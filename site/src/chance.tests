@@ -13,6 +13,12 @@ test "a scatter in a jungle fills what space there is" {
   expect scattered(before, edit rng).floor.count(tile => tile is :note(_)) == 2
 }
 
+test "a surprise may have a cat that keeps time" {
+  var rng = random.new(1), cues = Set<Cue>()
+  for _ in 0..30 { cues.add(surprise(edit rng).1.cat.cue) }
+  expect cues.has(:second_beat) and cues.has(:third_beat) and cues.has(:fourth_beat)
+}
+
 test "a surprise plays notes and moves them" {
   var rng = random.new(each(0..8))
   (room, habits) = surprise(edit rng)

@@ -28,7 +28,7 @@ pub fn Groove.at(self, number: Size) -> read Beat { @recording.at(number) }
 pub proof fn a_groove_follows_its_habits(groove: Groove, number: Size) {
   require number > 0
   claim groove.at(0).room == groove.room()
-  claim groove.at(number) == next_beat(groove.at(number - 1).room, groove.recording.habits)
+  claim groove.at(number) == next_beat(groove.at(number - 1).room, groove.recording.habits, number)
 
   playback_follows_the_habits(groove.recording, number)
 }

@@ -18,13 +18,16 @@ pub type Rattle = Int where 1 <= it <= bin_capacity
 // How many tiles away the cat's notes land.
 pub type Reach = u8 where 1 <= it <= longest_reach
 
-// The beats on which a cat that's awake has a go.
-pub table Cue | label: Str {
-  any_beat    | "on every beat"
-  dark_tile   | "on dark tiles"
-  note        | "after a note"
-  rest        | "in a silence"
-  bump        | "after a bump"
+// The beats on which a cat that's awake has a go. She counts a take's beats in bars of `bar`.
+pub table Cue | bar: Int | label: Str {
+  any_beat    | 1        | "on every beat"
+  dark_tile   | 1        | "on dark tiles"
+  note        | 1        | "after a note"
+  rest        | 1        | "in a silence"
+  bump        | 1        | "after a bump"
+  second_beat | 2        | "on every 2nd beat"
+  third_beat  | 3        | "on every 3rd beat"
+  fourth_beat | 4        | "on every 4th beat"
 }
 
 pub type Pick = oldest | newest | lowest | highest
@@ -45,6 +48,9 @@ pub data Cat {
 }
 
 pub fn Cat.is_awake(self, bin: [Color]) -> Bool { bin.size >= @wakes_at }
+
+// Whether her count is back where it was at the start of the take, once this beat has been played.
+pub fn Cat.ends_bar(self, number: Size) -> Bool { number % @cue.bar == 0 }
 
 pub data Habits {
   notes: [Habit; color_count] = [Habit {}; color_count],

@@ -22,8 +22,8 @@ pub type Tile = bare | note(Color) | plant
 // The oldest note comes first.
 pub type Bin = List<Color> where it.size <= bin_capacity
 
-// This is all that the vacuum and the cat go by. Neither has a memory or a timer, so two rooms that
-// are equal have the same future.
+// This is all that the vacuum and the cat go by, apart from her count. So two rooms that are equal
+// have the same future, if they come at the same point in her bar.
 pub data Room {
   position: Spot,
   heading: Heading,

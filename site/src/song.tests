@@ -29,9 +29,10 @@ pub fn played_by_hand(song: Song) -> List<(Beat, Tuning)> {
   var played = List<(Beat, Tuning)>()
   for part in song.parts {
     groove = part.kept.groove
-    var room = copy groove.room(), laps = 0
+    var room = copy groove.room(), laps = 0, number = 0
     while laps < part.laps {
-      beat = next_beat(room, groove.recording.habits)
+      number += 1
+      beat = next_beat(room, groove.recording.habits, number)
       room = beat.room
       played.push((beat, groove.tuning))
       if room == groove.room() { laps += 1 }

@@ -23,7 +23,7 @@ pub live upcoming = if recital.current is some(current) {
     ahead => beat_at(@number + 1 + ahead),
   )
 } else {
-  forecast(@now.room, @habits, beats_ahead)
+  forecast(@now.room, @habits, @number, beats_ahead)
 }
 
 // The tiles of the loop to trace, if there's one yet.

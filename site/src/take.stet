@@ -13,8 +13,9 @@ pub fn Loop.length(self) -> Size {
   @end - @start
 }
 
-// `beats[0]` is the room as it was set up. Recording ends at the first repeat, since there's
-// nothing new after it.
+// `beats[0]` is the room as it was set up. Recording ends once two bars have ended in the same
+// room, since there's nothing new after that. A room that comes back at another point in the cat's
+// bar may lead somewhere else, so `first_seen` has only those that end one.
 pub type Take {
   pub readonly habits: Habits,
   pub readonly beats: List<Beat>,
@@ -22,7 +23,7 @@ pub type Take {
   first_seen: Map<Room, Size>,
 }
   claim not @beats.is_empty() and @beats[0].move == :stood and @beats[0].toss is none
-  claim every at in 1..@beats.size { @beats[at] == next_beat(@beats[at - 1].room, @habits) }
+  claim every at in 1..@beats.size { @beats[at] == next_beat(@beats[at - 1].room, @habits, at) }
   // The floor and the bin always add up to the same collection.
   claim every at in 0..@beats.size { have_same_notes(@beats[at].room, @beats[0].room) }
   // A vacuum that starts outside the plants stays outside them.
@@ -35,15 +36,27 @@ pub type Take {
       and @beats[found.start].room.position == @beats[found.end].room.position
       and @beats[found.start].room.heading == @beats[found.end].room.heading
   }
-  // No repeat goes unnoticed, so the loop is the first and the shortest.
+  // A loop is whole bars, so the cat's count repeats too, and is as it would be in a new take.
+  claim if @settled is some(found) {
+    @habits.cat.ends_bar(found.start) and @habits.cat.ends_bar(found.end)
+  }
+  // No such repeat goes unnoticed, so the loop is the first and the shortest.
   claim every end in 0..@beats.size {
     every start in 0..end {
-      if @beats[start].room == @beats[end].room { @settled == Loop { start, end } }
+      if @beats[start].room == @beats[end].room
+          and @habits.cat.ends_bar(start)
+          and @habits.cat.ends_bar(end) {
+        @settled == Loop { start, end }
+      }
     }
   }
-  claim every room, at in @first_seen { at < @beats.size and @beats[at].room == room }
+  claim every room, at in @first_seen {
+    at < @beats.size and @beats[at].room == room and @habits.cat.ends_bar(at)
+  }
   claim if @settled is none {
-    every at in 0..@beats.size { @first_seen.get(@beats[at].room) == at }
+    every at in 0..@beats.size {
+      if @habits.cat.ends_bar(at) { @first_seen.get(@beats[at].room) == at }
+    }
   }
 
 pub fn Take.new(room: Room, habits: Habits) -> Take {
@@ -69,12 +82,14 @@ pub fn Take.record(edit self) {
   claim every at in 0..old @beats.size { @beats[at] == old @beats[at] }
 
   if @settled is not none { return }
-  beat = next_beat(@beats[@last()].room, @habits)
   end = @beats.size
-  if @first_seen.get(beat.room) is some(start) {
-    @settled = Loop { start, end }
-  } else {
-    @first_seen[beat.room] = end
+  beat = next_beat(@beats[@last()].room, @habits, end)
+  if @habits.cat.ends_bar(end) {
+    if @first_seen.get(beat.room) is some(start) {
+      @settled = Loop { start, end }
+    } else {
+      @first_seen[beat.room] = end
+    }
   }
 
   @beats.push(beat)
@@ -114,7 +129,7 @@ pub fn Take.at(self, number: Size) -> read Beat {
 // what the vacuum and the cat would have done.
 pub proof fn playback_follows_the_habits(recorded: Take, number: Size) {
   require number > 0 and recorded.reaches(number)
-  claim recorded.at(number) == next_beat(recorded.at(number - 1).room, recorded.habits)
+  claim recorded.at(number) == next_beat(recorded.at(number - 1).room, recorded.habits, number)
 
   // Where a lap wraps round, these are the loop's end and its start.
   spec index = recorded.index_of(number)

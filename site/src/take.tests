@@ -1,4 +1,5 @@
-import ./habits { Cat, Habit }
+import ./habits { Cat, Cue, Habit }
+import ./presets { kitchen }
 
 // The vacuum shuttles along the top row: 11 tiles, a bump, 11 tiles back and another bump.
 const corner = Room { position: 0, heading: :east }
@@ -44,7 +45,42 @@ test "playback matches a vacuum that never looks for loops" (start: Room, habits
   recorded = played(start, habits, 300)
   var room = start
   for number in 1..=300 {
-    beat = next_beat(room, habits)
+    beat = next_beat(room, habits, number)
+    expect recorded.at(number) == beat
+    room = beat.room
+  }
+}
+
+fn with_cue(take habits: Habits, cue: Cue) -> Habits {
+  habits.cat.cue = cue
+  habits
+}
+
+test "a room that comes back at another point in the cat's bar isn't a loop" {
+  recorded = played(kitchen.room, with_cue(kitchen.habits, :third_beat), 2000)
+  expect recorded.at(182).room == recorded.at(214).room
+  expect recorded.at(183).room != recorded.at(215).room
+
+  // The tune has settled by beat 275, and the loop starts with the next bar.
+  expect recorded.at(275).room == recorded.at(371).room
+  expect recorded.settled == Loop { start: 276, end: 372 } and recorded.notes_in_lap() == 37
+}
+
+test "a lap is whole bars, even if the cat never paws" {
+  // With a plant in the far corner, the shuttle takes 22 beats.
+  var room = corner
+  room.floor[11] = :plant
+  (cue, end) = each((Cue.any_beat, 22), (:second_beat, 22), (:third_beat, 66), (:fourth_beat, 44))
+  expect played(room, with_cue(shuttle, cue), 100).settled == Loop { start: 0, end }
+}
+
+test "every room plays back truly with every cue, for three laps of its loop" {
+  preset = presets.all[each(0..presets.all.size)]
+  habits = with_cue(preset.habits, Cue.all[each(0..Cue.all.size)])
+  recorded = played(preset.room, habits, 1000)
+  var room = copy preset.room
+  for number in 1..=recorded.last() + 2 * recorded.lap().size {
+    beat = next_beat(room, habits, number)
     expect recorded.at(number) == beat
     room = beat.room
   }

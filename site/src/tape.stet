@@ -66,7 +66,7 @@ pub spec fn Tape.keeps(self, before: Tape) -> Bool {
 pub fn Tape.forward(edit self) {
   claim @keeps(old self)
   claim @current == old @current and @number == old @number + 1
-  claim @now() == next_beat(old @now().room, old @playing().habits)
+  claim @now() == next_beat(old @now().room, old @playing().habits, @number)
   claim have_same_notes(@now().room, old @now().room)
 
   if not @playing().reaches(@number + 1) { @takes[@current].record() }
@@ -209,9 +209,12 @@ pub fn Tape.loop_now(self) -> Loop? {
     }
   }
 
-  // If none is, that room is nowhere else in the take.
-  claim if result is none {
-    every other, beat in @playing().beats { other == @number or beat.room != @now().room }
+  // If none is as a bar ends, no other bar of the take ends in that room.
+  spec cat = @playing().habits.cat
+  claim if result is none and cat.ends_bar(@number) {
+    every other, beat in @playing().beats {
+      other == @number or not cat.ends_bar(other) or beat.room != @now().room
+    }
   }
 
   found = try @playing().settled
