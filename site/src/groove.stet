@@ -89,6 +89,10 @@ pub fn from_take(recorded: Take, tuning: Tuning) -> Groove? {
   from_room(recorded.beats[found.start].room, recorded.habits, tuning, found.length())
 }
 
+fn Groove.keeps_time(self) -> Bool { @recording.habits.cat.cue.bar > 1 }
+
+fn Groove.rooms(self) -> Set<Room> { Set.of(@recording.beats.map(beat => beat.room)) }
+
 spec fn Groove.goes_through(self, room: Room) -> Bool {
   any beat in @recording.beats { beat.room == room }
 }
@@ -97,9 +101,10 @@ spec fn Groove.has_all_rooms_of(self, other: Groove) -> Bool {
   every beat in other.recording.beats { @goes_through(beat.room) }
 }
 
-// A groove that goes through one of another's rooms goes through the later ones too.
+// Unless the cat keeps time, a groove that goes through one of another's rooms goes through the
+// later ones too.
 proof fn keeps_in_step(one: Groove, other: Groove, from: Size, to: Size) {
-  require one.recording.habits == other.recording.habits
+  require one.recording.habits == other.recording.habits and not one.keeps_time()
   require from <= to < other.recording.beats.size
   require one.goes_through(other.recording.beats[from].room)
   claim one.goes_through(other.recording.beats[to].room)
@@ -108,7 +113,8 @@ proof fn keeps_in_step(one: Groove, other: Groove, from: Size, to: Size) {
 }
 
 proof fn one_room_is_enough(one: Groove, other: Groove) {
-  require one.recording.habits == other.recording.habits and one.goes_through(other.room())
+  require one.recording.habits == other.recording.habits and not one.keeps_time()
+  require one.goes_through(other.room())
   claim one.has_all_rooms_of(other) and other.goes_through(one.room())
 
   // All of the other's rooms come after its first.
@@ -125,7 +131,7 @@ proof fn one_room_is_enough(one: Groove, other: Groove) {
 }
 
 // Whether the two have the same habits and sound, and go through the same rooms from whichever
-// beat. One room in common is enough, since it decides all that follow.
+// beat.
 pub fn Groove.is_same_as(self, other: Groove) -> Bool {
   claim result
     == (@recording.habits == other.recording.habits
@@ -135,6 +141,11 @@ pub fn Groove.is_same_as(self, other: Groove) -> Bool {
 
   if @recording.habits != other.recording.habits or @tuning != other.tuning { return false }
   if not @recording.beats.any(beat => beat.room == other.room()) { return false }
+
+  // A cat that keeps time may have come to that room at two points in her bar, and gone two ways.
+  if @keeps_time() { return @rooms() == other.rooms() }
+
+  // Otherwise one room in common is enough, since it decides all that follow.
   proof one_room_is_enough(self, other)
 
   // The other goes through this one's room too, so the same holds the other way round.

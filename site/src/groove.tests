@@ -1,3 +1,4 @@
+import ./habits { Cat, Habit, Rattle }
 import ./presets
 
 // The groove that a preset settles into.
@@ -53,4 +54,33 @@ test "two grooves that sound alike differ, if a tile that's off their path does"
   room.floor[84] = :plant
   other = from_room(room, kitchen.recording.habits, Tuning {}, 32) else panic("it still goes round")
   expect not kitchen.is_same_as(other)
+}
+
+// The vacuum shuttles along the top row in 24 beats. While she's awake, the cat keeps putting one
+// red note in its way.
+fn shuttle_from(room: Room, wakes_at: Rattle) -> Groove {
+  var recorded = Take(room, Habits {
+    notes: [Habit { swallows: true }, Habit {}, Habit {}, Habit {}, Habit {}, Habit {}],
+    bounce: :back,
+    cat: Cat { wakes_at, cue: :second_beat, side: :ahead },
+  })
+
+  recorded.record_up_to(100)
+  from_take(recorded, Tuning {}) else panic("it plays a note")
+}
+
+test "two grooves differ, if they only meet at different points in the cat's bar" {
+  one = shuttle_from(Room { position: 11, heading: :east, bin: [:red] }, 1)
+  other = shuttle_from(one.at(1).room, 1)
+  expect other.recording.beats.any(beat => beat.room == one.room())
+  expect one.recording.notes_in_lap() == 10 and other.recording.notes_in_lap() == 12
+  expect not one.is_same_as(other) and not other.is_same_as(one)
+  expect one.is_same_as(shuttle_from(one.at(6).room, 1))
+}
+
+test "a groove in which she never paws is the same from any point in her bar" {
+  var room = Room { position: 0, heading: :east }
+  room.floor[5] = :note(:blue)
+  one = shuttle_from(room, 8)
+  expect one.is_same_as(shuttle_from(one.at(each(1, 2, 3)).room, 8))
 }

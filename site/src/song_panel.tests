@@ -1,7 +1,9 @@
 import test_tabs { css, open_blank_tab, open_tab, wait }
 import ./ear { Ear }
 import ./midi { Note, parse }
-import ./reading { compose, kept_names, parts, set_sound, skip_and_keep, song_length }
+import ./reading {
+  compose, enter, kept_names, parts, set_sound, skip_and_keep, song_length, verdict,
+}
 import ./speaker { Speaker }
 
 with test_tabs, Speaker = Ear {}
@@ -109,6 +111,22 @@ test "Save MIDI downloads the song, in its parts' scales and at the page's speed
   set_sound(tab, "Speed", "120")
   tab.click("Save MIDI")
   expect parse(tab.downloads()[1].body)[0].tempos == [(0, 1_000_000)]
+}
+
+test "a cat that keeps time is saved on her beats" {
+  tab = open_tab("/")
+  enter(tab, "Carousel")
+  tab.type("When the cat paws", "on every 2nd beat")
+  skip_and_keep(tab)
+  expect verdict(tab).starts_with("In a groove of 28 beats") and verdict(tab).contains("beat 30.")
+  tab.click("Add to song: Groove 1")
+  tab.type("Laps of part 1", "2 laps")
+  tab.click("Save MIDI")
+  [_, melody, _, cat, _] = parse(tab.downloads()[0].body) else panic("there are five")
+  expect melody.notes.size == 28 and cat.notes.size == 20
+  expect cat.notes[0] == Note { channel: 3, pitch: 88, from: 360, to: 480 }
+  expect cat.notes[19] == Note { channel: 3, pitch: 83, from: 13_320, to: 13_440 }
+  expect cat.notes.all(note => note.to % 480 == 0)
 }
 
 test "on a phone, a song with a long name fits, and Play song brings the room into view" {

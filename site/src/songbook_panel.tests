@@ -1,8 +1,8 @@
 import test_tabs { BrowserTab, css, open_tab, role, wait }
 import ./ear { Ear }
 import ./reading {
-  counter, enter, kept_names, kept_sizes, notices, set_sound, skip_and_keep, step, sum, vacuum,
-  verdict,
+  counter, enter, kept_names, kept_sizes, notices, scene, set_sound, skip_and_keep, step, sum,
+  vacuum, verdict,
 }
 import ./speaker { Speaker }
 
@@ -44,6 +44,36 @@ test "a groove is kept once from whichever beat, and again in another sound" {
   set_sound(tab, "Scale", "Catnap")
   tab.click("Keep")
   expect kept_names(tab) == ["Groove 1", "Groove 2"]
+}
+
+test "a groove that settles partway through a bar is kept, and opens with the cat in time" {
+  tab = open_tab("/")
+  tab.type("When the cat paws", "on every 3rd beat")
+  skip_and_keep(tab)
+  expect verdict(tab)
+    == "In a groove of 96 beats Floor, bin, position and heading all repeat from beat 276. Each lap plays 37 notes."
+  heard = next_scenes(tab)
+
+  other = open_tab("/")
+  expect kept_sizes(other) == ["37 notes in 96 beats"]
+  other.click("Open Groove 1")
+  expect counter(other) == "Take 2, beat 0"
+  expect verdict(other).starts_with("In a groove of 96 beats")
+    and verdict(other).contains("beat 0.")
+  expect next_scenes(other) == heard
+  other.click("Keep")
+  expect kept_names(other) == ["Groove 1"]
+}
+
+// The room on each of the next few beats, without the counter.
+fn next_scenes(tab: BrowserTab) -> List<Text> {
+  var scenes = List<Text>()
+  for _ in 0..9 {
+    step(tab, 1)
+    scenes.push(scene(tab)[1..].join(" "))
+  }
+
+  scenes
 }
 
 test "two tabs list each other's grooves without a reload, and another browser doesn't" {
