@@ -23,7 +23,7 @@ pub fn set_tempo(tempo: Tempo) { @beats_a_minute = tempo }
 pub fn pause() { @is_playing = false }
 pub fn toggle() { @is_playing = not @is_playing }
 
-pub fn load(next: Room, chosen: Habits) { reel.change((edit tape) => tape.splice(next, chosen)) }
+pub fn load(next: Room, chosen: Habits) { reel.change((edit tape) => tape.load(next, chosen)) }
 
 pub fn open(groove: Groove) {
   @is_playing = false

@@ -1,7 +1,9 @@
 import test_tabs { BrowserTab, open_tab, wait }
 import ./ear { Ear }
+import ./habits { Cat, Habits }
 import ./presets
-import ./reading { counter, empty_room, step, sum, vacuum }
+import ./reading { counter, drawn_row, empty_room, link_to, step, sum, vacuum }
+import ./room { Room }
 import ./speaker { Speaker }
 
 with test_tabs, Speaker = Ear {}
@@ -45,6 +47,17 @@ test "a link that's pasted into an open page is added to its tape" {
   step(friend, 1)
   friend.visit(address)
   expect counter(friend) == "Take 2, beat 0" and is_at_second_take(friend)
+}
+
+test "a link begins the cat's count again, though its room is showing partway through her bar" {
+  habits = Habits { cat: Cat { wakes_at: 1, cue: :second_beat } }
+  room = Room { position: 0, heading: :east, bin: [:red] }
+  tab = open_tab(link_to(room, habits))
+  step(tab, 1)
+  tab.visit(link_to(Room { ..room, position: 1 }, habits))
+  expect counter(tab) == "Take 2, beat 0"
+  step(tab, 2)
+  expect drawn_row(tab, 0) == "..r........."
 }
 
 test "the address follows the take without disturbing it, so a reload keeps the work" {

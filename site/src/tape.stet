@@ -153,6 +153,16 @@ pub fn Tape.splice(edit self, room: Room, habits: Habits) {
   if room != @now().room or habits != @playing().habits { @begin(room, habits) }
 }
 
+// Goes on as a new take with this room and these habits would. Partway through the cat's bar that
+// needs a new take, even if they're the ones at the playhead.
+pub fn Tape.load(edit self, room: Room, habits: Habits) {
+  require not room.is_in_plant()
+  claim @keeps(old self)
+  claim @now().room == room and @playing().habits == habits and habits.cat.ends_bar(@number)
+
+  if habits.cat.ends_bar(@number) { @splice(room, habits) } else { @begin(room, habits) }
+}
+
 // Begins a new take, whose origin is the playhead.
 pub fn Tape.begin(edit self, room: Room, habits: Habits) {
   require not room.is_in_plant()

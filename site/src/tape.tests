@@ -1,4 +1,5 @@
 import ./groove { groove_in }
+import ./habits { Cat }
 
 // The vacuum shuttles along the top row, and is back where it began after 24 beats.
 const corner = Room { position: 0, heading: :east }
@@ -51,6 +52,17 @@ test "a change that changes nothing doesn't begin a take" {
   var tape = two_takes()
   tape.splice(Room { position: 14, heading: :east }, shuttle)
   expect tape == two_takes()
+}
+
+test "loading the room that's showing begins a take just when the cat is partway through a bar" {
+  habits = Habits { ..shuttle, cat: Cat { cue: :third_beat } }
+  (beats, takes) = each((0, 1), (1, 2), (2, 2), (3, 1))
+  var tape = Tape(corner, habits)
+  for _ in 0..beats { tape.forward() }
+  tape.splice(tape.now().room, habits)
+  expect tape.takes.size == 1
+  tape.load(tape.now().room, habits)
+  expect tape.takes.size == takes
 }
 
 test "a loop goes round without using more tape" {
