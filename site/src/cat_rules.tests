@@ -114,3 +114,18 @@ test "the piano roll foretells her goes from anywhere in a bar" {
     step(tab, 1)
   }
 }
+
+test "her sentence fits on a phone, whichever choice it has" {
+  tab = open_tab("/")
+  tab.resize(340, 640)
+  for cue in Cue.all {
+    tab.type("When the cat paws", cue.label)
+    expect not tab.overflows_horizontally(css("html, .panel, .sentence"))
+  }
+}
+
+test "Help says how she keeps time" {
+  tab = open_tab("/")
+  tab.click("Help")
+  expect tab.has_text(css(".help"), "on every 2nd, 3rd or 4th beat, as the counter shows them")
+}

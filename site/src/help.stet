@@ -38,9 +38,16 @@ view Explanation() {
     "one, but the tune keeps changing."
   </p>
   <p>
+    <strong>"She can keep time. "</strong>
+    "For a march or a waltz, have her paw on every 2nd, 3rd or 4th beat, as the counter shows them. "
+    "Every beat counts, even while she sleeps, and a go that she can't use is lost. "
+    "Each new take begins her count again."
+  </p>
+  <p>
     <strong>"Sometimes it settles. "</strong>
     "Once the floor, the bin, the position and the heading all repeat, the same beats will go "
-    "round for ever. That loop is traced in gold."
+    "round for ever. That loop is traced in gold. If the cat keeps time, they have to repeat from "
+    "one of her beats to another."
   </p>
   <p>
     <strong>"You can't spoil it. "</strong>
