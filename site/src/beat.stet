@@ -124,6 +124,12 @@ pub proof fn the_cat_follows_her_rules(before: Room, habits: Habits, number: Siz
   claim beat.toss?.spot != beat.room.position
 }
 
+// A beat's number matters only for whether it ends a bar.
+pub proof fn bars_are_alike(before: Room, habits: Habits, one: Size, other: Size) {
+  require habits.cat.ends_bar(one) == habits.cat.ends_bar(other)
+  claim next_beat(before, habits, one) == next_beat(before, habits, other)
+}
+
 spec fn bin_after(before: Room, move: Move) -> [Color] {
   if move is :swallowed(color) { before.bin + [color] } else { before.bin }
 }

@@ -1,5 +1,5 @@
 // A groove that has been lifted off the tape: one lap from the loop's start, and its sound.
-import ./beat { Beat, next_beat }
+import ./beat { Beat, bars_are_alike, next_beat }
 import ./habits { Habits }
 import ./room { Room }
 import ./score { Tuning }
@@ -91,7 +91,11 @@ pub fn from_take(recorded: Take, tuning: Tuning) -> Groove? {
 
 fn Groove.keeps_time(self) -> Bool { @recording.habits.cat.cue.bar > 1 }
 
-fn Groove.rooms(self) -> Set<Room> { Set.of(@recording.beats.map(beat => beat.room)) }
+fn Groove.rooms(self) -> Set<Room> {
+  claim every room: Room { result.has(room) == @goes_through(room) }
+
+  Set.of(@recording.beats.map(beat => beat.room))
+}
 
 spec fn Groove.goes_through(self, room: Room) -> Bool {
   any beat in @recording.beats { beat.room == room }
@@ -109,7 +113,17 @@ proof fn keeps_in_step(one: Groove, other: Groove, from: Size, to: Size) {
   require one.goes_through(other.recording.beats[from].room)
   claim one.goes_through(other.recording.beats[to].room)
 
-  if to > from { keeps_in_step(one, other, from, to - 1) }
+  if to > from {
+    keeps_in_step(one, other, from, to - 1)
+    spec before = other.recording.beats[to - 1].room
+    prove every at in 0..one.length() {
+      if one.recording.beats[at].room == before {
+        one.recording.beats[at + 1] == other.recording.beats[to]
+      }
+    } by {
+      bars_are_alike(before, one.recording.habits, at + 1, to)
+    }
+  }
 }
 
 proof fn one_room_is_enough(one: Groove, other: Groove) {

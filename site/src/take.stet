@@ -1,6 +1,6 @@
 // A take is all that follows from one room under one set of habits, with no hand stepping in. It
 // records each beat so that it can be rewound, and notices when the room repeats.
-import ./beat { Beat, next_beat }
+import ./beat { Beat, bars_are_alike, next_beat }
 import ./habits { Habits }
 import ./room { Room, have_same_notes }
 
@@ -112,6 +112,9 @@ pub fn Take.index_of(self, number: Size) -> Size {
   require @reaches(number)
   claim result < @beats.size
 
+  // That's at the same point in the cat's bar.
+  claim result % @habits.cat.cue.bar == number % @habits.cat.cue.bar
+
   if @settled is some(found) and number > found.end {
     found.start + 1 + (number - found.end - 1) % found.length()
   } else {
@@ -134,6 +137,37 @@ pub proof fn playback_follows_the_habits(recorded: Take, number: Size) {
   // Where a lap wraps round, these are the loop's end and its start.
   spec index = recorded.index_of(number)
   prove index > 0 and recorded.at(number - 1).room == recorded.beats[index - 1].room
+  bars_are_alike(recorded.at(number - 1).room, recorded.habits, index, number)
+}
+
+// A cat that keeps time paws on no other beat of the take, on any lap of its loop.
+pub proof fn the_cat_is_never_off_her_beat(recorded: Take, number: Size) {
+  require recorded.reaches(number) and recorded.at(number).toss is not none
+  claim number > 0
+  claim match recorded.habits.cat.cue {
+    :second_beat => number % 2 == 0
+    :third_beat => number % 3 == 0
+    :fourth_beat => number % 4 == 0
+    else => true
+  }
+
+  if number > 0 { playback_follows_the_habits(recorded, number) }
+}
+
+// If a room comes back at the same point in any bar, the take has settled by the end of that bar.
+pub proof fn no_loop_is_missed(recorded: Take, start: Size, end: Size, rest_of_bar: Size) {
+  spec cat = recorded.habits.cat
+
+  require start < end and recorded.beats.size > end + rest_of_bar
+  require recorded.beats[start].room == recorded.beats[end].room
+  require start % cat.cue.bar == end % cat.cue.bar and cat.ends_bar(end + rest_of_bar)
+
+  claim recorded.settled == Loop { start: start + rest_of_bar, end: end + rest_of_bar }
+
+  if rest_of_bar > 0 {
+    bars_are_alike(recorded.beats[start].room, recorded.habits, start + 1, end + 1)
+    no_loop_is_missed(recorded, start + 1, end + 1, rest_of_bar - 1)
+  }
 }
 
 // A take's first beat and its habits decide all the rest.
@@ -173,6 +207,21 @@ pub spec fn Take.is_looped_by(self, again: Take) -> Bool {
     and (again.settled is not none or again.last() == found.length())
 }
 
+// A take that begins in the room where another's bar ended goes on just as that one did.
+proof fn go_on_alike(recorded: Take, again: Take, start: Size, count: Size) {
+  require start + count < recorded.beats.size and count < again.beats.size
+  require again.habits == recorded.habits and again.habits.cat.ends_bar(start)
+  require again.beats[0].room == recorded.beats[start].room
+  claim recorded.beats[start + count].room == again.beats[count].room
+  claim count == 0 or recorded.beats[start + count] == again.beats[count]
+  claim again.habits.cat.ends_bar(start + count) == again.habits.cat.ends_bar(count)
+
+  if count > 0 {
+    go_on_alike(recorded, again, start, count - 1)
+    bars_are_alike(again.beats[count - 1].room, again.habits, start + count, count)
+  }
+}
+
 // Such a take settles into the same lap, from its very first room.
 pub proof fn a_loop_stands_alone(recorded: Take, again: Take) {
   require recorded.is_looped_by(again)
@@ -180,10 +229,12 @@ pub proof fn a_loop_stands_alone(recorded: Take, again: Take) {
   claim again.lap() == recorded.lap()
 
   if recorded.settled is some(found) {
-    // From the room that they share, the two go on alike.
     prove every count in 0..again.beats.size {
       recorded.beats[found.start + count].room == again.beats[count].room
         and (count == 0 or recorded.beats[found.start + count] == again.beats[count])
+        and again.habits.cat.ends_bar(found.start + count) == again.habits.cat.ends_bar(count)
+    } by {
+      go_on_alike(recorded, again, found.start, count)
     }
   }
 }
