@@ -194,6 +194,7 @@ pub proof fn same_start_same_take(one: Take, other: Take) {
 
   // With the same beats, the first repeat is the same.
   prove every at in 0..one.beats.size { one.beats[at] == other.beats[at] } by {
+    // Each beat follows from the one before, and from its number.
     same_start_same_beats(one, other, at)
   }
 }
