@@ -36,7 +36,7 @@ A take that hasn't settled uses about 1 KB of memory a beat, or 16 MB an hour at
 - The songbook and the song outlast the tab, and all tabs share them. If the browser won't store a change, the page says so, and the change isn't made. A damaged groove is reported until you discard it, and only it and its parts are left out. A damaged song is reported too, and is empty until you add a part.
 - A browser has no lock on this storage. So if two tabs make changes within a few milliseconds, one change to the song or to a name may be lost, a groove may be kept twice or come back from being deleted, and two may share a name. No groove is lost that way.
 
-The browser stores about 700 bytes for a groove of any length, and the page plays one silent lap of each as it opens. With 1,000 grooves of 32 beats, opening took 1.4 s, and each beat about 20 ms more. The longest groove that 6,000 surprises turned up has 18,720 beats, and took 0.7 s to keep. A song of 512 such laps keeps time, and took 12 s to save.
+The browser stores about 700 bytes for a groove of any length, and the page plays one silent lap of each as it opens. With 1,000 grooves of 32 beats, opening took 1.4 s, and each beat about 20 ms more. The longest groove that 6,000 surprises turned up has 18,720 beats, and took 0.7 s to keep. In 6,000 more, the longest with a cat that keeps time had 5,460. A song of 512 such laps keeps time, and took 12 s to save.
 
 ## The rules that it keeps
 
@@ -46,7 +46,7 @@ The cat can keep time by that number, as the counter shows it. With "on every 2n
 
 Only you can add or remove a note, and that begins a new take with its own collection. A loop is never counted across such a change.
 
-A loop is whole bars: it starts and ends between two bars, where the room is the same. A room that comes back at another point in the bar isn't a loop, since the cat may do something else from there. So when she keeps time, a loop can start up to three beats after the tune has settled, and a lap can go round the room several times, even if she never paws. A kept groove thus starts where a bar does, and plays the same from beat 0 of a new take, or in a song.
+A loop is whole bars: it starts and ends between two bars, where the room is the same. A room that comes back at another point in the bar isn't a loop, since the cat may do something else from there. So when she keeps time, a lap can follow the same path several times, even if she never paws, and a loop can start up to three beats after the tune has settled. That way a kept groove starts where a bar does, and plays the same from beat 0 of a new take, or in a song.
 
 A loop is announced once its repeat is on the tape. From then on it shows whenever the playhead is at or past its start, even on the first lap, as after a skip or a rewind.
 
@@ -61,11 +61,12 @@ These hold for every room and all habits. The files are in site/src.
 | No tile holds two notes, since a `Tile` has no way to. The cat never covers a note or a plant either. | room, beat | |
 | The vacuum rolls, bumps, plays, turns and swallows just as its habits say, whichever way it faces. | grid, beat | That north is up, and the words on the controls. |
 | The cat paws a note just when her rules say, picks the one that they say, and lands it where they say. Nothing else in a beat moves a note. | beat | That the colors rise in pitch, for her "lowest" and "highest". |
+| A cat that keeps time never paws on any other beat of a take, on any lap of its loop. A loop is whole bars, so the same goes for each lap of a kept groove. | beat, take | That the counter shows that number, and the words on her choices. |
 | No floor on the tape has the vacuum in a plant. It never rolls into one, and no stroke, scatter, clearing, surprise or link puts it in one. | beat, take, tape, stroke, chance, room, link | A take's first room is checked as it goes on the tape. That the presets pass is tested. |
-| A take has a loop only if the floor, the bin (in order), the position and the heading have all repeated. The first such repeat that it records is never missed. | take | |
+| A take has a loop only if the floor, the bin (in order), the position and the heading have all repeated, a whole number of bars apart. The first such repeat is never missed: the take has its loop once the rest of that bar is recorded. | take | |
 | That loop is the one to announce, just when the playhead has reached its start. The room that's showing then comes back a lap later. | tape | The panel's words, of which "groove" or "rut" is one. |
 | A loop is a groove just when a lap plays a note. Its notes are counted rightly, and the list of grooves has each one once, in order. | take, tape | That the menu shows this list. |
-| However often a loop goes round, it plays back just what the vacuum and the cat would have done. The forecast is what they'll do next. | take, tape, beat | Drawing the path and the piano roll. |
+| However often a loop goes round, it plays back just what the vacuum and the cat would have done. The forecast is what they'll do next. | take, tape, beat | That the forecast is given the counter's beat, and drawing the path and the piano roll. |
 | Stepping back goes back one beat. From the start of a take, it gives exactly the take, beat, room and habits that were changed, whatever has been played since. Skipping stops at the loop's start, or after all its new beats if it found none. | tape | Which buttons and keys do this, and the limit of 2,000. |
 | Every recorded floor has its own place in the slider's range, and seeking that place shows that floor. | tape | That the slider is given this range, and passes its value on. |
 | No method of the tape, and nothing that's passed to `reel.change`, loses or alters a recorded floor. | reel, tape | Code inside reel.stet could still assign an older tape, which is checked as the page runs. |
@@ -96,7 +97,7 @@ A stored groove and the stored song each have a checksum too. A groove is also r
 
 ### Only tested
 
-Besides the last column above, these are only tested: that the page draws what's on the tape, the tempo, the gestures and keys, that a link gives back its take, that the tab keeps its tape and its sound, that tabs share the songbook and the song, when the browser asks, and the presets' descriptions.
+Besides the last column above, these are only tested: that the page draws what's on the tape, the tempo, the gestures and keys, that a link gives back its take, that links, tapes and songbooks from before the cat kept time still open and play as they did, that the tab keeps its tape and its sound, that tabs share the songbook and the song, when the browser asks, and the presets' descriptions.
 
 A page test can't hear, so two scripts in site/test open the built page in Chromium. live_sound.py plays it in real time, and checks that a signal reaches the browser's output, stops at Pause, and comes back after an interruption. recorded_sound.py records that output, and measures each voice, the pitches, the timing at each speed, left and right, the volume and clipping. It also checks that only the latest sound is heard after an interruption. No test says whether it sounds good. A third script, coming_back.py, leaves the page and goes Back to it, which wakes a page that Chromium had put to sleep. A fourth, longest_song.py, plays the start of the longest song above, and saves it. Saved files are read back by the tests' own readers, and haven't been opened in music software. That the songbook outlasts a killed browser was tried by hand.
 
