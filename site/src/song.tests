@@ -1,5 +1,7 @@
 import ./beat { next_beat }
-import ./groove { groove_in }
+import ./groove { from_take, groove_in }
+import ./presets { kitchen }
+import ./take { Take }
 
 const supper = Kept { id: "a", order: 1, name: "Supper", groove: groove_in("Midnight kitchen") }
 
@@ -24,7 +26,7 @@ pub fn song_of(plans: [(Bool, Laps)]) -> Song {
   song
 }
 
-// Drives the vacuum round each part until its room has come back often enough.
+// Drives the vacuum round each part until its room has come back often enough, at the end of a bar.
 pub fn played_by_hand(song: Song) -> List<(Beat, Tuning)> {
   var played = List<(Beat, Tuning)>()
   for part in song.parts {
@@ -35,7 +37,7 @@ pub fn played_by_hand(song: Song) -> List<(Beat, Tuning)> {
       beat = next_beat(room, groove.recording.habits, number)
       room = beat.room
       played.push((beat, groove.tuning))
-      if room == groove.room() { laps += 1 }
+      if room == groove.room() and number % groove.recording.habits.cat.cue.bar == 0 { laps += 1 }
     }
   }
 
@@ -48,6 +50,25 @@ test "a song is what the vacuum and the cat would play in its grooves" (plans: P
   expect song.length() == played.size
   for at, (beat, tuning) in played {
     expect song.beat_at(at) == beat and song.tuning_at(at) == tuning
+  }
+}
+
+test "a cat that keeps time counts from the start of her part, wherever that is in the song" {
+  var habits = copy kitchen.habits
+  habits.cat.cue = :third_beat
+  var recorded = Take(kitchen.room, habits)
+  recorded.record_up_to(2000)
+  groove = from_take(recorded, Tuning {}) else panic("it has a groove")
+
+  // The part before hers has 32 beats, which isn't whole bars.
+  var song = song_of([(true, 1)])
+  _ = song.add("timed", Kept { ..supper, groove })
+  song.set_laps("timed", 2)
+  played = played_by_hand(song)
+  expect song.length() == 32 + 2 * 96 and played.size == song.length()
+  for at, (beat, _) in played { expect song.beat_at(at) == beat }
+  for number in 1..=2 * 96 {
+    expect song.beat_at(31 + number) == recorded.at(276 + number)
   }
 }
 
