@@ -50,7 +50,17 @@ pub data Cat {
 pub fn Cat.is_awake(self, bin: [Color]) -> Bool { bin.size >= @wakes_at }
 
 // Whether her count is back where it was at the start of the take, once this beat has been played.
-pub fn Cat.ends_bar(self, number: Size) -> Bool { number % @cue.bar == 0 }
+pub fn Cat.ends_bar(self, number: Size) -> Bool {
+  // The claims about loops rest on this, so it checks the table's numbers.
+  claim result == match @cue {
+    :second_beat => number % 2 == 0
+    :third_beat => number % 3 == 0
+    :fourth_beat => number % 4 == 0
+    else => true
+  }
+
+  number % @cue.bar == 0
+}
 
 pub data Habits {
   notes: [Habit; color_count] = [Habit {}; color_count],
