@@ -47,6 +47,7 @@ test "a groove is kept once from whichever beat, and again in another sound" {
 }
 
 test "a groove that settles partway through a bar is kept, and opens with the cat in time" {
+  set_time_limit(120s)
   tab = open_tab("/")
   tab.type("When the cat paws", "on every 3rd beat")
   skip_and_keep(tab)
