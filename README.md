@@ -52,38 +52,39 @@ A loop is announced once its repeat is on the tape. From then on it shows whenev
 
 ### Proved
 
-These hold for every room and all habits. The files are in site/src.
+These hold for every room and all habits. The proofs are about the code that works out each answer. That a button or a key calls the right code, and that the page shows and sounds its answer, is only tested. The files are in site/src.
 
 | Rule | Where | Where the proof stops, and tests take over |
 |-|-|-|
 | All through a take, the floor and the bin together hold the same number of notes of each color. | room, beat, take | |
-| The tally's total is every note on the floor and in the bin. | room | Its other figures, and that the page shows them. |
+| The tally's total is every note on the floor and in the bin. | room | Its other figures. |
 | No tile holds two notes, since a `Tile` has no way to. The cat never covers a note or a plant either. | room, beat | |
 | The vacuum rolls, bumps, plays, turns and swallows just as its habits say, whichever way it faces. | grid, beat | That north is up, and the words on the controls. |
 | The cat paws a note just when her rules say, picks the one that they say, and lands it where they say. Nothing else in a beat moves a note. | beat | That the colors rise in pitch, for her "lowest" and "highest". |
 | A cat that keeps time never paws on any other beat of a take, on any lap of its loop. A loop is whole bars, so the same goes for each lap of a kept groove. | beat, take | That the counter shows that number, and the words on her choices. |
 | No floor on the tape has the vacuum in a plant. It never rolls into one, and no stroke, scatter, clearing, surprise or link puts it in one. | beat, take, tape, stroke, chance, room, link | A take's first room is checked as it goes on the tape. That the presets pass is tested. |
 | A take has a loop only if the floor, the bin (in order), the position and the heading have all repeated, a whole number of bars apart. The first such repeat is never missed: the take has its loop once the rest of that bar is recorded. | take | |
-| That loop is the one to announce, just when the playhead has reached its start. The room that's showing then comes back a lap later. | tape | The panel's words, of which "groove" or "rut" is one. |
-| A loop is a groove just when a lap plays a note. Its notes are counted rightly, and the list of grooves has each one once, in order. | take, tape | That the menu shows this list. |
-| However often a loop goes round, it plays back just what the vacuum and the cat would have done. The forecast is what they'll do next. | take, tape, beat | That the forecast is given the counter's beat, and drawing the path and the piano roll. |
-| Stepping back goes back one beat. From the start of a take, it gives exactly the take, beat, room and habits that were changed, whatever has been played since. Skipping stops at the loop's start, or after all its new beats if it found none. | tape | Which buttons and keys do this, and the limit of 2,000. |
-| Every recorded floor has its own place in the slider's range, and seeking that place shows that floor. | tape | That the slider is given this range, and passes its value on. |
-| No method of the tape, and nothing that's passed to `reel.change`, loses or alters a recorded floor. | reel, tape | Code inside reel.stet could still assign an older tape, which is checked as the page runs. |
-| Replaying a tape's outline gives back every floor in its place, with each take's habits, loop and way back, and the playhead. | outline, take | Writing the outline as text, storing it, and choosing it or the address as the page opens. |
+| A take's loop is announced just when the playhead is at or past its start. The room that's showing then comes back a lap later. | tape | The panel's words, of which "groove" or "rut" is one. |
+| A loop is a groove just when a lap plays a note. Its notes are counted rightly, and the menu of the tape's grooves has each one once, in order. | take, tape | |
+| However often a loop goes round, it plays back just what the vacuum and the cat would have done. The forecast, behind the dotted path and the piano roll, is what they'll do next. | take, tape, beat | That the forecast starts from the counter's beat. |
+| Step back goes back one beat. From the start of a take, it gives exactly the take, beat, room and habits that were changed, whatever has been played since. | tape | That it undoes a take begun from Rooms or by a link. The proof covers changing the room by hand, or a habit. |
+| Skip ahead stops at the loop's start, or after all its new beats if it found none. | tape | The limit of 2,000. |
+| Every recorded floor has its own place in the slider's range, and going to that place shows that floor. | tape | That the slider is given this range. |
+| While the page is open, nothing that's done to the tape loses or alters a recorded floor. | reel, tape | Code inside reel.stet could still assign an older tape, which is checked as the page runs. |
+| The *outline* that a tab keeps for a reload is enough to rebuild its tape: every floor in its place, the playhead, each take's habits and loop, and where Step back leads. | outline, take | Writing the outline as text, storing it, and choosing it or the address as the page opens. |
 | Changing a habit leaves the room as it was, and changing the room by hand leaves the habits. | player | That each control sets the habit that it names. |
 | A stroke leaves the bin, and every tile that it didn't touch, as they were. A note, a plant or the eraser goes on each tile that it did touch, except for a plant on the vacuum. The vacuum's tool changes no tile. | stroke | Which tiles a drag touches, and which way it aims the vacuum. |
 | A beat's melody is the note that the vacuum played, in the chosen scale and instrument. | score | The other sounds' instruments, timing and places, and all of the synthesis. |
-| A take gives a groove just when its loop plays a note. That groove has the room at the loop's start, the take's habits and the same lap. | groove, take | That Keep passes it the current take and sound. Storing it, reading it back, and that it stays as it was kept. |
+| A take has a groove to keep just when its loop plays a note. That groove has the room at the loop's start, the take's habits and the same lap. | groove, take | That Keep passes it the current take and sound. Storing it, reading it back, and that it stays as it was kept. |
 | A groove counts as kept already just when one has the same habits and sound, and each goes through all of the other's rooms. | groove, songbook | That Keep then adds nothing. |
 | A new groove has the lowest number that's free, and is listed after the others. A name is accepted just when, trimmed, it has 1 to 40 characters and is no other groove's. Renaming changes nothing else. | songbook | The words "Groove N", which names count as the same, and the reason that's given. |
-| Opening a groove always begins a take at its room, with its habits, and with its whole lap announced from beat 0. The take's way back is the playhead. | tape | Pausing, and setting the sound. |
-| Delete removes a groove only after a question has been answered yes. | app | The question's words and its count of parts. |
+| Opening a groove always begins a take at its room, with its habits, and with its whole lap announced from beat 0. Step back leads to where the playhead was. | tape | Pausing, and setting the sound. |
+| Delete removes a groove only after a question has been answered yes. | app | That the question names that groove and counts its parts, and that nothing else removes a groove. Discard doesn't ask, and that it takes only damaged ones is tested. |
 | A part is added, at the end and for one lap, just when the song has fewer than 32. Removing a part or setting its laps changes only that one, and moving loses none. The song's beats are its parts' added up, and its time is within half a second. | song | The limit of 16 laps, where a moved part lands, and leaving out a groove's parts once it has gone. |
 | A song's parts follow each other with no gap. Each is beat for beat what the vacuum and the cat would play from its groove's room, in its groove's sound. | song, groove | That Play song sounds and shows each of those beats once, in time. |
-| On each beat of a part, the Melody, Bass, Cat and Drums have just the note that the beat calls for, in the part's scale. | tracks | The ticks, the channels, the markers and all of the file's bytes. |
+| For Save MIDI, on each beat of a part, the Melody, Bass, Cat and Drums tracks get just the note that the beat calls for, in the part's scale. | tracks | The ticks, the channels, the markers and all of the file's bytes. |
 
-None of the page's own claims is assumed, but the one about Delete relies on Stet's experimental model of how a page runs. A proof is about calls that return, though, and only seeking is also proved never to panic or hang.
+None of the page's own claims is assumed, but the one about Delete relies on Stet's experimental model of how a page runs. A proof is about calls that return, though, and only going to a place on the slider is also proved never to panic or hang.
 
 The compiler checks that only the code that opens the page makes a new tape, and that other files change it only by `reel.change`. It also checks that the habit controls change the tape only by `player.set_habits`, and that playing, skipping and rewinding never begin a take. The code that plays a song never calls `reel.change`, and only session and shelf write to the browser's storage.
 
@@ -97,7 +98,7 @@ A stored groove and the stored song each have a checksum too. A groove is also r
 
 ### Only tested
 
-Besides the last column above, these are only tested: that the page draws what's on the tape, the tempo, the gestures and keys, that a link gives back its take, that links, tapes and songbooks from before the cat kept time still open and play as they did, that the tab keeps its tape and its sound, that tabs share the songbook and the song, when the browser asks, and the presets' descriptions.
+Besides the last column above, these are only tested: the tempo, the gestures, that a link gives back its take, that links, tapes and songbooks from before the cat kept time still open and play as they did, that the tab keeps its tape and its sound, that tabs share the songbook and the song, when the browser asks, and the presets' descriptions.
 
 A page test can't hear, so two scripts in site/test open the built page in Chromium. live_sound.py plays it in real time, and checks that a signal reaches the browser's output, stops at Pause, and comes back after an interruption. recorded_sound.py records that output, and measures each voice, the pitches, the timing at each speed, left and right, the volume and clipping. It also checks that only the latest sound is heard after an interruption. No test says whether it sounds good. A third script, coming_back.py, leaves the page and goes Back to it, which wakes a page that Chromium had put to sleep. A fourth, longest_song.py, plays the start of the longest song above, and saves it. Saved files are read back by the tests' own readers, and haven't been opened in music software. That the songbook outlasts a killed browser was tried by hand.
 
