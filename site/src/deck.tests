@@ -1,5 +1,6 @@
-import test_tabs { BrowserTab, css, open_tab, wait }
+import test_tabs { BrowserTab, css, open_tab, role, wait }
 import ./ear { Ear }
+import ./pressing { open_phone, tap_slowly, tap_take, tap_tile }
 import ./reading { counter, drawn_row, empty_room, enter, scene, step, sum, vacuum }
 import ./speaker { Speaker }
 
@@ -146,4 +147,25 @@ test "the first floor is still on the tape after sixty more takes, and so is eac
   expect counter(tab) == "Take 61, beat 0" and tab.attribute("Rewind", "max") == "60"
   tab.press_in("Rewind", "home")
   expect counter(tab) == "Take 1, beat 0" and scene(tab) == first
+}
+
+test "a finger gets back to a short take on a long tape, after a reload too" {
+  set_time_limit(120s)
+  tab = open_phone()
+  tap_slowly(tab, ["Skip ahead"])
+  tap_tile(tab, 2, 1)
+  tap_slowly(tab, ["Step back", "Rooms", "Insomnia", "Skip ahead", "Skip ahead"])
+  for _ in 0..2 {
+    expect counter(tab) == "Take 3, beat 4,000"
+    tap_take(tab, 2)
+    expect counter(tab) == "Take 2, beat 0" and tab.is_visible(role(:button, "Play"))
+    expect sum(tab).ends_with("= 37 notes") and drawn_row(tab, 0).starts_with("br")
+    tap_slowly(tab, ["Step back"])
+    expect counter(tab) == "Take 1, beat 157"
+    tap_take(tab, 3)
+    expect counter(tab) == "Take 3, beat 0" and tab.count(css(".stretch")) == 3
+    tab.press_in("Rewind", "end")
+    expect counter(tab) == "Take 3, beat 4,000"
+    tab.reload()
+  }
 }
