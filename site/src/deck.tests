@@ -1,7 +1,9 @@
 import test_tabs { BrowserTab, css, open_tab, role, wait }
 import ./ear { Ear }
+import ./outline { Entry }
 import ./pressing { open_phone, tap_slowly, tap_take, tap_tile }
 import ./reading { counter, drawn_row, empty_room, enter, scene, step, sum, vacuum }
+import ./snapshot
 import ./speaker { Speaker }
 
 with test_tabs, Speaker = Ear {}
@@ -168,4 +170,48 @@ test "a finger gets back to a short take on a long tape, after a reload too" {
     expect counter(tab) == "Take 3, beat 4,000"
     tab.reload()
   }
+}
+
+fn stored_takes(tab: BrowserTab) -> List<Entry> {
+  kept = snapshot.read(tab.stored(:session, snapshot.key) else "") else panic("the tape is kept")
+  kept.outline.takes
+}
+
+type Length = one_floor | two_floors | looping | thousands
+
+test "whatever is round it on the tape, a finger reaches a take's floors, and changes none" {
+  set_time_limit(120s)
+  tab = open_phone()
+  first = each(0..Length.all.size)
+
+  // Each take's first floors, as they were drawn when it was made.
+  var takes: List<List<List<Text>>> = [[scene(tab)]]
+  for offset in 0..Length.all.size {
+    length = Length.all[(first + offset) % Length.all.size]
+    match length {
+      :one_floor | :two_floors => tab.click("Scatter new notes")
+      :looping => enter(tab, "Threadbare")
+      :thousands => enter(tab, "Insomnia")
+    }
+
+    var floors: List<List<Text>> = [scene(tab)]
+    if length != :one_floor {
+      step(tab, 1)
+      floors.push(scene(tab))
+    }
+
+    if length is :looping | :thousands { tab.click("Skip ahead") }
+    takes.push(floors)
+  }
+
+  before = stored_takes(tab)
+  for index, floors in reverse takes {
+    tap_take(tab, index + 1)
+    for number, floor in floors {
+      if number > 0 { tap_slowly(tab, ["Step forward"]) }
+      expect scene(tab) == floor
+    }
+  }
+
+  expect stored_takes(tab) == before
 }
