@@ -17,6 +17,7 @@ It's written in Stet, whose pages are experimental, and it has only been tried i
 - Change **the vacuum's habits** or **the cat's rules** at any time. The dotted path and the faint end of the piano roll show what will happen next.
 - A loop is announced, and traced in gold. It's a *groove* if it plays a note, and a *rut* if it doesn't. **Skip ahead** runs up to 2,000 beats to look for one.
 - Drag the slider to rewind. Each change that you make begins a new *take* at the end of the tape, so nothing is recorded over. Play carries on with whichever take you're in.
+- Press the counter to choose any take by its number. That shows its beat 0, paused, even if it's the current take, and begins no take. On a long tape the slider passes over floors, but from there the step buttons reach each one. In the list, the arrows, Home and End move, and so does typing a name such as "take 12".
 - From beat 0 of a take, **Step back** undoes the change that began it, by going to the take and beat that were showing then. The undone take stays on the tape.
 - **Share** copies a link to the start of the current take.
 - A tab keeps its tape through a reload, and through leaving the page and coming back. Every take returns, with the scale, the instrument and the speed, and the playhead is paused where it was. A link that's opened in the tab joins its tape, as a new take unless its room and habits are showing already and the cat isn't partway through a bar. A new tab begins a new one, though a browser's Duplicate Tab begins with a copy.
@@ -70,6 +71,7 @@ These hold for every room and all habits. The proofs are about the code that wor
 | Step back goes back one beat. From the start of a take, it gives exactly the take, beat, room and habits that were changed, whatever has been played since. | tape | That it undoes a take begun from Rooms or by a link. The proof covers changing the room by hand, or a habit. |
 | Skip ahead stops at the loop's start, or after all its new beats if it found none. | tape | The limit of 2,000. |
 | Every recorded floor has its own place in the slider's range, and going to that place shows that floor. | tape | That the slider is given this range. |
+| Choosing a take goes to its beat 0, and stepping forward from there shows each of its recorded floors in turn. Neither changes any take. | player, tape | That the list has every take, that a finger can work it, and pausing. |
 | While the page is open, nothing that's done to the tape loses or alters a recorded floor. | reel, tape | Code inside reel.stet could still assign an older tape, which is checked as the page runs. |
 | The *outline* that a tab keeps for a reload is enough to rebuild its tape: every floor in its place, the playhead, each take's habits and loop, and where Step back leads. | outline, take | Writing the outline as text, storing it, and choosing it or the address as the page opens. |
 | Changing a habit leaves the room as it was, and changing the room by hand leaves the habits. | player | That each control sets the habit that it names. |

@@ -1,15 +1,18 @@
-.deck { display: grid; gap: 0.5rem; }
-.transport { display: flex; flex-wrap: wrap; align-items: center; gap: 0.25rem; }
+.deck { display: flex; flex-wrap: wrap; align-items: center; gap: 0.25rem; }
+.deck > :global(#roll) { margin-bottom: 0.25rem; }
 .play { min-width: 6.2rem; border-radius: 2rem; font-weight: 700; }
 
-.counter {
-  min-width: 8.3rem;
-  margin-left: auto;
-  color: var(--muted-foreground);
-  font-size: 0.85rem;
-  font-variant-numeric: tabular-nums;
-  text-align: right;
+.take-choice {
+  width: auto;
+  min-width: 10.5rem;
+  padding-block: 0;
+  border-color: transparent;
+  background-color: var(--muted);
 }
+
+/* No take can be chosen during the song, but the counter is still there to be read. */
+.take-choice:disabled { background: none; opacity: 1; }
+.counter { font-size: 0.85rem; font-variant-numeric: tabular-nums; line-height: 1.1; white-space: normal; }
 
 .rewinder { position: relative; flex: 1; display: flex; margin-left: 0.5rem; }
 
@@ -52,4 +55,6 @@ input::-moz-range-thumb { width: 8px; height: 20px; border: 2px solid var(--card
 
 @media (width < 36rem) {
   .rewinder { order: 1; flex-basis: 100%; margin: 0; }
+  .take-choice { flex: 1; min-width: 5.5rem; padding-inline: 0.4rem 1.5rem; }
+  .counter { font-size: 0.8rem; }
 }

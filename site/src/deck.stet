@@ -1,5 +1,7 @@
-// The buttons that play the tape, and the slider that rewinds it.
+// The buttons that play the tape, and the slider and the list of takes that rewind it.
 import icons { Icon }
+import widgets/floating
+import widgets/menus
 import ./player
 import ./recital { Recital }
 import ./reel
@@ -17,47 +19,50 @@ pub fn press_play() {
   if recital.is_playing { recital.stop() } else { player.toggle() }
 }
 
-pub view Deck() {
-  // Playing and rewinding never begin a take, which is the only way to get a new collection.
-  claim never uses Take.new except [reel.first_tape]
+live counter = "Take {reel.tape.current + 1}, beat {reel.tape.number.with_commas()}"
 
+pub view Deck() {
   <section class="panel deck" aria-label="Tape">
-    <Roll/>
-    <div class="transport">
-      <button
-        class="ghost icon"
-        aria-label="Step back"
-        data-tip="Step back"
-        disabled={reel.tape.is_at_start() or recital.is_playing}
-        on.click={player.step_back()}
-      >
-        <Icon name={icons.step_back}/>
-      </button>
-      <button id="play" class="primary play" on.click={press_play()}>
-        if recital.is_playing {
-          <Icon name={icons.square}/>"Stop song"
-        } else {
-          <Icon name={if player.is_playing { icons.pause } else { icons.play }}/>
-          if player.is_playing { "Pause" } else { "Play" }
-        }
-      </button>
-      <button
-        class="ghost icon"
-        aria-label="Step forward"
-        data-tip="Step forward"
-        disabled={recital.is_playing}
-        on.click={player.step_forward()}
-      >
-        <Icon name={icons.step_forward}/>
-      </button>
-      <Rewinder/>
-    </div>
+    <Transport/>
+    <TakeChoice/>
   </section>
 }
 
-view Rewinder() {
-  live counter = "Take {reel.tape.current + 1}, beat {reel.tape.number.with_commas()}"
+view Transport() {
+  // Playing and rewinding never begin a take, which is the only way to get a new collection.
+  claim never uses Take.new except [reel.first_tape]
 
+  <Roll/>
+  <button
+    class="ghost icon"
+    aria-label="Step back"
+    data-tip="Step back"
+    disabled={reel.tape.is_at_start() or recital.is_playing}
+    on.click={player.step_back()}
+  >
+    <Icon name={icons.step_back}/>
+  </button>
+  <button id="play" class="primary play" on.click={press_play()}>
+    if recital.is_playing {
+      <Icon name={icons.square}/>"Stop song"
+    } else {
+      <Icon name={if player.is_playing { icons.pause } else { icons.play }}/>
+      if player.is_playing { "Pause" } else { "Play" }
+    }
+  </button>
+  <button
+    class="ghost icon"
+    aria-label="Step forward"
+    data-tip="Step forward"
+    disabled={recital.is_playing}
+    on.click={player.step_forward()}
+  >
+    <Icon name={icons.step_forward}/>
+  </button>
+  <Rewinder/>
+}
+
+view Rewinder() {
   <div class="rewinder">
     <div class="takes">
       for index, recorded in reel.tape.takes key index {
@@ -80,9 +85,31 @@ view Rewinder() {
       on.input={player.rewind_to(value)}
     />
   </div>
-  <span class="counter">
-    if recital.current is some(current) { {song_counter(current)} } else { {@counter} }
-  </span>
+}
+
+// A long tape has more floors than the slider has pixels, so a drag can pass over a whole take.
+// Unlike a <select>, this also reports a pick of the take that's chosen already.
+view TakeChoice() {
+  live count = reel.tape.takes.size
+  live chosen = reel.tape.current
+
+  <menus.Select
+    class="take-choice"
+    aria-label="Choose a take"
+    placement={floating.Placement { align: :end }}
+    disabled={recital.is_playing}
+  >
+    view label() {
+      <span class="counter">
+        if recital.current is some(current) { {song_counter(current)} } else { {@counter} }
+      </span>
+    }
+    for index in 0..@count {
+      <menus.Option selected={index == @chosen} on.click={player.rewind_to_take(index)}>
+        "Take {index + 1}"
+      </menus.Option>
+    }
+  </menus.Select>
 }
 
 fn song_counter(current: Recital) -> Text {

@@ -2,7 +2,7 @@ import test_tabs { BrowserTab, css, open_tab, role, wait }
 import ./ear { Ear }
 import ./outline { Entry }
 import ./pressing { open_phone, tap_slowly, tap_take, tap_tile }
-import ./reading { counter, drawn_row, empty_room, enter, scene, step, sum, vacuum }
+import ./reading { skip_and_keep, counter, drawn_row, empty_room, enter, scene, step, sum, vacuum }
 import ./snapshot
 import ./speaker { Speaker }
 
@@ -214,4 +214,54 @@ test "whatever is round it on the tape, a finger reaches a take's floors, and ch
   }
 
   expect stored_takes(tab) == before
+}
+
+test "any of sixty takes can be chosen by touch during play, and none is cut off" {
+  set_time_limit(120s)
+  tab = open_phone()
+  for _ in 0..59 { tab.click("Swallow red") }
+  for number in [1, 30, 60] {
+    tap_slowly(tab, ["Play", "Choose a take"])
+    list = tab.bounding_box(css(".floating-panel", showing: "Take 30"))
+    expect list.x >= 0.0 and list.x + list.width <= 390.0
+    expect list.y >= 0.0 and list.y + list.height <= 800.0
+    tap_slowly(tab, [role(:option, "Take {number}")])
+    expect counter(tab) == "Take {number}, beat 0" and tab.is_visible(role(:button, "Play"))
+    expect not tab.overflows_horizontally(css("html, .panel, .take-choice"))
+  }
+
+  expect tab.count(css(".stretch")) == 60
+}
+
+test "the keys choose a take by moving to it or by typing its name, which picks no tool" {
+  tab = open_tab("/")
+  for _ in 0..11 { tab.click("Swallow red") }
+  for (keys, number) in [("up", 11), ("home", 1), ("t a k e space 1 2", 12)] {
+    tab.press_in("Choose a take", "space")
+    for key in keys.words() { tab.press(key) }
+    tab.press("enter")
+    wait(1s)
+    expect counter(tab) == "Take {number}, beat 0"
+  }
+
+  expect tab.name_of(css("[aria-pressed=true]")) == "Place red notes"
+}
+
+test "no take can be chosen during the song, and afterwards the current one can" {
+  tab = open_tab("/")
+  skip_and_keep(tab)
+  for label in ["Add to song: Groove 1", "Play song"] { tab.click(label) }
+  wait(1s)
+  expect tab.is_disabled("Choose a take")
+  tab.click(css("#play"))
+  expect counter(tab) == "Take 1, beat 157"
+  tab.click("Choose a take")
+  tab.click(role(:option, "Take 1"))
+  expect counter(tab) == "Take 1, beat 0" and tab.count(css(".stretch")) == 1
+}
+
+test "Help says how to choose a take" {
+  tab = open_tab("/")
+  tab.click("Help")
+  expect tab.has_text(css(".help"), "Press the counter to choose any take by its number")
 }

@@ -53,6 +53,7 @@ view Explanation() {
     <strong>"You can't spoil it. "</strong>
     "Draw on the floor or change a habit whenever you like. Each change begins a new take at the "
     "end of the tape, and the slider goes back to any floor since you opened this tab. "
+    "Press the counter to choose any take by its number, and go to its beat 0. "
     "From the start of a take, Step back undoes the change that began it."
   </p>
   <p>

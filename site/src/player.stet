@@ -76,6 +76,19 @@ pub fn rewind_to(place: Int) {
   reel.change((edit tape) => tape.seek(place))
 }
 
+pub fn rewind_to_take(index: Size) {
+  claim never uses Take.new except [reel.first_tape]
+
+  pause()
+  reel.change((edit tape) => {
+    // It shows the take's first floor, and the tape gains nothing and loses nothing.
+    claim tape.current == index and tape.number == 0
+    claim identical(tape.takes, old tape.takes) and tape.origins == old tape.origins
+
+    tape.jump(index, 0)
+  })
+}
+
 pub fn play_from(take_index: Size, number: Size) {
   claim never uses Take.new except [reel.first_tape]
 

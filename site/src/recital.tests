@@ -133,7 +133,7 @@ test "while the song plays, no control or key changes the tape" {
   expect tab.is_focused(css("#play"))
   for label in [
     "Rooms", "Scatter new notes", "Clear all notes", "Step back", "Step forward", "Rewind",
-    "Open Groove 1",
+    "Choose a take", "Open Groove 1",
   ] {
     expect tab.is_disabled(label)
   }

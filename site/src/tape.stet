@@ -69,6 +69,11 @@ pub fn Tape.forward(edit self) {
   claim @now() == next_beat(old @now().room, old @playing().habits, @number)
   claim have_same_notes(@now().room, old @now().room)
 
+  // So from a take's start it visits each recorded floor in turn, and leaves the tape as it was.
+  claim if @number < old @playing().beats.size {
+    @now() == (old @playing().beats)[@number] and identical(@takes, old @takes)
+  }
+
   if not @playing().reaches(@number + 1) { @takes[@current].record() }
   @number += 1
   prove @playing().at(@number - 1) == old @now()
