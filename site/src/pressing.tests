@@ -1,5 +1,5 @@
 // Helpers that press the page at a point of the screen, whatever is there, for the page tests.
-import test_tabs { BrowserTab, css, open_blank_tab, role, wait }
+import test_tabs { BoundingBox, BrowserTab, css, open_blank_tab, role, wait }
 
 // In pixels, from the window's top left corner.
 pub data Point { x: F64, y: F64 }
@@ -15,6 +15,10 @@ pub fn open_touch_screen(width: Int, height: Int) -> BrowserTab {
 }
 
 pub fn open_phone() -> BrowserTab { open_touch_screen(390, 800) }
+
+pub fn middle_of(box: BoundingBox) -> Point {
+  Point { x: box.x + box.width / 2.0, y: box.y + box.height / 2.0 }
+}
 
 // Columns and rows count from 1, as they do on the page.
 pub fn tile_at(tab: BrowserTab, column: Int, row: Int) -> Point {
