@@ -14,6 +14,7 @@ It's written in Stet, whose pages are experimental, and it has only been tried i
 
 - Press **Play**. The first room finds its groove in under a minute. **Rooms** has four more, and a surprise.
 - Pick a color, and click or drag on the floor. Other tools place plants, erase, move the vacuum, and scatter new notes. The arrow keys and Enter work on the floor too. Space plays and pauses, unless the focus is on a button, a choice or a switch.
+- A tap or a drag on the floor that closes Sound, another menu or a choice's list draws nothing, whichever tool is picked.
 - Change **the vacuum's habits** or **the cat's rules** at any time. The dotted path and the faint end of the piano roll show what will happen next.
 - A loop is announced, and traced in gold. It's a *groove* if it plays a note, and a *rut* if it doesn't. **Skip ahead** runs up to 2,000 beats to look for one.
 - Drag the slider to rewind. Each change that you make begins a new *take* at the end of the tape, so nothing is recorded over. Play carries on with whichever take you're in.
@@ -100,7 +101,7 @@ A stored groove and the stored song each have a checksum too. A groove is also r
 
 ### Only tested
 
-Besides the last column above, these are only tested: the tempo, the gestures, that a link gives back its take, that links, tapes and songbooks from before the cat kept time still open and play as they did, that the tab keeps its tape and its sound, that tabs share the songbook and the song, when the browser asks, and the presets' descriptions.
+Besides the last column above, these are only tested: the tempo, the gestures, that a press that closes a menu draws nothing, that a link gives back its take, that links, tapes and songbooks from before the cat kept time still open and play as they did, that the tab keeps its tape and its sound, that tabs share the songbook and the song, when the browser asks, and the presets' descriptions.
 
 A page test can't hear, so two scripts in site/test open the built page in Chromium. live_sound.py plays it in real time, and checks that a signal reaches the browser's output, stops at Pause, and comes back after an interruption. recorded_sound.py records that output, and measures each voice, the pitches, the timing at each speed, left and right, the volume and clipping. It also checks that only the latest sound is heard after an interruption. No test says whether it sounds good. A third script, coming_back.py, leaves the page and goes Back to it, which wakes a page that Chromium had put to sleep. A fourth, longest_song.py, plays the start of the longest song above, and saves it. Saved files are read back by the tests' own readers, and haven't been opened in music software. That the songbook outlasts a killed browser was tried by hand.
 

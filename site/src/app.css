@@ -25,6 +25,11 @@ aside :global(.panel) { flex-grow: 1; align-content: center; }
 .workbench { display: grid; grid-template-columns: auto minmax(0, 1fr); gap: 0.5rem; }
 .picture { position: relative; }
 
+/* While a menu is open, this takes the press that closes it, so that the floor doesn't. The browser
+   closes a <select> just before it delivers that press, so this lingers for a frame. */
+.cover { position: absolute; inset: 0; visibility: hidden; touch-action: none; transition: visibility 1ms; }
+.page:has(:global(:is([aria-expanded="true"], select:open))) .cover { visibility: visible; }
+
 .invitation {
   position: absolute;
   top: 9%;

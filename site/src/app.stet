@@ -43,6 +43,7 @@ view Page() {
             if reel.tape.place_count() == 1 and not recital.is_playing {
               <p class="invitation">"Press Play, then draw on the floor"</p>
             }
+            <div class="cover"></div>
           </div>
         </div>
         <Deck/>
