@@ -1,6 +1,7 @@
-import test_tabs { css, open_tab, wait }
+import test_tabs { BoundingBox, BrowserTab, css, open_tab, wait }
 import ./ear { Ear }
-import ./reading { drawn_row, step, vacuum }
+import ./pressing { Point, open_touch_screen, press_along, tap_tile, tile_at }
+import ./reading { counter, drawn_row, sum, step, vacuum }
 
 with test_tabs, Speaker = Ear {}
 
@@ -45,6 +46,47 @@ test "the page fits a phone, a tablet and a small laptop" {
     tab.resize(width, 700)
     expect not tab.overflows_horizontally(css("html, .panel"))
   }
+}
+
+fn is_in_view(tab: BrowserTab, target: Str, width: Int, height: Int) -> Bool {
+  box = tab.bounding_box(target)
+  box.x >= 0.0
+    and box.x + box.width <= F64(width)
+    and box.y >= 0.0
+    and box.y + box.height <= F64(height)
+}
+
+// A finger's width to the right of the floor, from near the bottom of the screen to its middle.
+fn swipe_up_beside(tab: BrowserTab, room: BoundingBox, height: Int) {
+  x = room.x + room.width + 40.0
+  press_along(tab, :finger, [Point { x, y: F64(height - 20) }, Point { x, y: F64(height / 2) }])
+}
+
+test "held sideways, a phone shows the floor and Play, draws on the floor, and swipes beside it" {
+  set_time_limit(120s)
+  (width, height) = each((844, 340), (667, 375))
+  tab = open_touch_screen(width, height)
+  room = tab.bounding_box(css("#room"))
+  expect is_in_view(tab, css("#room"), width, height) and room.width / 12.0 >= 24.0
+  expect is_in_view(tab, css("#play"), width, height)
+  tap_tile(tab, 2, 1)
+  expect drawn_row(tab, 0) == "br....v..gP." and sum(tab).ends_with("= 37 notes")
+  press_along(tab, :finger, [tile_at(tab, 3, 2), tile_at(tab, 3, 1)])
+  expect counter(tab) == "Take 3, beat 0" and sum(tab).ends_with("= 39 notes")
+  expect tab.bounding_box(css("#room")) == room
+
+  // Swipes alone bring each part of the page into view.
+  var unseen: List<Text> = [
+    css(".toolbox"), "Rewind", "Turn at red", "Turn at violet", "When the cat paws",
+    css("#songbook"),
+  ]
+  for _ in 0..12 {
+    unseen.retain(target => not is_in_view(tab, target, width, height))
+    swipe_up_beside(tab, room, height)
+  }
+
+  expect unseen.is_empty() and counter(tab) == "Take 3, beat 0"
+  expect not tab.overflows_horizontally(css("html, .panel"))
 }
 
 test "random use never breaks the page" {
