@@ -89,6 +89,23 @@ test "held sideways, a phone shows the floor and Play, draws on the floor, and s
   expect not tab.overflows_horizontally(css("html, .panel"))
 }
 
+test "on any phone that's held sideways, the floor and Play are in view, with room left to swipe" {
+  set_time_limit(120s)
+  tab = open_touch_screen(390, 800)
+
+  // These are whole screens. A browser's bars take up to 50 px of their height.
+  for (width, screen) in [(640, 360), (667, 375), (800, 360), (844, 390), (915, 412), (960, 440)] {
+    for height in [screen, screen - 50] {
+      tab.resize(width, height)
+      room = tab.bounding_box(css("#room"))
+      expect is_in_view(tab, css("#room"), width, height) and room.width / 12.0 >= 24.0
+      expect is_in_view(tab, css("#play"), width, height)
+      expect F64(width) - room.x - room.width >= 200.0
+      expect not tab.overflows_horizontally(css("html, .panel"))
+    }
+  }
+}
+
 test "random use never breaks the page" {
   set_time_limit(120s)
   open_tab("/").run_random_steps(40)
