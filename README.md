@@ -20,6 +20,7 @@ It's written in Stet, whose pages are experimental, and it has only been tried i
 - Drag the slider to rewind. Each change that you make begins a new *take* at the end of the tape, so nothing is recorded over. Play carries on with whichever take you're in.
 - Press the counter to choose any take by its number. That shows its beat 0, paused, even if it's the current take, and begins no take. On a long tape the slider passes over floors, but from there the step buttons reach each one. In the list, the arrows, Home and End move, and so does typing a name such as "take 12".
 - From beat 0 of a take, **Step back** undoes the change that began it, by going to the take and beat that were showing then. The undone take stays on the tape.
+- On a phone held sideways, or in any window under 512 px high and at least 560 wide, the tape and the tools go beside the room. Swipe there to scroll, since a drag on the floor draws.
 - **Share** copies a link to the start of the current take.
 - A tab keeps its tape through a reload, and through leaving the page and coming back. Every take returns, with the scale, the instrument and the speed, and the playhead is paused where it was. A link that's opened in the tab joins its tape, as a new take unless its room and habits are showing already and the cat isn't partway through a bar. A new tab begins a new one, though a browser's Duplicate Tab begins with a copy.
 - Closing the tab ends its tape. So the browser asks first, if that would lose a take that's neither in the address nor one of the five rooms. It asks before a reload too, since a page can't tell the two apart. A phone may not ask.

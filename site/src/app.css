@@ -52,3 +52,24 @@ aside :global(.panel) { flex-grow: 1; align-content: center; }
   .workbench { grid-template-columns: minmax(0, 1fr); }
   .actions > :global(button) { flex-direction: column; gap: 0.1rem; height: auto; padding: 0.3rem 0.4rem; font-size: 0.8rem; }
 }
+
+/* On a phone held sideways, the tools and the tape go beside the room, where a swipe can scroll. */
+@media (height < 32rem) and (width >= 35rem) {
+  .page { max-width: 54rem; padding-inline: 0.6rem; }
+  header { flex-wrap: nowrap; gap: 0.5rem; height: 3.2rem; padding: 0; }
+  h1 { font-size: 1.2rem; line-height: 1; }
+  header p { display: none; }
+  .actions { flex: none; margin-top: 0; }
+  .actions > :global(button) { padding-inline: 0.4rem; font-size: 0.85rem; }
+  main { grid-template-columns: minmax(0, 1fr); }
+
+  .stage {
+    display: grid;
+    grid-template: auto 1fr / min((100svh - 3.6rem) * 1.27, 53%) minmax(0, 1fr);
+    align-items: start;
+    gap: 0.4rem 0.6rem;
+  }
+
+  .workbench { display: contents; }
+  .picture { grid-area: 1 / 1 / span 2; }
+}

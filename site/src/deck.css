@@ -53,7 +53,7 @@ input::-webkit-slider-thumb {
 
 input::-moz-range-thumb { width: 8px; height: 20px; border: 2px solid var(--card); background: #fff; }
 
-@media (width < 36rem) {
+@media (width < 36rem), (height < 32rem) and (width >= 35rem) {
   .rewinder { order: 1; flex-basis: 100%; margin: 0; }
   .take-choice { flex: 1; min-width: 5.5rem; padding-inline: 0.4rem 1.5rem; }
   .counter { font-size: 0.8rem; }

@@ -4,7 +4,7 @@ button { flex: 1; width: 2.4rem; height: auto; min-height: 0; padding: 0; border
 button[aria-pressed="true"] { background: var(--accent); box-shadow: inset 0 0 0 2px var(--gold); }
 hr { margin: 0.3rem; }
 
-@media (width < 40rem) {
+@media (width < 40rem), (height < 32rem) and (width >= 35rem) {
   .toolbox { order: 1; display: grid; grid-template-columns: repeat(6, 1fr); }
   button { width: auto; height: 2.6rem; }
   hr { visibility: hidden; }
