@@ -1,9 +1,11 @@
 import test_tabs { BrowserTab, css, open_tab, role, wait }
 import ./ear { Ear }
+import ./pressing { middle_of, open_phone, press_along, tap_slowly, tap_tile }
 import ./reading {
   counter, enter, kept_names, kept_sizes, notices, scene, set_sound, skip_and_keep, step, sum,
   vacuum, verdict,
 }
+import ./score { Scale }
 import ./speaker { Speaker }
 
 with test_tabs, Speaker = Ear {}
@@ -202,4 +204,30 @@ test "Delete asks first, and leaves the tape alone" {
   tab.click("Delete")
   expect kept_names(tab).is_empty() and tab.is_focused(css("#songbook"))
   expect kept_names(open_tab("/")).is_empty() and tab.is_visible("1 groove")
+}
+
+test "a double tap on Open leaves the kept room as it is, and a later tap draws" {
+  set_time_limit(120s)
+  first = open_phone()
+  first.click("Skip ahead")
+  for scale in Scale.all {
+    set_sound(first, "Scale", scale.label)
+    first.click("Keep")
+  }
+
+  gap = each(150ms, 400ms)
+  for number in 1..=5 {
+    tab = open_phone()
+    tap_slowly(tab, ["Songbook"])
+    spot = middle_of(tab.bounding_box("Open Groove {number}"))
+    press_along(tab, :finger, [spot])
+    wait(gap)
+    press_along(tab, :finger, [spot])
+    expect counter(tab) == "Take 2, beat 0" and sum(tab).ends_with("= 36 notes")
+    expect verdict(tab).starts_with("In a groove of 32 beats")
+    wait(1s)
+    tap_tile(tab, 2, 1)
+    expect counter(tab) == "Take 3, beat 0" and sum(tab).ends_with("= 37 notes")
+    tab.close()
+  }
 }
