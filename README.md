@@ -20,6 +20,7 @@ It's written in Stet, whose pages are experimental, and it has only been tried i
 - Drag the slider to rewind. Each change that you make begins a new *take* at the end of the tape, so nothing is recorded over. Play carries on with whichever take you're in.
 - Press the counter to choose any take by its number. That shows its beat 0, paused, even if it's the current take, and begins no take. On a long tape the slider passes over floors, but from there the step buttons reach each one. In the list, the arrows, Home and End move, and so does typing a name such as "take 12".
 - From beat 0 of a take, **Step back** undoes the change that began it, by going to the take and beat that were showing then. The undone take stays on the tape.
+- **Songbook**, **Open** and **Play song** scroll the page. For half a second after one of them, a second tap or click at the same spot on the screen does nothing, whatever is there by then. The same spot is within 32 px, across and down.
 - On a phone held sideways, or in any window under 512 px high and at least 560 wide, the tape and the tools go beside the room. Swipe there to scroll, since a drag on the floor draws.
 - **Share** copies a link to the start of the current take.
 - A tab keeps its tape through a reload, and through leaving the page and coming back. Every take returns, with the scale, the instrument and the speed, and the playhead is paused where it was. A link that's opened in the tab joins its tape, as a new take unless its room and habits are showing already and the cat isn't partway through a bar. A new tab begins a new one, though a browser's Duplicate Tab begins with a copy.
@@ -90,7 +91,7 @@ These hold for every room and all habits. The proofs are about the code that wor
 
 None of the page's own claims is assumed, but the one about Delete relies on Stet's experimental model of how a page runs. A proof is about calls that return, though, and only going to a place on the slider is also proved never to panic or hang.
 
-The compiler checks that only the code that opens the page makes a new tape, and that other files change it only by `reel.change`. It also checks that the habit controls change the tape only by `player.set_habits`, and that playing, skipping and rewinding never begin a take. The code that plays a song never calls `reel.change`, and only session and shelf write to the browser's storage.
+The compiler checks that only the code that opens the page makes a new tape, and that other files change it only by `reel.change`. It also checks that the habit controls change the tape only by `player.set_habits`, and that playing, skipping and rewinding never begin a take. The code that plays a song never calls `reel.change`, and only session and shelf write to the browser's storage. Apart from Help and the table of habits, only scrolling can call on the browser to scroll, and that shields the button's spot.
 
 ### Checked as it runs
 
@@ -102,14 +103,14 @@ A stored groove and the stored song each have a checksum too. A groove is also r
 
 ### Only tested
 
-Besides the last column above, these are only tested: the tempo, the gestures, that a press that closes a menu draws nothing, that a link gives back its take, that links, tapes and songbooks from before the cat kept time still open and play as they did, that the tab keeps its tape and its sound, that tabs share the songbook and the song, when the browser asks, and the presets' descriptions.
+Besides the last column above, these are only tested: the tempo, the gestures, that a press that closes a menu draws nothing, that a second tap after a scroll does nothing, the layout, that a link gives back its take, that links, tapes and songbooks from before the cat kept time still open and play as they did, that the tab keeps its tape and its sound, that tabs share the songbook and the song, when the browser asks, and the presets' descriptions.
 
-A page test can't hear, so two scripts in site/test open the built page in Chromium. live_sound.py plays it in real time, and checks that a signal reaches the browser's output, stops at Pause, and comes back after an interruption. recorded_sound.py records that output, and measures each voice, the pitches, the timing at each speed, left and right, the volume and clipping. It also checks that only the latest sound is heard after an interruption. No test says whether it sounds good. A third script, coming_back.py, leaves the page and goes Back to it, which wakes a page that Chromium had put to sleep. A fourth, longest_song.py, plays the start of the longest song above, and saves it. Saved files are read back by the tests' own readers, and haven't been opened in music software. That the songbook outlasts a killed browser was tried by hand.
+A page test can't hear, so two scripts in site/test open the built page in Chromium. live_sound.py plays it in real time, and checks that a signal reaches the browser's output, stops at Pause, and comes back after an interruption. recorded_sound.py records that output, and measures each voice, the pitches, the timing at each speed, left and right, the volume and clipping. It also checks that only the latest sound is heard after an interruption. No test says whether it sounds good. A third script, coming_back.py, leaves the page and goes Back to it, which wakes a page that Chromium had put to sleep. A fourth, longest_song.py, plays the start of the longest song above, and saves it. Saved files are read back by the tests' own readers, and haven't been opened in music software. That the songbook outlasts a killed browser was tried by hand, and so was a double tap on a page that's been pinched larger.
 
 ## The code
 
 - **The rules** have no vars or views: grid, room, habits, beat, take, tape and stroke, best read in that order. So do score and timbres for the sound, sketch, link, chance and presets for setting up a room, and outline, snapshot and checksum for storing the tape. groove, songbook and song are the songbook's rules, sleeve writes those as text, and tracks and midi write the file.
-- **The state** is in reel, which holds the tape, and in player, hand and music. session keeps it in the tab, and sharing keeps a take in the address. shelf keeps the songbook and the song in the browser, recital plays the song, and stage says whether the page shows that or the tape. speaker has the Web Audio, behind a port that tests replace with ear.tests.
+- **The state** is in reel, which holds the tape, and in player, hand and music. session keeps it in the tab, and sharing keeps a take in the address. shelf keeps the songbook and the song in the browser, recital plays the song, and stage says whether the page shows that or the tape. scrolling scrolls the page for a button, and shields its spot. speaker has the Web Audio, behind a port that tests replace with ear.tests.
 - **The views** are the rest, starting from app.stet. Most have a style sheet of the same name.
 
 It uses Stet's look, icons, data_table, dialog, menus, toasts, tooltips and shortcuts. It leaves out extra/undo, which forgets old steps where the tape has to keep them all, and tabs, so that the bin and the habits stay in view together. list_keys is for a single row or column, and the floor is a grid. The songbook and the song are lists in a fixed order, with no columns for data_table. extra/sortable would suit the song, but once it's imported the compiler can't check the rules above on the habit controls and on playing, so parts move by buttons.

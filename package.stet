@@ -10,4 +10,8 @@ limits site
   // Nothing that's done to the tape, or by a view, can write over a kept groove.
   only site/src/session, site/src/shelf may use Storage.set
 
+  // A button can't scroll the page without shielding its spot. Help's sheet of keys and the table
+  // are Stet's own parts, which come with the means to scroll.
+  only site/src/scrolling, site/src/help, deps/extra.data_table may use Window.scroll, Window.scroll_to, Window.scroll_into_view
+
 ui site/

@@ -14,6 +14,7 @@ import ./recital
 import ./reel
 import ./rooms_menu { RoomsMenu }
 import ./scene { Scene }
+import ./scrolling { Shield }
 import ./sharing { ShareButton }
 import ./shelf
 import ./song_panel { NowPlaying, SongPanel }
@@ -61,6 +62,7 @@ view Page() {
       <SongbookPanel/>
       <SongPanel/>
     </main>
+    <Shield/>
     <dialog.ConfirmDialog/>
     <toasts.ToastList/>
     <tooltips.Tooltips/>

@@ -8,12 +8,6 @@ import ./reel
 import ./roll { Roll }
 import ./take { Take }
 
-// Brings the room back into view from further down the page, with the focus where Space is of use.
-pub fn return_to_room() {
-  Window.focus("play")
-  Window.scroll_into_view("room")
-}
-
 // The big button and Space both do this.
 pub fn press_play() {
   if recital.is_playing { recital.stop() } else { player.toggle() }

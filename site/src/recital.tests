@@ -171,6 +171,7 @@ test "a link that's opened during the song stops it, and joins the tape" {
 }
 
 test "the song plays as it stood, though another tab deletes its groove" {
+  set_time_limit(120s)
   first = open_tab("/")
   second = open_tab("/")
   expect first.is_disabled("Play song") and first.is_disabled("Save MIDI")

@@ -1,6 +1,6 @@
 import test_tabs { BrowserTab, css, wait }
 import ./ear { Ear }
-import ./pressing { Point, Pointer, middle_of, open_phone, press_along }
+import ./pressing { Point, Pointer, middle_of, open_phone, press_along, tap_tile, tile_at }
 import ./reading { counter, set_sound }
 import ./score { Scale }
 import ./speaker { Speaker }
@@ -56,4 +56,36 @@ test "after a button that scrolls, a second press there does nothing, whatever h
       }
     }
   }
+}
+
+// Opens a groove with its button just where this tile will be once the room is back in view.
+fn open_over_tile(tab: BrowserTab, column: Int, row: Int) {
+  tab.click("Open Groove 1")
+  wait(1s)
+  tile = tile_at(tab, column, row)
+  _ = scroll_to_height(tab, "Open Groove 1", tile.y)
+  press_along(tab, :finger, [tile])
+  expect counter(tab) == "Take 3, beat 0" and tile_at(tab, column, row) == tile
+}
+
+test "a press draws again after half a second, and at once at another spot" {
+  set_time_limit(120s)
+  tab = phone_with_song()
+  open_over_tile(tab, 2, 4)
+  (gap, column) = each((510ms, 2), (0ms, 4))
+  wait(gap)
+  tap_tile(tab, column, 4)
+  expect counter(tab) == "Take 4, beat 0"
+}
+
+test "a second tap that's begun in time does nothing, though the finger lifts late" {
+  set_time_limit(120s)
+  tab = phone_with_song()
+  open_over_tile(tab, 2, 4)
+  wait(450ms)
+  before = state(tab)
+  tab.finger_down(css(".shield"), 32.0, 32.0)
+  wait(200ms)
+  tab.finger_up()
+  expect state(tab) == before
 }

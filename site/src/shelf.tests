@@ -1,4 +1,4 @@
-import test_tabs { BrowserTab, css, open_tab }
+import test_tabs { BrowserTab, css, open_tab, wait }
 import ./ear { Ear }
 import ./reading {
   compose, enter, kept_names, kept_sizes, notices, parts, skip_and_keep, song_length, step,
@@ -135,6 +135,7 @@ test "two grooves that were kept at the very same moment both stay, in one order
 }
 
 test "a kept groove's text stays as it was, whatever is done to its take or to other grooves" {
+  set_time_limit(120s)
   tab = open_tab("/")
   compose(tab)
   key = key_of(tab, "Groove 1")
@@ -147,6 +148,9 @@ test "a kept groove's text stays as it was, whatever is done to its take or to o
   other.click("Clear all notes")
   other.click("Delete Groove 2")
   other.click("Delete")
+
+  // Keep's notices lie over the song until they fade.
+  wait(1m)
   tab.click("Remove part 1")
   expect text_at(tab, key) == text and kept_names(tab) == ["Groove 1"]
 }

@@ -1,9 +1,9 @@
 // The song's parts, how long it is, and what's playing of it.
 import icons { Icon }
-import ./deck
 import ./midi
 import ./player
 import ./recital { Recital }
+import ./scrolling
 import ./shelf
 import ./song { Part, Way, most_laps, most_parts }
 
@@ -36,7 +36,7 @@ pub view SongPanel() {
       if recital.is_playing {
         <button on.click={recital.stop()}><Icon name={icons.square}/>"Stop song"</button>
       } else {
-        <button disabled={@song.parts.is_empty()} on.click={play()}>
+        <button disabled={@song.parts.is_empty()} on.click={play(event)}>
           <Icon name={icons.play}/>"Play song"
         </button>
       }
@@ -47,9 +47,9 @@ pub view SongPanel() {
   </section>
 }
 
-fn play() {
+fn play(click: PointerEvent) {
   recital.play(shelf.song)
-  deck.return_to_room()
+  scrolling.return_to_room(click)
 }
 
 fn save_midi() {

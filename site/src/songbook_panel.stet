@@ -1,24 +1,18 @@
 // The list of kept grooves.
 import icons { Icon }
 import widgets/dialog
-import ./deck
 import ./groove { Groove }
 import ./habits { color_count }
 import ./player
 import ./recital
 import ./room { Color }
+import ./scrolling
 import ./shelf
 import ./songbook { Kept, Refusal }
 
 // The songbook is below the room, which may fill the window.
 pub view SongbookButton() {
-  <button
-    class="ghost"
-    on.click={
-      Window.scroll_to("songbook")
-      Window.focus("songbook")
-    }
-  >
+  <button class="ghost" on.click={scrolling.go_to_songbook(event)}>
     <Icon name={icons.book_open}/>"Songbook"
   </button>
 }
@@ -67,7 +61,7 @@ view Entry(kept: Kept) {
         class="small"
         aria-label="Open {kept.name}"
         disabled={recital.is_playing}
-        on.click={open(@groove)}
+        on.click={open(@groove, event)}
       >
         "Open"
       </button>
@@ -93,9 +87,9 @@ view Entry(kept: Kept) {
   </li>
 }
 
-fn open(groove: Groove) {
+fn open(groove: Groove, click: PointerEvent) {
   player.open(groove)
-  deck.return_to_room()
+  scrolling.return_to_room(click)
 }
 
 action ask_to_delete(kept: Kept) {

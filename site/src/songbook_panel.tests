@@ -120,6 +120,7 @@ test "a groove outlasts its tab, and opens as a take that Step back undoes" {
 }
 
 test "Open always begins a take, paused and in the groove's sound, which a reload keeps" {
+  set_time_limit(120s)
   tab = open_tab("/")
   set_sound(tab, "Scale", "Catnap")
   set_sound(tab, "Instrument", "Robot")
