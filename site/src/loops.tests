@@ -1,7 +1,7 @@
-import test_tabs { css, open_tab, wait }
+import test_tabs { BrowserTab, css, open_tab, wait }
 import ./ear { Ear }
 import ./habits { Habits }
-import ./reading { counter, grooves, link_to, step, verdict }
+import ./reading { counter, grooves, link_to, scene, step, verdict }
 import ./room { Room }
 import ./speaker { Speaker }
 
@@ -78,4 +78,38 @@ test "every loop that plays a note is announced and listed as a groove, and no o
     "Take 5: 2 notes in 24 beats",
     "Take 6: 3 notes in 24 beats",
   ]
+}
+
+const no_loop = "Still wandering There's no loop yet."
+
+// Plays on from beat 0, and pauses.
+fn play_to(tab: BrowserTab, number: Int) {
+  tab.click("Play")
+  wait(250ms * (number - 1) + 100ms)
+  tab.click("Pause")
+  expect counter(tab).ends_with("beat {number}")
+}
+
+test "a room that repeats at another point in the bar has no loop yet, and isn't said to be new" {
+  set_time_limit(120s)
+  tab = open_tab("/")
+  tab.type("When the cat paws", "on every 3rd beat")
+  play_to(tab, 182)
+  earlier = scene(tab)
+  step(tab, 32)
+  expect counter(tab) == "Take 2, beat 214" and scene(tab)[1..] == earlier[1..]
+  expect verdict(tab) == no_loop
+  tab.click("Skip ahead")
+  expect verdict(tab).starts_with("In a groove of 96 beats") and verdict(tab).contains("beat 276.")
+}
+
+test "a cleared room's path comes round three times before its rut is whole bars" {
+  set_time_limit(120s)
+  tab = open_tab("/")
+  tab.click("Clear all notes")
+  tab.type("When the cat paws", "on every 3rd beat")
+  play_to(tab, 56)
+  expect verdict(tab) == no_loop
+  step(tab, 112)
+  expect counter(tab) == "Take 3, beat 168" and verdict(tab).starts_with("In a rut of 168 beats")
 }
