@@ -1,6 +1,6 @@
 import test_tabs { BrowserTab, css, open_tab, wait }
 import ./ear { Ear }
-import ./habits { Habits }
+import ./habits { Cat, Cue, Habits }
 import ./reading { counter, grooves, link_to, scene, step, verdict }
 import ./room { Room }
 import ./speaker { Speaker }
@@ -112,4 +112,26 @@ test "a cleared room's path comes round three times before its rut is whole bars
   expect verdict(tab) == no_loop
   step(tab, 112)
   expect counter(tab) == "Take 3, beat 168" and verdict(tab).starts_with("In a rut of 168 beats")
+}
+
+test "whenever the cat paws, the panel says only that there's no loop, until there's one" {
+  set_time_limit(120s)
+
+  // The vacuum shuttles between a wall and a plant, so the room repeats every 10 beats.
+  var room = Room { position: 0, heading: :east }
+  room.floor[5] = :plant
+  cue = each(Cue.all)
+  lap = match cue {
+    :third_beat => 30
+    :fourth_beat => 20
+    else => 10
+  }
+
+  tab = open_tab(link_to(room, Habits { bounce: :back, cat: Cat { cue } }))
+  for _ in 0..lap {
+    expect verdict(tab) == no_loop
+    step(tab, 1)
+  }
+
+  expect verdict(tab).starts_with("In a rut of {lap} beats")
 }
