@@ -50,7 +50,7 @@ The cat can keep time by that number, as the counter shows it. With "on every 2n
 
 Only you can add or remove a note, and that begins a new take with its own collection. A loop is never counted across such a change.
 
-A loop is whole bars: it starts and ends between two bars, where the room is the same. A room that comes back at another point in the bar isn't a loop, since the cat may do something else from there. So when she keeps time, a lap can follow the same path several times, even if she never paws, and a loop can start up to three beats after the tune has settled. That way a kept groove starts where a bar does, and plays the same from beat 0 of a new take, or in a song.
+A loop is whole bars: it starts and ends between two bars, where the room is the same. A room that comes back at another point in the bar isn't a loop, since the cat may do something else from there, and the page still says "There's no loop yet." So when she keeps time, a lap can follow the same path several times, even if she never paws, and a loop can start up to three beats after the tune has settled. That way a kept groove starts where a bar does, and plays the same from beat 0 of a new take, or in a song.
 
 A loop is announced once its repeat is on the tape. From then on it shows whenever the playhead is at or past its start, even on the first lap, as after a skip or a rewind.
 

@@ -23,7 +23,7 @@ pub view LoopPanel() {
         if reel.tape.playing().settled is some(later) {
           <p>"This take settles at beat {later.start.with_commas()}."</p>
         } else {
-          <p>"The room hasn't repeated yet."</p>
+          <p>"There's no loop yet."</p>
         }
       }
     </div>

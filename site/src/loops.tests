@@ -7,6 +7,7 @@ import ./speaker { Speaker }
 
 with test_tabs, Speaker = Ear {}
 
+const no_loop = "Still wandering There's no loop yet."
 const kitchen_groove = "In a groove of 32 beats Floor, bin, position and heading all repeat from beat 157. Each lap plays 21 notes."
 
 test "the groove is announced on the beat that the room repeats, and no sooner" {
@@ -15,7 +16,7 @@ test "the groove is announced on the beat that the room repeats, and no sooner" 
   tab.click("Play")
   wait(250ms * 187 + 100ms)
   expect counter(tab) == "Take 1, beat 188"
-  expect verdict(tab) == "Still wandering The room hasn't repeated yet."
+  expect verdict(tab) == no_loop
   expect tab.count(css(".lap, .looping")) == 0
   step(tab, 1)
   expect verdict(tab) == kitchen_groove
@@ -79,8 +80,6 @@ test "every loop that plays a note is announced and listed as a groove, and no o
     "Take 6: 3 notes in 24 beats",
   ]
 }
-
-const no_loop = "Still wandering There's no loop yet."
 
 // Plays on from beat 0, and pauses.
 fn play_to(tab: BrowserTab, number: Int) {

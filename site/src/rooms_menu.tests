@@ -10,7 +10,7 @@ test "each room's groove stays on the tape after another room is opened" {
   tab.click("Skip ahead")
   enter(tab, "Threadbare")
   expect drawn_row(tab, 1) == ".ry.gb.vb.r." and tab.value("Turn at red") == "right"
-  expect verdict(tab) == "Still wandering The room hasn't repeated yet."
+  expect verdict(tab) == "Still wandering There's no loop yet."
   tab.click("Skip ahead")
   tab.click("2 grooves")
   expect tab.is_visible("Take 2: 8 notes in 28 beats")
@@ -23,7 +23,7 @@ test "a skip that finds no loop says so, and announces none" {
   enter(tab, "Insomnia")
   tab.click("Skip ahead")
   expect tab.is_visible("There's no loop in the first 2,000 beats.")
-  expect verdict(tab) == "Still wandering The room hasn't repeated yet."
+  expect verdict(tab) == "Still wandering There's no loop yet."
   expect counter(tab) == "Take 2, beat 2,000" and tab.value("Rewind") == "2001"
 }
 
