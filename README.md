@@ -22,8 +22,8 @@ It's written in Stet, whose pages are experimental, and it has only been tried i
 - From beat 0 of a take, **Step back** undoes the change that began it, by going to the take and beat that were showing then. The undone take stays on the tape.
 - **Songbook**, **Open** and **Play song** scroll the page. For half a second after one of them, a second tap or click at the same spot on the screen does nothing, whatever is there by then. The same spot is within 32 px, across and down.
 - On a phone held sideways, or in any window under 512 px high and at least 560 wide, the tape and the tools go beside the room. Swipe there to scroll, since a drag on the floor draws.
-- **Share** copies a link to the start of the current take.
-- A tab keeps its tape through a reload, and through leaving the page and coming back. Every take returns, with the scale, the instrument and the speed, and the playhead is paused where it was. A link that's opened in the tab joins its tape, as a new take unless its room and habits are showing already and the cat isn't partway through a bar. A new tab begins a new one, though a browser's Duplicate Tab begins with a copy.
+- **Share** copies a link to the start of the current take. That's the tape's take even during the song, when it isn't showing.
+- A tab keeps its tape through a reload, and through leaving the page and coming back. Every take returns, with the scale, the instrument and the speed, and the playhead is paused where it was. A reload forgets the volume. A link that's opened in the tab joins its tape, as a new take unless its room and habits are showing already and the cat isn't partway through a bar. But reopening the link that the tab last had leaves the playhead where it was. A new tab begins a new one, though a browser's Duplicate Tab begins with a copy.
 - Closing the tab ends its tape. So the browser asks first, if that would lose a take that's neither in the address nor one of the five rooms. It asks before a reload too, since a page can't tell the two apart. A phone may not ask.
 - If the browser won't store the tape, the page says so once and plays on. A reload then gives as much as was stored, followed by the address's take if that's missing. If what's stored is damaged, the page says so, and opens the address's take or else the first room.
 
@@ -38,6 +38,7 @@ A take that hasn't settled uses about 1 KB of memory a beat, or 16 MB an hour at
 - The song has up to 32 parts, each a kept groove for 1 to 16 laps. **Add to song** puts one at the end, and its arrows move it. **Play song** plays it once, as it stood then, at the page's speed and volume. Until it ends, or **Stop song** or Space ends it, nothing can change the tape or move its playhead. As ever, Space works a button or a choice that has the focus instead. The songbook and the song can still be edited, and the scale and instrument under Sound are still the tape's. Opening a link in the tab, or leaving the page, stops the song.
 - **Save MIDI** downloads song.mid, in format 1, with a beat as an eighth note at the current speed. The first track has the tempo and a marker for each part. Melody, Bass, Cat and Drums follow, on channels 1, 2, 3 and 10.
 - The songbook and the song outlast the tab, and all tabs share them. If the browser won't store a change, the page says so, and the change isn't made. A damaged groove is reported until you discard it, and only it and its parts are left out. A damaged song is reported too, and is empty until you add a part.
+- A page from before the cat kept time, as after a rollback or in a tab that has stayed open, treats newer work as damaged. It replaces a tape that has such a cat, drops her grooves' parts if you change the song there, and its Discard deletes those grooves.
 - A browser has no lock on this storage. So if two tabs make changes within a few milliseconds, one change to the song or to a name may be lost, a groove may be kept twice or come back from being deleted, and two may share a name. No groove is lost that way.
 
 The browser stores about 700 bytes for a groove of any length, and the page plays one silent lap of each as it opens. With 1,000 grooves of 32 beats, opening took 1.4 s, and each beat about 20 ms more. The longest groove that 6,000 surprises turned up has 18,720 beats, and took 0.7 s to keep. In 6,000 more, the longest with a cat that keeps time had 5,460. A song of 512 such laps keeps time, and took 12 s to save.
