@@ -27,8 +27,16 @@ aside :global(.panel) { flex-grow: 1; align-content: center; }
 
 /* While a menu is open, this takes the press that closes it, so that the floor doesn't. The browser
    closes a <select> just before it delivers that press, so this lingers for a frame. */
-.cover { position: absolute; inset: 0; visibility: hidden; touch-action: none; transition: visibility 1ms; }
-.page:has(:global(:is([aria-expanded="true"], select:open))) .cover { visibility: visible; }
+.cover {
+  position: absolute;
+  inset: 0;
+  visibility: var(--cover, hidden);
+  touch-action: none;
+  transition: visibility 1ms;
+}
+
+/* With .cover in this selector, the browser would restyle the whole page on every beat. */
+.page:has(:global(:is([aria-expanded="true"], select:open))) { --cover: visible; }
 
 .invitation {
   position: absolute;
