@@ -27,7 +27,7 @@ It's written in Stet, whose pages are experimental, and it has only been tried i
 - Closing the tab ends its tape. So the browser asks first, if that would lose a take that's neither in the address nor one of the five rooms. It asks before a reload too, since a page can't tell the two apart. A phone may not ask.
 - If the browser won't store the tape, the page says so once and plays on. A reload then gives as much as was stored, followed by the address's take if that's missing. If what's stored is damaged, the page says so, and opens the address's take or else the first room.
 
-A take that hasn't settled uses about 1 KB of memory a beat, or 16 MB an hour at the usual speed. One that has settled uses no more. The tab stores about 600 bytes for a take of any length, so a browser's usual 5 MB holds some 8,000. It stores them all at each beat, which added about 20 ms with 1,000 takes, and too little to measure with 60. A reload plays them all again in silence, which took 0.3 s for 10,000 beats.
+A take that hasn't settled uses about 1 KB of memory a beat, or 16 MB an hour at the usual speed. One that has settled uses no more. The tab stores about 600 bytes for a take of any length, so a browser's usual 5 MB holds some 8,000. It stores them all at each beat, which added about 20 ms with 1,000 takes, and too little to measure with 60. A reload plays them all again in silence, which took 0.3 s for 10,000 beats. The list of takes opened in 0.15 s with 1,000 of them, and in 0.7 s with 5,000.
 
 ### The songbook and the song
 
@@ -114,4 +114,4 @@ A page test can't hear, so two scripts in site/test open the built page in Chrom
 - **The state** is in reel, which holds the tape, and in player, hand and music. session keeps it in the tab, and sharing keeps a take in the address. shelf keeps the songbook and the song in the browser, recital plays the song, and stage says whether the page shows that or the tape. scrolling scrolls the page for a button, and shields its spot. speaker has the Web Audio, behind a port that tests replace with ear.tests.
 - **The views** are the rest, starting from app.stet. Most have a style sheet of the same name.
 
-It uses Stet's look, icons, data_table, dialog, menus, toasts, tooltips and shortcuts. It leaves out extra/undo, which forgets old steps where the tape has to keep them all, and tabs, so that the bin and the habits stay in view together. list_keys is for a single row or column, and the floor is a grid. The songbook and the song are lists in a fixed order, with no columns for data_table. extra/sortable would suit the song, but once it's imported the compiler can't check the rules above on the habit controls and on playing, so parts move by buttons.
+It uses Stet's look, icons, data_table, dialog, menus, toasts, tooltips and shortcuts. It leaves out extra/undo, which forgets old steps where the tape has to keep them all, and tabs, so that the bin and the habits stay in view together. combobox would bring up a phone's keyboard, so the list of takes is a menu. list_keys is for a single row or column, and the floor is a grid. The songbook and the song are lists in a fixed order, with no columns for data_table. extra/sortable would suit the song, but once it's imported the compiler can't check the rules above on the habit controls and on playing, so parts move by buttons.
