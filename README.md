@@ -20,7 +20,7 @@ It's written in Stet, whose pages are experimental, and it has only been tried i
 - Drag the slider to rewind. Each change that you make begins a new *take* at the end of the tape, so nothing is recorded over. Play carries on with whichever take you're in.
 - Press the counter to choose any take by its number. That shows its beat 0, paused, even if it's the current take, and begins no take. On a long tape the slider passes over floors, but from there the step buttons reach each one. In the list, the arrows, Home and End move, and so does typing a name such as "take 12".
 - From beat 0 of a take, **Step back** undoes the change that began it, by going to the take and beat that were showing then. The undone take stays on the tape.
-- **Songbook**, **Open** and **Play song** scroll the page. For half a second after one of them, a second tap or click at the same spot on the screen does nothing, whatever is there by then. The same spot is within 32 px, across and down.
+- **Songbook**, **Open** and **Play song** scroll the page. For half a second after one of them, a second tap or click at the same spot on the screen does nothing, whatever is there by then. The same spot is within 32 px, across and down. No other button has that rule, so a double tap or click on an item of Rooms, or of the list of takes, can draw on the floor beneath it. Step back undoes that.
 - On a phone held sideways, or in any window under 512 px high and at least 560 wide, the tape and the tools go beside the room. Swipe there to scroll, since a drag on the floor draws.
 - **Share** copies a link to the start of the current take. That's the tape's take even during the song, when it isn't showing.
 - A tab keeps its tape through a reload, and through leaving the page and coming back. Every take returns, with the scale, the instrument and the speed, and the playhead is paused where it was. A reload forgets the volume. A link that's opened in the tab joins its tape, as a new take unless its room and habits are showing already and the cat isn't partway through a bar. But reopening the link that the tab last had leaves the playhead where it was. A new tab begins a new one, though a browser's Duplicate Tab begins with a copy.
@@ -32,7 +32,7 @@ A take that hasn't settled uses about 1 KB of memory a beat, or 16 MB an hour at
 ### The songbook and the song
 
 - While a groove is announced, **Keep** adds it to the **Songbook**, below the room, as "Groove N" with the lowest N that's free. It keeps the room at the loop's start, the habits, the scale and the instrument. If a kept groove has the same habits and sound and goes through the same rooms, Keep names that one and adds nothing.
-- A name is trimmed, and has 1 to 40 characters as a reader counts them, so an emoji is one. Two names that differ only in capitals count as the same.
+- A name is trimmed, and has 1 to 40 characters as a reader counts them, so an emoji is one. Two names that differ only in capitals count as the same. A name can be invisible, since one that's only a zero-width space is accepted.
 - **Open** always begins a new take at the kept room, paused, in the groove's sound. Step back undoes the take, and leaves the sound, which isn't part of a take.
 - **Delete** asks first, and the groove's parts go with it.
 - The song has up to 32 parts, each a kept groove for 1 to 16 laps. **Add to song** puts one at the end, and its arrows move it. **Play song** plays it once, as it stood then, at the page's speed and volume. Until it ends, or **Stop song** or Space ends it, nothing can change the tape or move its playhead. As ever, Space works a button or a choice that has the focus instead. The songbook and the song can still be edited, and the scale and instrument under Sound are still the tape's. Opening a link in the tab, or leaving the page, stops the song.
