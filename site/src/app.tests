@@ -1,7 +1,8 @@
 import test_tabs { BoundingBox, BrowserTab, css, open_tab, wait }
+import ./driving { step }
 import ./ear { Ear }
 import ./pressing { Point, open_touch_screen, press_along, tap_tile, tile_at }
-import ./reading { counter, drawn_row, sum, step, vacuum }
+import ./reading { counter, drawn_row, sum, vacuum }
 
 with test_tabs, Speaker = Ear {}
 

@@ -1,6 +1,7 @@
 import test_tabs { BrowserTab, css, open_tab }
+import ./driving { enter, shared_link, step }
 import ./ear { Ear }
-import ./reading { counter, drawn_row, enter, step, sum, verdict }
+import ./reading { counter, drawn_row, sum, verdict }
 import ./room { Color }
 import ./speaker { Speaker }
 
@@ -97,8 +98,7 @@ test "on every 4th beat, her count outlasts a rewind and a reload, and a link be
   expect counter(tab) == "Take 3, beat 7" and pawed(tab, 1) == ["8: violet to 9, 2"]
   expect sum(tab) == "3 in here + 17 on the floor = 20 notes"
 
-  tab.click("Share")
-  friend = open_tab("/#{(tab.copied() else "").cut('#').1 else ""}", browser: "friend")
+  friend = open_tab(shared_link(tab), browser: "friend")
   expect friend.value("When the cat paws") == "fourth_beat"
   expect pawed(friend, 4) == ["4: blue to 5, 2"]
 }

@@ -1,6 +1,7 @@
 import test_tabs { css, open_tab, role, wait }
+import ./driving { link_to, step }
 import ./ear { Ear }
-import ./reading { link_to, step, sum }
+import ./reading { sum }
 import ./room { Bin, Room, Tile }
 import ./speaker { Speaker }
 

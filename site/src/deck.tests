@@ -1,8 +1,9 @@
 import test_tabs { BrowserTab, css, open_tab, role, wait }
+import ./driving { empty_room, enter, skip_and_keep, step }
 import ./ear { Ear }
 import ./outline { Entry }
 import ./pressing { open_phone, tap_slowly, tap_take, tap_tile }
-import ./reading { skip_and_keep, counter, drawn_row, empty_room, enter, scene, step, sum, vacuum }
+import ./reading { counter, drawn_row, scene, sum, vacuum }
 import ./snapshot
 import ./speaker { Speaker }
 

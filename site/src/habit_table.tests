@@ -1,6 +1,7 @@
 import test_tabs { css, open_tab }
+import ./driving { step }
 import ./ear { Ear }
-import ./reading { counter, drawn_row, step, vacuum }
+import ./reading { counter, drawn_row, vacuum }
 import ./speaker { Speaker }
 
 with test_tabs, Speaker = Ear {}

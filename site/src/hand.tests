@@ -1,6 +1,7 @@
 import test_tabs { BrowserTab, css, open_tab, wait }
+import ./driving { step }
 import ./ear { Ear }
-import ./reading { counter, drawn_row, step, sum, vacuum, verdict }
+import ./reading { counter, drawn_row, sum, vacuum, verdict }
 import ./speaker { Speaker }
 
 with test_tabs, Speaker = Ear {}

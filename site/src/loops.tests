@@ -1,7 +1,8 @@
 import test_tabs { BrowserTab, css, open_tab, wait }
+import ./driving { grooves, link_to, step }
 import ./ear { Ear }
 import ./habits { Cat, Cue, Habits }
-import ./reading { counter, grooves, link_to, scene, step, verdict }
+import ./reading { counter, scene, verdict }
 import ./room { Room }
 import ./speaker { Speaker }
 

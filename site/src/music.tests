@@ -1,4 +1,5 @@
 import test_tabs { open_tab, wait }
+import ./driving { set_sounds }
 import ./ear { Ear }
 
 with test_tabs, Speaker = Ear {}
@@ -21,12 +22,9 @@ test "the notes that are rolled over are heard, until Pause" {
 
 test "the sound settings are heard" {
   tab = open_tab("/")
-  tab.click("Sound")
-  tab.type("Scale", "Rainy day")
-  tab.type("Instrument", "Robot")
-  tab.type("Speed", "60")
-  tab.type("Volume", "20")
-  tab.press("escape")
+  set_sounds(tab, [
+    ("Scale", "Rainy day"), ("Instrument", "Robot"), ("Speed", "60"), ("Volume", "20"),
+  ])
   tab.click("Play")
   wait(1500ms)
   expect melody().map(sound => (sound.voice, sound.pitch))

@@ -1,7 +1,8 @@
 // What the page wrote before the cat could keep time, letter for letter. It has to go on opening.
 import test_tabs { css, open_tab }
+import ./driving { grooves }
 import ./ear { Ear }
-import ./reading { counter, grooves, kept_names, kept_sizes, notices, parts, sum, verdict }
+import ./reading { counter, kept_names, kept_sizes, notices, parts, sum, verdict }
 import ./speaker { Speaker }
 
 with test_tabs, Speaker = Ear {}

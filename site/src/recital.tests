@@ -1,9 +1,7 @@
 import test_tabs { BrowserTab, css, open_tab, role, wait }
+import ./driving { compose, empty_room, enter, set_sound, skip_and_keep, sound_values }
 import ./ear { Ear }
-import ./reading {
-  compose, counter, empty_room, enter, parts, scene, set_sound, skip_and_keep, song_length, sum,
-  vacuum,
-}
+import ./reading { counter, parts, scene, song_length, sum, vacuum }
 import ./score { Sound, sounds_of }
 import ./sleeve
 import ./snapshot
@@ -66,8 +64,7 @@ test "the song plays once, each part in its own sound, and then the tape is back
   wait(beat * 8)
   expect counter(tab) == "Take 2, beat 156" and tab.is_visible(role(:button, "Play"))
   expect tab.count(css(".stretch")) == 2 and heard().size == 148
-  tab.click("Sound")
-  expect tab.value("Scale") == "catnap"
+  expect sound_values(tab, ["Scale"]) == ["catnap"]
 }
 
 test "every beat that's heard is what the vacuum and the cat would play" {

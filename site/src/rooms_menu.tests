@@ -1,6 +1,7 @@
 import test_tabs { open_tab }
+import ./driving { enter }
 import ./ear { Ear }
-import ./reading { counter, drawn_row, enter, sum, verdict }
+import ./reading { counter, drawn_row, sum, verdict }
 import ./speaker { Speaker }
 
 with test_tabs, Speaker = Ear {}

@@ -1,7 +1,8 @@
 import test_tabs { BrowserTab, css, wait }
+import ./driving { set_sound }
 import ./ear { Ear }
 import ./pressing { Point, Pointer, middle_of, open_phone, press_along, tap_tile, tile_at }
-import ./reading { counter, set_sound }
+import ./reading { counter }
 import ./score { Scale }
 import ./speaker { Speaker }
 

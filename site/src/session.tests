@@ -1,6 +1,9 @@
 import test_tabs { BrowserTab, css, open_blank_tab, open_tab, wait }
+import ./driving {
+  empty_room, enter, grooves, set_sound, set_sounds, shared_link, sound_values, step,
+}
 import ./ear { Ear }
-import ./reading { counter, empty_room, enter, grooves, notices, scene, step, sum, vacuum, verdict }
+import ./reading { counter, notices, scene, sum, vacuum, verdict }
 import ./speaker { Speaker }
 
 with test_tabs, Speaker = Ear {}
@@ -87,8 +90,7 @@ test "a link that's opened in a tab with a tape joins it, even one to an earlier
   tab = open_tab(empty_room)
   enter(tab, "Carousel")
   step(tab, 3)
-  tab.click("Sound")
-  tab.type("Speed", "120")
+  set_sound(tab, "Speed", "120")
 
   // Until the address has caught up it still has this link, which then counts as coming back.
   wait(1s)
@@ -96,8 +98,7 @@ test "a link that's opened in a tab with a tape joins it, even one to an earlier
   expect counter(tab) == "Take 3, beat 0" and vacuum(tab) == "column 1, row 1, heading east."
   tab.click("Step back")
   expect counter(tab) == "Take 2, beat 3"
-  tab.click("Sound")
-  expect tab.value("Speed") == "60"
+  expect sound_values(tab, ["Speed"]) == ["60"]
 }
 
 test "going Back to an earlier load of the page resumes the tape, and adds no take" {
@@ -218,13 +219,7 @@ fn carry_out(tab: BrowserTab, doing: Doing) {
     :step_back => tab.press(",")
     :skip_ahead => if tab.is_visible("Skip ahead") { tab.click("Skip ahead") }
     :rewind(share) => tab.type("Rewind", "{last_place(tab) * share / 255}")
-    :retune => {
-      tab.click("Sound")
-      tab.type("Scale", "Teahouse")
-      tab.type("Instrument", "Robot")
-      tab.type("Speed", "120")
-      tab.press("escape")
-    }
+    :retune => set_sounds(tab, [("Scale", "Teahouse"), ("Instrument", "Robot"), ("Speed", "120")])
     :pause_a_while => wait(1s)
     :reload => tab.reload()
   }
@@ -232,12 +227,6 @@ fn carry_out(tab: BrowserTab, doing: Doing) {
 
 fn showing(tab: BrowserTab) -> List<Text> {
   tab.texts(css(".counter, .loops, .collection")) + [tab.name_of(css("#room"))]
-}
-
-// This has the take's first room and its habits, which decide every beat, and the sound.
-fn shared_link(tab: BrowserTab) -> Text {
-  tab.click("Share")
-  (tab.copied() else "").cut('#').1 else panic("Share copies a link")
 }
 
 test "a tab that's reloaded at any moment can't be told from one that isn't" (doings: Doings) {
@@ -249,6 +238,7 @@ test "a tab that's reloaded at any moment can't be told from one that isn't" (do
     if doing != :reload { carry_out(twin, doing) }
   }
 
+  // The link has the take's first room and its habits, which decide every beat, and the sound.
   expect showing(tab) == showing(twin) and shared_link(tab) == shared_link(twin)
   for doing in [Doing.step_back, :rewind(128), :rewind(255)] {
     carry_out(tab, doing)

@@ -1,8 +1,11 @@
 import test_tabs { BrowserTab, open_tab, wait }
+import ./driving {
+  empty_room, enter, link_to, set_sound, set_sounds, shared_code, shared_link, sound_values, step,
+}
 import ./ear { Ear }
 import ./habits { Cat, Habits }
 import ./presets
-import ./reading { counter, drawn_row, empty_room, link_to, step, sum, vacuum }
+import ./reading { counter, drawn_row, sum, vacuum }
 import ./room { Room }
 import ./speaker { Speaker }
 
@@ -13,36 +16,25 @@ fn composed() -> BrowserTab {
   tab = open_tab("/")
   step(tab, 2)
   tab.type("Turn at green", "veer left")
-  tab.click("Sound")
-  tab.type("Scale", "Catnap")
-  tab.type("Speed", "120")
-  tab.press("escape")
+  set_sounds(tab, [("Scale", "Catnap"), ("Speed", "120")])
   step(tab, 3)
   tab
 }
 
 fn is_at_second_take(tab: BrowserTab) -> Bool {
-  tab.click("Sound")
   vacuum(tab) == "column 4, row 5, heading east."
     and tab.value("Turn at green") == "veer_left"
     and sum(tab) == "2 in here + 34 on the floor = 36 notes"
-    and tab.value("Scale") == "catnap"
-    and tab.value("Speed") == "120"
-}
-
-fn shared_address() -> Text {
-  tab = composed()
-  tab.click("Share")
-  "/#{(tab.copied() else "").cut('#').1 else ""}"
+    and sound_values(tab, ["Scale", "Speed"]) == ["catnap", "120"]
 }
 
 test "a friend who opens the link gets the take from its start" {
-  friend = open_tab(shared_address(), browser: "friend")
+  friend = open_tab(shared_link(composed()), browser: "friend")
   expect counter(friend) == "Take 1, beat 0" and is_at_second_take(friend)
 }
 
 test "a link that's pasted into an open page is added to its tape" {
-  address = shared_address()
+  address = shared_link(composed())
   friend = open_tab("/", browser: "friend")
   step(friend, 1)
   friend.visit(address)
@@ -69,7 +61,7 @@ test "the address follows the take without disturbing it, so a reload keeps the 
 }
 
 test "going Back to the link that the page opened on keeps all that was played since" {
-  friend = open_tab(shared_address(), browser: "friend")
+  friend = open_tab(shared_link(composed()), browser: "friend")
   step(friend, 3)
   friend.visit("/#eyJmbG9v")
   expect counter(friend) == "Take 1, beat 3"
@@ -104,8 +96,7 @@ test "a reload keeps a change that was only just made" {
 test "the browser asks before leaving, since closing would lose a room that was made by hand" {
   tab = open_tab("/")
   tab.click("Scatter new notes")
-  tab.click("Rooms")
-  tab.click("Carousel")
+  enter(tab, "Carousel")
   wait(1s)
   tab.reload()
   expect tab.browser_messages() == ["Leave site?"]
@@ -127,8 +118,7 @@ type Doing =
 type Doings = List<Doing> where it.size <= 6
 
 fn showing(tab: BrowserTab) -> Setup {
-  tab.click("Share")
-  link.read((tab.copied() else "").cut('#').1 else "") else panic("Share copies a link")
+  link.read(shared_code(tab)) else panic("Share copies a link")
 }
 
 test "a reload opens the take that was showing, and asks just when closing would lose another" (
@@ -143,17 +133,10 @@ test "a reload opens the take that was showing, and asks just when closing would
     match doing {
       :scatter => tab.click("Scatter new notes")
       :flip_habit => tab.click("Swallow red")
-      :enter_preset => {
-        tab.click("Rooms")
-        tab.click("Carousel")
-      }
+      :enter_preset => enter(tab, "Carousel")
       :play_on => step(tab, 1)
       :rewind => tab.type("Rewind", "0")
-      :retune => {
-        tab.click("Sound")
-        tab.type("Scale", "Teahouse")
-        tab.press("escape")
-      }
+      :retune => set_sound(tab, "Scale", "Teahouse")
       :paste_link => tab.visit(empty_room)
       :paste_damaged => tab.visit("/#eyJmbG9v")
       :unlink => tab.visit("/#")

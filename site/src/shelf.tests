@@ -1,8 +1,7 @@
 import test_tabs { BrowserTab, css, open_tab, wait }
+import ./driving { compose, enter, skip_and_keep, step }
 import ./ear { Ear }
-import ./reading {
-  compose, enter, kept_names, kept_sizes, notices, parts, skip_and_keep, song_length, step,
-}
+import ./reading { kept_names, kept_sizes, notices, parts, song_length }
 import ./speaker { Speaker }
 
 with test_tabs, Speaker = Ear {}

@@ -1,9 +1,9 @@
-import test_tabs { css, open_blank_tab, open_tab, wait }
+import test_tabs { css, open_tab, wait }
+import ./driving { compose, enter, set_sound, skip_and_keep }
 import ./ear { Ear }
 import ./midi { Note, parse }
-import ./reading {
-  compose, enter, kept_names, parts, set_sound, skip_and_keep, song_length, verdict,
-}
+import ./pressing { open_touch_screen, tap_slowly }
+import ./reading { kept_names, parts, song_length, verdict }
 import ./speaker { Speaker }
 
 with test_tabs, Speaker = Ear {}
@@ -131,17 +131,8 @@ test "a cat that keeps time is saved on her beats" {
 
 test "on a phone, a song with a long name fits, and Play song brings the room into view" {
   set_time_limit(120s)
-  tab = open_blank_tab()
-  tab.add_touch_screen()
-  tab.visit("/")
-  tab.resize(340, 640)
-  for label in ["Skip ahead", "Keep", "Songbook", "Rename Groove 1"] {
-    tab.tap(label)
-
-    // A quicker tap in the same place would be taken for a double one.
-    wait(1s)
-  }
-
+  tab = open_touch_screen(340, 640)
+  tap_slowly(tab, ["Skip ahead", "Keep", "Songbook", "Rename Groove 1"])
   name = "W".repeat(40)
   tab.type("Name", name)
   tab.tap("Save")

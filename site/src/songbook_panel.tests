@@ -1,10 +1,8 @@
 import test_tabs { BrowserTab, css, open_tab, role, wait }
+import ./driving { enter, set_sound, shared_link, skip_and_keep, sound_values, step }
 import ./ear { Ear }
 import ./pressing { middle_of, open_phone, press_along, tap_slowly, tap_tile }
-import ./reading {
-  counter, enter, kept_names, kept_sizes, notices, scene, set_sound, skip_and_keep, step, sum,
-  vacuum, verdict,
-}
+import ./reading { counter, kept_names, kept_sizes, notices, scene, sum, vacuum, verdict }
 import ./score { Scale }
 import ./speaker { Speaker }
 
@@ -136,8 +134,7 @@ test "Open always begins a take, paused and in the groove's sound, which a reloa
 
   tab.reload()
   expect counter(tab) == "Take 3, beat 0" and verdict(tab).starts_with("In a groove of 32 beats")
-  tab.click("Sound")
-  expect tab.value("Scale") == "catnap" and tab.value("Instrument") == "robot"
+  expect sound_values(tab, ["Scale", "Instrument"]) == ["catnap", "robot"]
 }
 
 test "Share links to an opened groove itself, however long it took to find" {
@@ -148,9 +145,8 @@ test "Share links to an opened groove itself, however long it took to find" {
   expect counter(tab) == "Take 2, beat 13,439"
   tab.click("Keep")
   tab.click("Open Groove 1")
-  tab.click("Share")
 
-  friend = open_tab("/#{(tab.copied() else "").cut('#').1 else ""}", browser: "friend")
+  friend = open_tab(shared_link(tab), browser: "friend")
   expect vacuum(friend) == "column 9, row 7, heading north."
   expect sum(friend) == "6 in here + 28 on the floor = 34 notes"
   friend.click("Skip ahead")

@@ -1,5 +1,6 @@
 import test_tabs { open_tab }
-import ./reading { counter, step }
+import ./driving { set_sounds, step }
+import ./reading { counter }
 import ./score { Instrument }
 
 test "the browser's Web Audio accepts every voice" with test_tabs {
@@ -7,10 +8,7 @@ test "the browser's Web Audio accepts every voice" with test_tabs {
   tab = open_tab("/")
   tab.click("Skip ahead")
   for instrument in Instrument.all {
-    tab.click("Sound")
-    tab.type("Instrument", instrument.label)
-    tab.type("Volume", "{Int(instrument) * 30}")
-    tab.press("escape")
+    set_sounds(tab, [("Instrument", instrument.label), ("Volume", "{Int(instrument) * 30}")])
     step(tab, 3)
   }
 
