@@ -2,7 +2,7 @@ import test_tabs { BoundingBox, BrowserTab, css, open_tab, wait }
 import ./driving { step }
 import ./ear { Ear }
 import ./pressing { Point, open_touch_screen, press_along, tap_tile, tile_at }
-import ./reading { counter, drawn_row, sum, vacuum }
+import ./reading { counter, drawn_row, on_tile, sum, vacuum }
 
 with test_tabs, Speaker = Ear {}
 
@@ -10,7 +10,7 @@ test "the page opens on the kitchen, and waits to be played" {
   tab = open_tab("/")
   wait(2s)
   expect vacuum(tab) == "column 2, row 5, heading east."
-  expect drawn_row(tab, 0) == "b.....v..gP." and drawn_row(tab, 7) == "rP.by.y..v.."
+  expect drawn_row(tab, 1) == "b.....v..gP." and drawn_row(tab, 8) == "rP.by.y..v.."
   expect tab.count(css(".piece .note")) == 36
   expect tab.is_visible("Press Play, then draw on the floor")
   tab.click("Play")
@@ -19,7 +19,7 @@ test "the page opens on the kitchen, and waits to be played" {
 
 test "playing swallows notes, until the cat wakes and throws one ahead" {
   tab = open_tab("/")
-  expect drawn_row(tab, 4) == "v.by.ooo.ry." and tab.count(css(".asleep")) == 1
+  expect drawn_row(tab, 5) == "v.by.ooo.ry." and tab.count(css(".asleep")) == 1
   tab.click("Play")
   wait(850ms)
   tab.click("Pause")
@@ -27,7 +27,7 @@ test "playing swallows notes, until the cat wakes and throws one ahead" {
 
   // Four beats swallow blue, yellow and orange, and blue is the highest of those.
   expect vacuum(tab) == "column 6, row 5, heading east."
-  expect drawn_row(tab, 4) == "v.....oobry." and tab.count(css(".asleep")) == 0
+  expect drawn_row(tab, 5) == "v.....oobry." and tab.count(css(".asleep")) == 0
 }
 
 test "the vacuum, the swallowed note and the tossed one are drawn on their own tiles" {
@@ -35,8 +35,8 @@ test "the vacuum, the swallowed note and the tossed one are drawn on their own t
   step(tab, 4)
   expect tab.attribute(css(".rider"), "style")?.contains("330px 270px") == true
   expect tab.attribute(css(".rider .nose"), "transform") == "rotate(90)"
-  expect tab.count(css("[transform='translate(330 270)'] .gulp .ink-orange")) == 1
-  expect tab.count(css("[transform='translate(510 270)'] .landing .ink-blue")) == 1
+  expect tab.count(css("{on_tile(6, 5)} .gulp .ink-orange")) == 1
+  expect tab.count(css("{on_tile(9, 5)} .landing .ink-blue")) == 1
   expect tab.count(css(".bulb.lit.ink-orange")) == 3 and tab.count(css(".bulb.lit")) == 3
 }
 
@@ -71,7 +71,7 @@ test "held sideways, a phone shows the floor and Play, draws on the floor, and s
   expect is_in_view(tab, css("#room"), width, height) and room.width / 12.0 >= 24.0
   expect is_in_view(tab, css("#play"), width, height)
   tap_tile(tab, 2, 1)
-  expect drawn_row(tab, 0) == "br....v..gP." and sum(tab).ends_with("= 37 notes")
+  expect drawn_row(tab, 1) == "br....v..gP." and sum(tab).ends_with("= 37 notes")
   press_along(tab, :finger, [tile_at(tab, 3, 2), tile_at(tab, 3, 1)])
   expect counter(tab) == "Take 3, beat 0" and sum(tab).ends_with("= 39 notes")
   expect tab.bounding_box(css("#room")) == room

@@ -2,7 +2,7 @@ import ./grid { Heading }
 import ./habits { Habit, Side }
 import ./room { Tile }
 
-// The vacuum is in column 3 of row 3, and is about to roll east onto tile 40, which is dark.
+// The vacuum is in column 4 of row 4, and is about to roll east onto tile 40, which is dark.
 fn facing(tile: Tile, bin: List<Color> = []) -> Room {
   var room = Room { position: 39, heading: :east, bin }
   room.floor[40] = tile

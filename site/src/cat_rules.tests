@@ -1,7 +1,7 @@
 import test_tabs { BrowserTab, css, open_tab }
 import ./driving { enter, shared_link, step }
 import ./ear { Ear }
-import ./reading { counter, drawn_row, sum, verdict }
+import ./reading { counter, drawn_row, on_tile, sum, verdict }
 import ./room { Color }
 import ./speaker { Speaker }
 
@@ -17,9 +17,9 @@ test "the cat does what her sentence says" {
 
   // The vacuum swallows blue and yellow, and then comes to a bare tile.
   step(tab, 2)
-  expect drawn_row(tab, 5) == "...o.....g.g"
+  expect drawn_row(tab, 6) == "...o.....g.g"
   step(tab, 1)
-  expect drawn_row(tab, 5) == "...oy....g.g"
+  expect drawn_row(tab, 6) == "...oy....g.g"
 }
 
 test "the choices that keep time come after the other five" {
@@ -29,12 +29,12 @@ test "the choices that keep time come after the other five" {
   ]
 }
 
-// The note that's drawn flying in, with its column and its row, which count from 1.
+// The note that's drawn flying in, with its column and its row.
 fn landing(tab: BrowserTab) -> Text? {
   color = try Color.all.first_where(color => tab.count(css(".landing .ink-{color.name}")) == 1)
   for row in 1..=8 {
     for column in 1..=12 {
-      tile = "[transform='translate({column * 60 - 30} {row * 60 - 30})']"
+      tile = on_tile(column, row)
       if tab.count(css("{tile} .landing")) == 1 { return "{color.name} to {column}, {row}" }
     }
   }

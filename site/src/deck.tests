@@ -17,9 +17,9 @@ test "the slider rewinds to an earlier floor, pauses there, and can come forward
   expect tab.value("Rewind") == "4"
   tab.type("Rewind", "1")
   wait(1s)
-  expect counter(tab) == "Take 1, beat 1" and drawn_row(tab, 4) == "v..y.ooo.ry."
+  expect counter(tab) == "Take 1, beat 1" and drawn_row(tab, 5) == "v..y.ooo.ry."
   tab.type("Rewind", "4")
-  expect counter(tab) == "Take 1, beat 4" and drawn_row(tab, 4) == "v.....oobry."
+  expect counter(tab) == "Take 1, beat 4" and drawn_row(tab, 5) == "v.....oobry."
 }
 
 test "the slider's keys visit every floor of every take, and stop at the last" {
@@ -30,7 +30,7 @@ test "the slider's keys visit every floor of every take, and stop at the last" {
   tab.press_in("Rewind", "home")
   var visited = List<Text>()
   for _ in 0..6 {
-    visited.push("{counter(tab)}: {drawn_row(tab, 4)}")
+    visited.push("{counter(tab)}: {drawn_row(tab, 5)}")
     tab.press("right")
   }
 
@@ -162,7 +162,7 @@ test "a finger gets back to a short take on a long tape, after a reload too" {
     expect counter(tab) == "Take 3, beat 4,000"
     tap_take(tab, 2)
     expect counter(tab) == "Take 2, beat 0" and tab.is_visible(role(:button, "Play"))
-    expect sum(tab).ends_with("= 37 notes") and drawn_row(tab, 0).starts_with("br")
+    expect sum(tab).ends_with("= 37 notes") and drawn_row(tab, 1).starts_with("br")
     tap_slowly(tab, ["Step back"])
     expect counter(tab) == "Take 1, beat 157"
     tap_take(tab, 3)

@@ -17,7 +17,7 @@ test "new habits are followed, and rewinding brings the old ones back" {
   tab.click("Swallow blue")
   tab.type("At a wall or a plant it will", "veer right")
   step(tab, 1)
-  expect vacuum(tab) == "column 3, row 5, heading west." and drawn_row(tab, 4) == "v.by.ooo.ry."
+  expect vacuum(tab) == "column 3, row 5, heading west." and drawn_row(tab, 5) == "v.by.ooo.ry."
   step(tab, 3)
   expect vacuum(tab) == "column 1, row 5, heading northwest." and counter(tab) == "Take 4, beat 4"
   tab.type("Rewind", "0")
@@ -36,6 +36,6 @@ test "a habit or a rule that's changed after a rewind leaves the room that's sho
   )
   tab.type(control, choice)
   expect counter(tab) == "Take 2, beat 0" and vacuum(tab) == "column 4, row 5, heading east."
-  expect drawn_row(tab, 4) == "v....ooo.ry."
+  expect drawn_row(tab, 5) == "v....ooo.ry."
     and tab.texts(css(".bin .sr-only")) == ["Blue", "Yellow"]
 }

@@ -1,13 +1,19 @@
-// Helpers that read the page back and press nothing, for the page tests.
+// Helpers that read the page back and press nothing, for the page tests. In all of
+// those, columns and rows count from 1, as they do on the page.
 import test_tabs { BrowserTab, css }
 
 pub fn vacuum(tab: BrowserTab) -> Text {
   tab.name_of(css("#room")).strip_prefix("The room. The vacuum is in ") else "nowhere"
 }
 
-// The letter of what's drawn on a tile, as in sketch.stet. Columns and rows count from 0.
-pub fn drawn_at(tab: BrowserTab, column: Int, row: Int) -> Text {
-  piece = ".piece[transform='translate({column * 60 + 30} {row * 60 + 30})']"
+// The selector of whatever is drawn on a tile.
+pub fn on_tile(column: Int, row: Int) -> Text {
+  "[transform='translate({column * 60 - 30} {row * 60 - 30})']"
+}
+
+// The letter of what's drawn on a tile, as in sketch.stet.
+fn drawn_at(tab: BrowserTab, column: Int, row: Int) -> Text {
+  piece = ".piece{on_tile(column, row)}"
   if tab.count(css(piece)) == 0 { return "." }
   for name in ["red", "orange", "yellow", "green", "blue", "violet"] {
     if tab.count(css("{piece} .ink-{name}")) == 1 { return name.first_bytes(1) }
@@ -17,7 +23,7 @@ pub fn drawn_at(tab: BrowserTab, column: Int, row: Int) -> Text {
 }
 
 pub fn drawn_row(tab: BrowserTab, row: Int) -> Text {
-  List.filled_by(12, column => drawn_at(tab, column, row)).join("")
+  List.filled_by(12, at => drawn_at(tab, at + 1, row)).join("")
 }
 
 pub fn counter(tab: BrowserTab) -> Text { tab.texts(css(".counter")).join("") }
@@ -28,7 +34,7 @@ pub fn sum(tab: BrowserTab) -> Text { tab.texts(css(".sum")).join("") }
 // The take and the beat, with the room and the habits as they're drawn.
 pub fn scene(tab: BrowserTab) -> List<Text> {
   [counter(tab), vacuum(tab), tab.value("Turn at red"), tab.value("When the cat paws")]
-    + List.filled_by(8, row => drawn_row(tab, row))
+    + List.filled_by(8, at => drawn_row(tab, at + 1))
     + tab.texts(css(".bin .sr-only"))
 }
 

@@ -10,7 +10,7 @@ test "each room's groove stays on the tape after another room is opened" {
   tab = open_tab("/")
   tab.click("Skip ahead")
   enter(tab, "Threadbare")
-  expect drawn_row(tab, 1) == ".ry.gb.vb.r." and tab.value("Turn at red") == "right"
+  expect drawn_row(tab, 2) == ".ry.gb.vb.r." and tab.value("Turn at red") == "right"
   expect verdict(tab) == "Still wandering There's no loop yet."
   tab.click("Skip ahead")
   tab.click("2 grooves")

@@ -49,7 +49,7 @@ test "a link begins the cat's count again, though its room is showing partway th
   tab.visit(link_to(Room { ..room, position: 1 }, habits))
   expect counter(tab) == "Take 2, beat 0"
   step(tab, 2)
-  expect drawn_row(tab, 0) == "..r........."
+  expect drawn_row(tab, 1) == "..r........."
 }
 
 test "the address follows the take without disturbing it, so a reload keeps the work" {
