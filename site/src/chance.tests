@@ -1,3 +1,5 @@
+import ./take { recorded_for }
+
 test "a scatter has six notes of each color, and leaves the plants and the vacuum" (seed: u32) {
   var before = Room { position: 7, heading: :south, bin: [:red] }, rng = random.new(seed)
   before.floor[20] = :plant
@@ -22,8 +24,7 @@ test "a surprise may have a cat that keeps time" {
 test "a surprise plays notes and moves them" {
   var rng = random.new(each(0..8))
   (room, habits) = surprise(edit rng)
-  var heard = Take(room, habits)
-  heard.record_up_to(400)
+  heard = recorded_for(room, habits, 400)
   expect heard.beats.count(beat => beat.move.note() is not none) >= 80
   expect heard.beats.count(beat => beat.toss is not none) >= 20
 }

@@ -1,11 +1,11 @@
 import ./habits { Cat, Habit, Rattle }
 import ./presets
+import ./take { recorded_for }
 
 // The groove that a preset settles into.
 pub fn groove_in(name: Str, tuning: Tuning = Tuning {}) -> Groove {
   preset = presets.all.first_where(other => other.name == name) else panic("there's such a room")
-  var recorded = Take(preset.room, preset.habits)
-  recorded.record_up_to(2000)
+  recorded = recorded_for(preset.room, preset.habits, 2000)
   from_take(recorded, tuning) else panic("the room has a groove")
 }
 
@@ -22,8 +22,7 @@ test "a take gives a groove just when it has one, and it's that take's lap" (
 ) {
   var start = room
   if start.is_in_plant() { start.floor[start.position] = :bare }
-  var recorded = Take(start, habits)
-  recorded.record_up_to(100)
+  recorded = recorded_for(start, habits, 100)
   made = from_take(recorded, Tuning {})
   expect (made is not none) == recorded.has_groove()
   if made is some(groove) { expect groove.recording.lap() == recorded.lap() }
@@ -59,14 +58,13 @@ test "two grooves that sound alike differ, if a tile that's off their path does"
 // The vacuum shuttles along the top row in 24 beats. While she's awake, the cat keeps putting one
 // red note in its way.
 fn shuttle_from(room: Room, wakes_at: Rattle) -> Groove {
-  var recorded = Take(room, Habits {
+  habits = Habits {
     notes: [Habit { swallows: true }, Habit {}, Habit {}, Habit {}, Habit {}, Habit {}],
     bounce: :back,
     cat: Cat { wakes_at, cue: :second_beat, side: :ahead },
-  })
+  }
 
-  recorded.record_up_to(100)
-  from_take(recorded, Tuning {}) else panic("it plays a note")
+  from_take(recorded_for(room, habits, 100), Tuning {}) else panic("it plays a note")
 }
 
 test "two grooves differ, if they only meet at different points in the cat's bar" {

@@ -1,24 +1,24 @@
 import ./presets { kitchen }
-import ./tape { Doings, carry_out }
+import ./tape { TapeSteps, carry_out }
 
-fn played(take tape: Tape, doings: Doings) -> Tape {
-  for doing in doings { carry_out(edit tape, doing) }
+fn after(take tape: Tape, steps: TapeSteps) -> Tape {
+  for step in steps { carry_out(edit tape, step) }
   tape
 }
 
 test "an outline gives back its tape, and brings an earlier copy up to date" (
-  first: Doings,
-  then: Doings,
+  first: TapeSteps,
+  then: TapeSteps,
 ) {
-  var earlier = played(Tape(kitchen.room, kitchen.habits), first)
-  later = played(earlier, then)
+  var earlier = after(Tape(kitchen.room, kitchen.habits), first)
+  later = after(earlier, then)
   expect of(later).replay() == later
   expect of(later).replay_onto(edit earlier) and earlier == later
 }
 
 // The first take has settled after 189 beats, and the second, which has 3, began at its beat 157.
 fn two_takes() -> Tape {
-  played(Tape(kitchen.room, kitchen.habits), [
+  after(Tape(kitchen.room, kitchen.habits), [
     :skip(200),
     :change(kitchen.room.without_notes(), kitchen.habits),
     :play(3),
@@ -43,9 +43,9 @@ test "an outline that no tape could have is refused" {
 
 test "an outline that's behind the tape, or of another, leaves the tape alone" {
   behind = of(two_takes())
-  var other = of(played(two_takes(), [:play(5)]))
+  var other = of(after(two_takes(), [:play(5)]))
   other.takes[1].habits.bounce = :back
-  before = played(two_takes(), [:play(1)])
+  before = after(two_takes(), [:play(1)])
   var tape = copy before
   expect not each(behind, other).replay_onto(edit tape) and tape == before
 }

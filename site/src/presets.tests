@@ -1,10 +1,6 @@
-import ./take { Loop, Take }
+import ./take { Loop, Take, recorded_for }
 
-fn heard_out(preset: Preset) -> Take {
-  var heard = Take(preset.room, preset.habits)
-  heard.record_up_to(5000)
-  heard
-}
+fn heard_out(preset: Preset) -> Take { recorded_for(preset.room, preset.habits, 5000) }
 
 // Each preset does what its blurb says.
 expect heard_out(kitchen).settled == Loop { start: 157, end: 189 }

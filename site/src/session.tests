@@ -186,7 +186,7 @@ test "a damaged tape says so, and gives way to the address's take or the first r
   expect notices(tab).is_empty() and counter(tab) == "Take 1, beat 1"
 }
 
-type Doing =
+type PageAct =
   | draw
   | flip_habit
   | enter_preset
@@ -199,14 +199,14 @@ type Doing =
   | pause_a_while
   | reload
 
-type Doings = List<Doing> where it.size <= 6
+type PageActs = List<PageAct> where it.size <= 6
 
 fn last_place(tab: BrowserTab) -> Int {
   (tab.attribute("Rewind", "max") else "").to_int() else panic("the slider has a range")
 }
 
-fn carry_out(tab: BrowserTab, doing: Doing) {
-  match doing {
+fn perform(tab: BrowserTab, act: PageAct) {
+  match act {
     :draw => tab.press_in(css("#room"), "enter")
     :flip_habit => tab.click("Swallow red")
     :enter_preset => enter(tab, "Carousel")
@@ -225,24 +225,24 @@ fn carry_out(tab: BrowserTab, doing: Doing) {
   }
 }
 
-fn showing(tab: BrowserTab) -> List<Text> {
+fn panels(tab: BrowserTab) -> List<Text> {
   tab.texts(css(".counter, .loops, .collection")) + [tab.name_of(css("#room"))]
 }
 
-test "a tab that's reloaded at any moment can't be told from one that isn't" (doings: Doings) {
+test "a tab that's reloaded at any moment can't be told from one that isn't" (acts: PageActs) {
   set_time_limit(120s)
   tab = open_tab("/")
   twin = open_tab("/")
-  for doing in doings + [Doing.reload] {
-    carry_out(tab, doing)
-    if doing != :reload { carry_out(twin, doing) }
+  for act in acts + [PageAct.reload] {
+    perform(tab, act)
+    if act != :reload { perform(twin, act) }
   }
 
   // The link has the take's first room and its habits, which decide every beat, and the sound.
-  expect showing(tab) == showing(twin) and shared_link(tab) == shared_link(twin)
-  for doing in [Doing.step_back, :rewind(128), :rewind(255)] {
-    carry_out(tab, doing)
-    carry_out(twin, doing)
-    expect showing(tab) == showing(twin)
+  expect panels(tab) == panels(twin) and shared_link(tab) == shared_link(twin)
+  for act in [PageAct.step_back, :rewind(128), :rewind(255)] {
+    perform(tab, act)
+    perform(twin, act)
+    expect panels(tab) == panels(twin)
   }
 }

@@ -103,7 +103,7 @@ test "the browser asks before leaving, since closing would lose a room that was 
 }
 
 // Each of these changes the setup, the address or both.
-type Doing =
+type AddressChange =
   | scatter
   | flip_habit
   | enter_preset
@@ -115,22 +115,22 @@ type Doing =
   | unlink
   | go_back
 
-type Doings = List<Doing> where it.size <= 6
+type AddressChanges = List<AddressChange> where it.size <= 6
 
-fn showing(tab: BrowserTab) -> Setup {
+fn shared_setup(tab: BrowserTab) -> Setup {
   link.read(shared_code(tab)) else panic("Share copies a link")
 }
 
 test "a reload opens the take that was showing, and asks just when closing would lose another" (
-  doings: Doings,
+  changes: AddressChanges,
 ) {
   set_time_limit(120s)
   tab = open_tab("/")
   var links_behind = 0, made = List<Setup>()
-  for doing in doings {
+  for change in changes {
     wait(1s)
-    if doing == :paste_link and tab.address() != empty_room { links_behind += 1 }
-    match doing {
+    if change == :paste_link and tab.address() != empty_room { links_behind += 1 }
+    match change {
       :scatter => tab.click("Scatter new notes")
       :flip_habit => tab.click("Swallow red")
       :enter_preset => enter(tab, "Carousel")
@@ -146,12 +146,12 @@ test "a reload opens the take that was showing, and asks just when closing would
       }
     }
 
-    made.push(showing(tab))
+    made.push(shared_setup(tab))
   }
 
-  before = showing(tab)
+  before = shared_setup(tab)
   tab.reload()
-  expect showing(tab) == before
+  expect shared_setup(tab) == before
 
   kept = presets.all.map(preset => (preset.room, preset.habits)) + [(before.room, before.habits)]
   is_loss = made.any(earlier => not kept.has((earlier.room, earlier.habits)))

@@ -1,7 +1,7 @@
 import ./beat { next_beat }
 import ./groove { from_take, groove_in }
 import ./presets { kitchen }
-import ./take { Take }
+import ./take { recorded_for }
 
 const supper = Kept { id: "a", order: 1, name: "Supper", groove: groove_in("Midnight kitchen") }
 
@@ -56,8 +56,7 @@ test "a song is what the vacuum and the cat would play in its grooves" (plans: P
 test "a cat that keeps time counts from the start of her part, wherever that is in the song" {
   var habits = copy kitchen.habits
   habits.cat.cue = :third_beat
-  var recorded = Take(kitchen.room, habits)
-  recorded.record_up_to(2000)
+  recorded = recorded_for(kitchen.room, habits, 2000)
   groove = from_take(recorded, Tuning {}) else panic("it has a groove")
 
   // The part before hers has 32 beats, which isn't whole bars.

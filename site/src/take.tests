@@ -2,19 +2,20 @@ import ./habits { Cat, Cue, Habit }
 import ./presets { kitchen }
 
 // The vacuum shuttles along the top row: 11 tiles, a bump, 11 tiles back and another bump.
-const corner = Room { position: 0, heading: :east }
-const shuttle = Habits { bounce: :back }
+pub const corner = Room { position: 0, heading: :east }
+pub const shuttle = Habits { bounce: :back }
 
-fn played(room: Room, habits: Habits, count: Int) -> Take {
+// A take that has been recorded for this many beats, or until it settled.
+pub fn recorded_for(room: Room, habits: Habits, count: Int) -> Take {
   var recorded = Take(room, habits)
   recorded.record_up_to(count)
   recorded
 }
 
 test "a loop is found on the beat that closes it, and not when only the position repeats" {
-  expect played(corner, shuttle, 23).at(23).room.position == 0
-  expect played(corner, shuttle, 23).settled is none
-  expect played(corner, shuttle, each(24, 500)).settled == Loop { start: 0, end: 24 }
+  expect recorded_for(corner, shuttle, 23).at(23).room.position == 0
+  expect recorded_for(corner, shuttle, 23).settled is none
+  expect recorded_for(corner, shuttle, each(24, 500)).settled == Loop { start: 0, end: 24 }
 }
 
 test "a lap that swallows a note isn't a loop" {
@@ -22,9 +23,9 @@ test "a lap that swallows a note isn't a loop" {
   room.floor[5] = :note(:red)
   room.floor[7] = :note(:blue)
   habits.notes[0] = Habit { swallows: true }
-  expect played(room, habits, 28).settled is none
-  expect played(room, habits, 29).settled == Loop { start: 5, end: 29 }
-  expect played(room, habits, 29).notes_in_lap() == 2
+  expect recorded_for(room, habits, 28).settled is none
+  expect recorded_for(room, habits, 29).settled == Loop { start: 5, end: 29 }
+  expect recorded_for(room, habits, 29).notes_in_lap() == 2
 }
 
 test "a lap that only reorders the bin isn't a loop" {
@@ -36,13 +37,14 @@ test "a lap that only reorders the bin isn't a loop" {
     cat: Cat { wakes_at: 1, cue: :bump, side: :ahead },
   }
 
-  recorded = played(Room { position: 3, heading: :east, bin: [:red, :green, :blue] }, habits, 100)
+  recorded =
+    recorded_for(Room { position: 3, heading: :east, bin: [:red, :green, :blue] }, habits, 100)
   expect recorded.at(24).room == Room { position: 3, heading: :east, bin: [:blue, :red, :green] }
   expect recorded.settled == Loop { start: 0, end: 72 }
 }
 
 test "playback matches a vacuum that never looks for loops" (start: Room, habits: Habits) {
-  recorded = played(start, habits, 300)
+  recorded = recorded_for(start, habits, 300)
   var room = start
   for number in 1..=300 {
     beat = next_beat(room, habits, number)
@@ -57,7 +59,7 @@ fn with_cue(take habits: Habits, cue: Cue) -> Habits {
 }
 
 test "a room that comes back at another point in the cat's bar isn't a loop" {
-  recorded = played(kitchen.room, with_cue(kitchen.habits, :third_beat), 2000)
+  recorded = recorded_for(kitchen.room, with_cue(kitchen.habits, :third_beat), 2000)
   expect recorded.at(182).room == recorded.at(214).room
   expect recorded.at(183).room != recorded.at(215).room
 
@@ -71,13 +73,13 @@ test "a lap is whole bars, even if the cat never paws" {
   var room = corner
   room.floor[11] = :plant
   (cue, end) = each((Cue.any_beat, 22), (:second_beat, 22), (:third_beat, 66), (:fourth_beat, 44))
-  expect played(room, with_cue(shuttle, cue), 100).settled == Loop { start: 0, end }
+  expect recorded_for(room, with_cue(shuttle, cue), 100).settled == Loop { start: 0, end }
 }
 
 test "every room plays back truly with every cue, for three laps of its loop" {
   preset = presets.all[each(0..presets.all.size)]
   habits = with_cue(preset.habits, Cue.all[each(0..Cue.all.size)])
-  recorded = played(preset.room, habits, 1000)
+  recorded = recorded_for(preset.room, habits, 1000)
   var room = copy preset.room
   for number in 1..=recorded.last() + 2 * recorded.lap().size {
     beat = next_beat(room, habits, number)

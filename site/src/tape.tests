@@ -1,9 +1,6 @@
 import ./groove { groove_in }
 import ./habits { Cat }
-
-// The vacuum shuttles along the top row, and is back where it began after 24 beats.
-const corner = Room { position: 0, heading: :east }
-const shuttle = Habits { bounce: :back }
+import ./take { corner, shuttle }
 
 // The first take has three beats along the top row, and the second has two along the next.
 fn two_takes() -> Tape {
@@ -94,11 +91,11 @@ test "a loop is still announced many laps on, and skipping from there goes back 
   expect tape.number == 0 and tape.place_count() == 25
 }
 
-pub type Doing = play(u8) | skip(u8) | rewind(u16) | step_back | change(Room, Habits)
-pub type Doings = List<Doing> where it.size <= 12
+pub type TapeStep = play(u8) | skip(u8) | rewind(u16) | step_back | change(Room, Habits)
+pub type TapeSteps = List<TapeStep> where it.size <= 12
 
-pub fn carry_out(edit tape: Tape, doing: Doing) {
-  match doing {
+pub fn carry_out(edit tape: Tape, step: TapeStep) {
+  match step {
     :play(beats) => for _ in 0..beats { tape.forward() }
     :skip(limit) => tape.skip_to_loop(limit)
     :rewind(place) => tape.seek(Int(place) % tape.place_count())
@@ -107,23 +104,23 @@ pub fn carry_out(edit tape: Tape, doing: Doing) {
   }
 }
 
-fn showing(tape: Tape) -> (Int, Int, Room, Habits) {
+fn at_playhead(tape: Tape) -> (Int, Int, Room, Habits) {
   (tape.current, tape.number, tape.now().room, tape.playing().habits)
 }
 
-test "every take steps back to what it changed, whatever has happened since" (doings: Doings) {
+test "every take steps back to what it changed, whatever has happened since" (steps: TapeSteps) {
   var tape = Tape(corner, shuttle)
-  var changed = [showing(tape)].list()
-  for doing in doings {
-    before = showing(tape)
-    carry_out(edit tape, doing)
+  var changed = [at_playhead(tape)].list()
+  for step in steps {
+    before = at_playhead(tape)
+    carry_out(edit tape, step)
     if tape.takes.size > changed.size { changed.push(before) }
   }
 
   for index, expected in changed {
     tape.jump(index, 0)
     tape.back()
-    expect showing(tape) == expected and tape.takes.size == changed.size
+    expect at_playhead(tape) == expected and tape.takes.size == changed.size
   }
 }
 
