@@ -1,6 +1,8 @@
 // What the page wrote before the cat could keep time, letter for letter. It has to go on opening.
-import test_tabs { css, open_tab }
-import ./driving { grooves }
+// The last test does the same for what the page writes today.
+import crc
+import test_tabs { css, open_tab, wait }
+import ./driving { grooves, skip_and_keep }
 import ./ear { Ear }
 import ./reading { counter, kept_names, kept_sizes, notices, parts, sum, verdict }
 import ./speaker { Speaker }
@@ -86,4 +88,18 @@ test "an old tape still opens, with its takes and its playhead" {
   expect sum(tab) == "7 in here + 29 on the floor = 36 notes"
   expect grooves(tab, "2 grooves")
     == ["Take 1: 21 notes in 32 beats", "Take 2: 9 notes in 32 beats"]
+}
+
+test "a link, a stored tape and a stored groove are written letter for letter as they were" {
+  tab = open_tab("/")
+  tab.type("When the cat paws", "on every 3rd beat")
+  skip_and_keep(tab)
+  wait(1s)
+  code = Text(tab.address().cut('#').1 else "")
+  expect code.size == 735 and crc.crc32(0, code).hex(8) == "eb864306"
+  tape = tab.stored(:session, "cat-on-the-vacuum/tape") else ""
+  expect tape.size == 1923 and tape.starts_with("336e2622 ")
+  [key] = tab.stored_keys(:unsent) else panic("one groove is stored")
+  groove = tab.stored(:unsent, key) else ""
+  expect groove.size == 663 and groove.starts_with("ba5010f7 ")
 }

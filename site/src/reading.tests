@@ -38,6 +38,7 @@ pub fn scene(tab: BrowserTab) -> List<Text> {
     + tab.texts(css(".bin .sr-only"))
 }
 
+// The newest comes first.
 pub fn notices(tab: BrowserTab) -> List<Text> {
   tab.texts(css("[data-kind]")).map(text => text.replace(" ×", ""))
 }

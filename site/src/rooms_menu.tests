@@ -1,5 +1,5 @@
 import test_tabs { open_tab }
-import ./driving { enter }
+import ./driving { enter, step }
 import ./ear { Ear }
 import ./reading { counter, drawn_row, sum, verdict }
 import ./speaker { Speaker }
@@ -33,4 +33,15 @@ test "each surprise is a new take" {
   enter(tab, "Surprise me")
   enter(tab, "Surprise me")
   expect counter(tab) == "Take 3, beat 0" and sum(tab) == "0 in here + 36 on the floor = 36 notes"
+}
+
+test "choosing the room that's showing begins no take" {
+  tab = open_tab("/")
+  enter(tab, "Midnight kitchen")
+  expect counter(tab) == "Take 1, beat 0"
+  step(tab, 1)
+  for _ in 0..2 {
+    enter(tab, "Midnight kitchen")
+    expect counter(tab) == "Take 2, beat 0"
+  }
 }

@@ -1,6 +1,6 @@
-import test_tabs { BrowserTab, css, open_blank_tab, open_tab, wait }
+import test_tabs { BrowserTab, css, open_blank_tab, open_tab, role, wait }
 import ./driving {
-  empty_room, enter, grooves, set_sound, set_sounds, shared_link, sound_values, step,
+  empty_room, enter, grooves, set_sound, set_sounds, shared_link, skip_and_keep, sound_values, step,
 }
 import ./ear { Ear }
 import ./reading { counter, notices, scene, sum, vacuum, verdict }
@@ -47,6 +47,37 @@ test "after a reload, Step back still undoes a change that was made on a later l
   expect sum(tab) == "8 in here + 28 on the floor = 36 notes"
   step(tab, 1)
   expect counter(tab) == "Take 1, beat 198"
+}
+
+test "after a reload, a groove that was opened still has its loop, and Step back still undoes it" {
+  set_time_limit(120s)
+  tab = open_tab("/")
+  skip_and_keep(tab)
+  step(tab, 5)
+  tab.click("Open Groove 1")
+
+  // Open shields its spot for half a second.
+  wait(1s)
+  enter(tab, "Carousel")
+  tab.reload()
+  tab.click("Choose a take")
+  tab.click(role(:option, "Take 2"))
+  expect counter(tab) == "Take 2, beat 0" and verdict(tab).starts_with("In a groove of 32 beats")
+  tab.click("Step back")
+  expect counter(tab) == "Take 1, beat 162"
+}
+
+test "a reload keeps the speed and the instrument, and forgets the volume" {
+  set_time_limit(120s)
+  tab = open_tab("/")
+  enter(tab, "Rainbow rug")
+  set_sounds(tab, [("Volume", "20"), ("Speed", "120"), ("Instrument", "Robot")])
+  tab.reload()
+  expect sound_values(tab, ["Volume", "Speed", "Instrument"]) == ["75", "120", "robot"]
+  tab.click("Skip ahead")
+  expect counter(tab) == "Take 2, beat 395" and verdict(tab).starts_with("In a groove of 32 beats")
+  expect verdict(tab).ends_with("Each lap plays 18 notes.")
+  expect sum(tab) == "5 in here + 39 on the floor = 44 notes"
 }
 
 const cannot_keep = "The tape can't be kept in this browser, so a reload may lose it."
@@ -184,6 +215,16 @@ test "a damaged tape says so, and gives way to the address's take or the first r
   step(tab, 1)
   tab.reload()
   expect notices(tab).is_empty() and counter(tab) == "Take 1, beat 1"
+}
+
+test "if all goes wrong as the page opens, it says each thing once, and opens the first room" {
+  tab = open_blank_tab()
+  tab.store(:session, snapshot.key, "damaged")
+  tab.set_storage_full(true)
+  tab.visit("/#eyJmbG9v")
+  expect notices(tab)
+    == ["That link is damaged, so its room couldn't be opened.", cannot_keep, damaged]
+  expect counter(tab) == "Take 1, beat 0" and vacuum(tab) == "column 2, row 5, heading east."
 }
 
 type PageAct =

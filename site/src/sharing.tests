@@ -1,11 +1,12 @@
 import test_tabs { BrowserTab, open_tab, wait }
 import ./driving {
-  empty_room, enter, link_to, set_sound, set_sounds, shared_code, shared_link, sound_values, step,
+  empty_room, enter, link_to, set_sound, set_sounds, shared_code, shared_link, skip_and_keep,
+  sound_values, step,
 }
 import ./ear { Ear }
 import ./habits { Cat, Habits }
 import ./presets
-import ./reading { counter, drawn_row, sum, vacuum }
+import ./reading { counter, drawn_row, sum, vacuum, verdict }
 import ./room { Room }
 import ./speaker { Speaker }
 
@@ -31,6 +32,23 @@ fn is_at_second_take(tab: BrowserTab) -> Bool {
 test "a friend who opens the link gets the take from its start" {
   friend = open_tab(shared_link(composed()), browser: "friend")
   expect counter(friend) == "Take 1, beat 0" and is_at_second_take(friend)
+}
+
+test "during the song, Share links to the tape's take" {
+  set_time_limit(120s)
+  tab = open_tab("/")
+  skip_and_keep(tab)
+  tab.click("Add to song: Groove 1")
+  enter(tab, "Carousel")
+  tab.click("Play song")
+  wait(1s)
+  address = shared_link(tab)
+  expect counter(tab).starts_with("Part 1")
+
+  friend = open_tab(address, browser: "friend")
+  friend.click("Skip ahead")
+  expect counter(friend) == "Take 1, beat 156" and sum(friend).ends_with("= 20 notes")
+  expect verdict(friend).starts_with("In a groove of 28 beats")
 }
 
 test "a link that's pasted into an open page is added to its tape" {

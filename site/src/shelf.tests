@@ -1,7 +1,7 @@
 import test_tabs { BrowserTab, css, open_tab, wait }
 import ./driving { compose, enter, skip_and_keep, step }
 import ./ear { Ear }
-import ./reading { kept_names, kept_sizes, notices, parts, song_length }
+import ./reading { counter, kept_names, kept_sizes, notices, parts, song_length }
 import ./speaker { Speaker }
 
 with test_tabs, Speaker = Ear {}
@@ -31,6 +31,18 @@ test "a damaged groove is reported, and only it and its parts are left out" {
   tab.click("Discard")
   tab.reload()
   expect alerts(tab).is_empty() and parts(tab) == ["1. Groove 2 × 3"]
+}
+
+test "two damaged grooves are reported together, and one Discard takes both" {
+  tab = open_tab("/")
+  compose(tab)
+  for name in ["Groove 1", "Groove 2"] { tab.store(:unsent, key_of(tab, name), "damaged") }
+  expect alerts(tab)
+    == ["2 kept grooves are damaged, so they and their parts are left out. Discard"]
+  expect song_length(tab) == "0 beats, 0:00" and tab.is_disabled("Play song")
+  tab.click("Discard")
+  expect alerts(tab).is_empty() and kept_names(tab).is_empty()
+  expect counter(tab) == "Take 2, beat 156"
 }
 
 test "a damaged song is reported, and leaves the songbook as it was" {

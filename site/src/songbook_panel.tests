@@ -46,6 +46,18 @@ test "a groove is kept once from whichever beat, and again in another sound" {
   expect kept_names(tab) == ["Groove 1", "Groove 2"]
 }
 
+test "a groove whose cat keeps time is kept once, from whichever bar" {
+  tab = open_tab("/")
+  tab.type("When the cat paws", "on every 3rd beat")
+  skip_and_keep(tab)
+  step(tab, 3)
+  for _ in 0..2 { tab.click("Swallow red") }
+  skip_and_keep(tab)
+  expect counter(tab) == "Take 4, beat 0" and verdict(tab).starts_with("In a groove of 96 beats")
+  expect notices(tab).first() == "That's in the songbook already, as “Groove 1”."
+  expect kept_names(tab) == ["Groove 1"]
+}
+
 test "a groove that settles partway through a bar is kept, and opens with the cat in time" {
   set_time_limit(120s)
   tab = open_tab("/")
