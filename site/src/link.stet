@@ -1,31 +1,19 @@
 // A setup written as text that fits in an address.
 import codec
 import json { Json }
-import ./grid { Heading, Spot }
 import ./habits { Habits }
-import ./room { Bin, Room }
+import ./room { Room }
 import ./score { Tempo, Tuning }
-import ./sketch
+import ./sketch { PackedRoom }
 
 // All that it takes to hear the same music again.
 pub data Setup { room: Room, habits: Habits, tuning: Tuning, tempo: Tempo }
 
-// The floor goes as a sketch, which is a tenth the size of its JSON.
-data Packed is Json {
-  floor: Text,
-  bin: Bin,
-  position: Spot,
-  heading: Heading,
-  habits: Habits,
-  tuning: Tuning,
-  tempo: Tempo,
-}
+data Packed is Json { room: PackedRoom, habits: Habits, tuning: Tuning, tempo: Tempo }
 
 pub fn write(setup: Setup) -> Text {
   Setup { room, habits, tuning, tempo } = setup
-  Room { position, heading, bin, floor } = room
-  packed = Packed { floor: sketch.write(floor), bin, position, heading, habits, tuning, tempo }
-  codec.base64_url(json.encode(packed))
+  codec.base64_url(json.encode(Packed { room: sketch.pack(room), habits, tuning, tempo }))
 }
 
 // Returns none for a link that's damaged, or that holds a room which the page could never make.
@@ -37,7 +25,7 @@ pub fn read(code: Str) -> Setup? {
 
   // The decoder skips a name that's damaged, and gives its field a default.
   if json.encode(packed) != text { return none }
-  Packed { floor, bin, position, heading, habits, tuning, tempo } = packed
-  room = Room { position, heading, bin, floor: try sketch.read(floor) }
-  if room.floor[position] == :plant { none } else { Setup { room, habits, tuning, tempo } }
+  room = try sketch.unpack(packed.room)
+  if room.is_in_plant() { return none }
+  Setup { room, habits: packed.habits, tuning: packed.tuning, tempo: packed.tempo }
 }

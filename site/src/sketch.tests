@@ -6,6 +6,7 @@ test "each letter is a tile" {
   ]
 }
 
+test "any room reads back" (room: Room) { expect unpack(pack(room)) == room }
 test "any floor reads back" (floor: [Tile; tile_count]) { expect read(write(floor)) == floor }
 
 expect read(".".repeat(each(0, 95, 97))) is none

@@ -1,12 +1,10 @@
 // What the browser stores of the songbook and the song, written as text.
 import json { Json }
 import ./checksum
-import ./grid { Heading, Spot }
 import ./groove
 import ./habits { Habits }
-import ./room { Bin, Room }
 import ./score { Tuning }
-import ./sketch
+import ./sketch { PackedRoom }
 import ./song { Laps, Part, Parts, Song }
 import ./songbook { Kept }
 
@@ -14,10 +12,7 @@ import ./songbook { Kept }
 data PackedGroove {
   order: Int,
   name: Text,
-  floor: Text,
-  bin: Bin,
-  position: Spot,
-  heading: Heading,
+  room: PackedRoom,
   habits: Habits,
   tuning: Tuning,
   length: Size,
@@ -32,14 +27,10 @@ PackedSong is Json { is_saved = true }
 
 // The id is left out, since it's in the key.
 pub fn write_groove(kept: Kept) -> Text {
-  Room { position, heading, bin, floor } = kept.groove.room()
   packed = PackedGroove {
     order: kept.order,
     name: kept.name,
-    floor: sketch.write(floor),
-    bin,
-    position,
-    heading,
+    room: sketch.pack(kept.groove.room()),
     habits: kept.groove.recording.habits,
     tuning: kept.groove.tuning,
     length: kept.groove.length(),
@@ -50,10 +41,14 @@ pub fn write_groove(kept: Kept) -> Text {
 
 // Returns none if the text is damaged.
 pub fn read_groove(id: Str, text: Str) -> Kept? {
-  PackedGroove { order, name, floor, bin, position, heading, habits, tuning, length } =
+  PackedGroove { order, name, room, habits, tuning, length } =
     try json.try_decode<PackedGroove>(try checksum.unseal(text))
-  room = Room { position, heading, bin, floor: try sketch.read(floor) }
-  Kept { id, order, name, groove: try groove.from_room(room, habits, tuning, length) }
+  Kept {
+    id,
+    order,
+    name,
+    groove: try groove.from_room(try sketch.unpack(room), habits, tuning, length),
+  }
 }
 
 pub fn write_song(song: Song) -> Text {

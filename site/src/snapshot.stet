@@ -1,12 +1,10 @@
 // What a tab keeps of the page, written as text.
 import json { Json }
 import ./checksum
-import ./grid { Heading, Spot }
 import ./habits { Habits }
 import ./outline { Entry, Outline }
-import ./room { Bin, Room }
 import ./score { Tempo, Tuning }
-import ./sketch
+import ./sketch { PackedRoom }
 import ./tape { Mark }
 
 // The name that it has in the tab's storage.
@@ -16,17 +14,7 @@ pub const key = "cat-on-the-vacuum/tape"
 pub data Snapshot { outline: Outline, tuning: Tuning, tempo: Tempo, link: Text }
 
 data Packed { takes: List<PackedTake>, playhead: Mark, tuning: Tuning, tempo: Tempo, link: Text }
-
-// The floor goes as a sketch, as it does in a link.
-data PackedTake is Json {
-  floor: Text,
-  bin: Bin,
-  position: Spot,
-  heading: Heading,
-  habits: Habits,
-  origin: Mark,
-  last: Size,
-}
+data PackedTake is Json { room: PackedRoom, habits: Habits, origin: Mark, last: Size }
 
 Packed is Json { is_saved = true }
 
@@ -47,12 +35,10 @@ pub fn read(text: Str) -> Snapshot? {
 
 fn pack(entry: Entry) -> PackedTake {
   Entry { room, habits, origin, last } = entry
-  Room { position, heading, bin, floor } = room
-  PackedTake { floor: sketch.write(floor), bin, position, heading, habits, origin, last }
+  PackedTake { room: sketch.pack(room), habits, origin, last }
 }
 
 fn unpack(packed: PackedTake) -> Entry? {
-  PackedTake { floor, bin, position, heading, habits, origin, last } = packed
-  room = Room { position, heading, bin, floor: try sketch.read(floor) }
-  Entry { room, habits, origin, last }
+  PackedTake { room, habits, origin, last } = packed
+  Entry { room: try sketch.unpack(room), habits, origin, last }
 }

@@ -40,7 +40,7 @@ pub fn Stroke.applied_to(self, before: Room) -> Room {
   }
 
   // The vacuum never ends up inside a plant.
-  claim if before.floor[before.position] != :plant { result.floor[result.position] != :plant }
+  claim before.is_in_plant() or not result.is_in_plant()
 
   var room = before
   match @tool {
