@@ -229,7 +229,7 @@ fn aim(cat: Cat, room: Room) -> Spot? {
   toward(room.position, room.heading.turned(cat.side.turn), cat.reach)
 }
 
-// Returns a place in the bin. Of two notes with the same pitch, the cat takes the older.
+// Returns a slot of the bin. Of two notes with the same pitch, the cat takes the older.
 fn choose(pick: Pick, bin: [Color]) -> Size {
   require not bin.is_empty()
   claim result < bin.size and is_picked(pick, bin, result)

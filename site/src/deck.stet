@@ -6,6 +6,7 @@ import ./player
 import ./recital { Recital }
 import ./reel
 import ./roll { Roll }
+import ./song { PartBeat }
 import ./take { Take }
 
 // The big button and Space both do this.
@@ -107,9 +108,9 @@ view TakeChoice() {
 }
 
 fn song_counter(current: Recital) -> Text {
-  place = current.song.place_of(current.at)
-  (lap, beat) = current.part().lap_and_beat(place.number)
-  "Part {place.index + 1}, lap {lap}, beat {beat.with_commas()}"
+  PartBeat { index, number } = current.song.locate(current.at)
+  (lap, beat) = current.part().lap_and_beat(number)
+  "Part {index + 1}, lap {lap}, beat {beat.with_commas()}"
 }
 
 // One take's share of the slider's track, of which the last `looping` floors are its loop.

@@ -17,10 +17,10 @@ pub view LoopPanel() {
   <section class="panel loops" class.grooving={@is_grooving} aria-label="Loops">
     <div class="verdict" role="status">
       if @found is some(found) {
-        <Settled found={found} notes={reel.tape.playing().notes_in_lap()}/>
+        <Settled found={found} notes={reel.tape.current_take().notes_in_lap()}/>
       } else {
         <h2><Icon name={icons.route}/>"Still wandering"</h2>
-        if reel.tape.playing().settled is some(later) {
+        if reel.tape.current_take().settled is some(later) {
           <p>"This take settles at beat {later.start.with_commas()}."</p>
         } else {
           <p>"There's no loop yet."</p>
@@ -55,7 +55,9 @@ fn skip_ahead() {
 }
 
 fn keep() {
-  shelf.keep(groove.from_take(reel.tape.playing(), music.tuning) else panic("it's in a groove"))
+  shelf.keep(
+    groove.from_take(reel.tape.current_take(), music.tuning) else panic("it's in a groove")
+  )
 }
 
 view Settled(found: Loop, notes: Int) {

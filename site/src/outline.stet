@@ -81,14 +81,14 @@ pub fn Outline.replay_onto(self, edit tape: Tape) -> Bool {
     }
 
     tape.jump(index, 0)
-    tape.skip_to_loop(entry.last - tape.playing().last())
+    tape.skip_to_loop(entry.last - tape.current_take().last())
     prove every original: Tape {
-      if @describes(original) { tape.playing().last() == entry.last }
+      if @describes(original) { tape.current_take().last() == entry.last }
     } by {
-      same_start_same_take(tape.playing(), original.takes[index])
+      same_start_same_take(tape.current_take(), original.takes[index])
     }
 
-    if tape.playing().last() != entry.last { return false }
+    if tape.current_take().last() != entry.last { return false }
   }
 
   prove every original: Tape {

@@ -15,8 +15,8 @@ pub var is_playing = false
 pub var beats_a_minute: Tempo = 240
 
 pub live now = reel.tape.now()
-pub live habits = reel.tape.playing().habits
-pub live has_groove = reel.tape.playing().has_groove()
+pub live habits = reel.tape.current_take().habits
+pub live has_groove = reel.tape.current_take().has_groove()
 pub live beat_length = 1m / @beats_a_minute
 
 pub fn set_tempo(tempo: Tempo) { @beats_a_minute = tempo }
@@ -26,7 +26,7 @@ pub fn toggle() { @is_playing = not @is_playing }
 pub fn load(next: Room, chosen: Habits) { reel.change((edit tape) => tape.load(next, chosen)) }
 
 pub fn open(groove: Groove) {
-  @is_playing = false
+  pause()
   reel.change((edit tape) => tape.open(groove))
   music.tune(groove.tuning)
 }
@@ -34,7 +34,7 @@ pub fn open(groove: Groove) {
 pub fn set_habits(chosen: Habits) {
   reel.change((edit tape) => {
     // Changing a habit leaves the floor, the bin and the vacuum as they were.
-    claim tape.now().room == old tape.now().room and tape.playing().habits == chosen
+    claim tape.now().room == old tape.now().room and tape.current_take().habits == chosen
 
     tape.splice(tape.now().room, chosen)
   })
@@ -42,9 +42,10 @@ pub fn set_habits(chosen: Habits) {
 
 pub fn set_room(changed: Room) {
   reel.change((edit tape) => {
-    claim tape.now().room == changed and tape.playing().habits == old tape.playing().habits
+    claim tape.now().room == changed
+      and tape.current_take().habits == old tape.current_take().habits
 
-    tape.splice(changed, tape.playing().habits)
+    tape.splice(changed, tape.current_take().habits)
   })
 }
 
@@ -62,17 +63,17 @@ pub fn surprise() {
 fn fresh_dice() -> random.Rng { random.new(Random.bytes(8).load_le64(0)) }
 
 pub fn step_forward() {
-  @is_playing = false
+  pause()
   play_beat()
 }
 
 pub fn step_back() {
-  @is_playing = false
+  pause()
   reel.change((edit tape) => tape.back())
 }
 
 pub fn rewind_to(place: Int) {
-  @is_playing = false
+  pause()
   reel.change((edit tape) => tape.seek(place))
 }
 
@@ -99,21 +100,26 @@ pub fn play_from(take_index: Size, number: Size) {
 pub fn skip_ahead() {
   claim never uses Take.new except [reel.first_tape]
 
-  had_groove = @has_groove
-  reel.change((edit tape) => tape.skip_to_loop(longest_skip))
-  if @has_groove and not had_groove { music.meow() }
+  meow_at_new_groove(() => reel.change((edit tape) => tape.skip_to_loop(longest_skip)))
 }
 
 fn play_beat() {
   claim never uses Take.new except [reel.first_tape]
 
+  meow_at_new_groove(() => {
+    reel.change((edit tape) => tape.forward())
+    music.play_beat(@now, music.tuning, @beat_length)
+  })
+}
+
+// The cat meows if running on has just brought the take its groove.
+fn meow_at_new_groove(run_on: fn()) {
   had_groove = @has_groove
-  reel.change((edit tape) => tape.forward())
-  music.play_beat(@now, music.tuning, @beat_length)
+  run_on()
   if @has_groove and not had_groove { music.meow() }
 }
 
-task keep_time {
+task play_on {
   run while @is_playing
 
   claim never uses Take.new except [reel.first_tape]

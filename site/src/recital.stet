@@ -12,7 +12,7 @@ pub var current: Recital? = none
 
 pub live is_playing = @current is not none
 
-pub fn Recital.part(self) -> Part { @song.parts[@song.place_of(@at).index] }
+pub fn Recital.part(self) -> Part { @song.parts[@song.locate(@at).index] }
 
 pub action play(song: Song) {
   restart if running

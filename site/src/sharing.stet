@@ -14,7 +14,7 @@ import ./session
 import ./take { Take }
 
 live setup = Setup {
-  room: reel.tape.playing().beats[0].room,
+  room: reel.tape.current_take().beats[0].room,
   habits: player.habits,
   tuning: music.tuning,
   tempo: player.beats_a_minute,

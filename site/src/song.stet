@@ -18,7 +18,7 @@ pub data Song { parts: Parts = [] }
 pub type Way = up | down
 
 // Beat `number` of the part at `index`. It counts from 1, on through all of the part's laps.
-pub data Place { index: Size, number: Size }
+pub data PartBeat { index: Size, number: Size }
 
 pub fn Part.length(self) -> Int { @laps * @kept.groove.length() }
 
@@ -99,15 +99,17 @@ pub fn Song.seconds(self, tempo: Tempo) -> Int {
 }
 
 // Whether this is the song's beat `at`, when its parts are laid end to end with no gap.
-spec fn Song.has_at(self, at: Int, place: Place) -> Bool {
-  place.index < @parts.size
-    and 1 <= place.number <= @parts[place.index].laps * @parts[place.index].kept.groove.length()
-    and @beats_before(place.index) + place.number - 1 == at
+spec fn Song.has_at(self, at: Int, part_beat: PartBeat) -> Bool {
+  part_beat.index < @parts.size
+    and 1
+      <= part_beat.number
+      <= @parts[part_beat.index].laps * @parts[part_beat.index].kept.groove.length()
+    and @beats_before(part_beat.index) + part_beat.number - 1 == at
 }
 
-pub fn Song.place_of(self, at: Int) -> Place {
+pub fn Song.locate(self, at: Int) -> PartBeat {
   require 0 <= at < @length()
-  claim every place: Place { @has_at(at, place) == (place == result) }
+  claim every part_beat: PartBeat { @has_at(at, part_beat) == (part_beat == result) }
 
   var index: Size = 0, rest = at
   while rest >= @parts[index].length() {
@@ -115,24 +117,26 @@ pub fn Song.place_of(self, at: Int) -> Place {
     index += 1
   }
 
-  Place { index, number: rest + 1 }
+  PartBeat { index, number: rest + 1 }
 }
 
 pub fn Song.beat_at(self, at: Int) -> read Beat {
   require 0 <= at < @length()
-  claim every place: Place {
-    if @has_at(at, place) { result == @parts[place.index].kept.groove.at(place.number) }
+  claim every part_beat: PartBeat {
+    if @has_at(at, part_beat) {
+      result == @parts[part_beat.index].kept.groove.at(part_beat.number)
+    }
   }
 
-  found = @place_of(at)
+  found = @locate(at)
   @parts[found.index].kept.groove.at(found.number)
 }
 
 pub fn Song.tuning_at(self, at: Int) -> Tuning {
   require 0 <= at < @length()
-  claim every place: Place {
-    if @has_at(at, place) { result == @parts[place.index].kept.groove.tuning }
+  claim every part_beat: PartBeat {
+    if @has_at(at, part_beat) { result == @parts[part_beat.index].kept.groove.tuning }
   }
 
-  @parts[@place_of(at).index].kept.groove.tuning
+  @parts[@locate(at).index].kept.groove.tuning
 }

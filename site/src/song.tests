@@ -76,8 +76,8 @@ test "a beat's part, lap and beat change just where they should" {
   for (at, index, lap, beat) in [
     (0, 0, 1, 1), (31, 0, 1, 32), (32, 0, 2, 1), (64, 1, 1, 1), (147, 1, 3, 28),
   ] {
-    place = song.place_of(at)
-    expect place.index == index and song.parts[index].lap_and_beat(place.number) == (lap, beat)
+    found = song.locate(at)
+    expect found.index == index and song.parts[index].lap_and_beat(found.number) == (lap, beat)
   }
 }
 

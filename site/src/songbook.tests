@@ -1,7 +1,7 @@
 import ./groove { groove_in }
 import ./score { Tuning }
 
-// Each groove's id is its place in the list.
+// Each groove's id is its index in the list.
 fn book_of(names: [Str]) -> List<Kept> {
   groove = groove_in("Carousel")
   List.filled_by(names.size, at => Kept { id: "{at}", order: 10 - at, name: names[at], groove })

@@ -32,13 +32,13 @@ pub live lap = if @part is some(part) {
 } else if reel.tape.loop_now() is none {
   List<Spot>()
 } else {
-  spots_of(reel.tape.playing().lap())
+  spots_of(reel.tape.current_take().lap())
 }
 
 pub fn spots_of(beats: [Beat]) -> List<Spot> { beats.map(beat => beat.room.position) }
 
 pub fn beat_at(number: Size) -> Beat {
-  current = recital.current else return reel.tape.playing().at(number)
+  current = recital.current else return reel.tape.current_take().at(number)
   if number == 0 {
     current.song.parts[0].kept.groove.at(0)
   } else {

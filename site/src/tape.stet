@@ -34,7 +34,9 @@ pub type Tape {
 
 pub fn Tape.new(room: Room, habits: Habits) -> Tape {
   require not room.is_in_plant()
-  claim result.takes.size == 1 and result.now().room == room and result.playing().habits == habits
+  claim result.takes.size == 1
+    and result.now().room == room
+    and result.current_take().habits == habits
 
   Tape {
     takes: [Take(room, habits)],
@@ -44,8 +46,8 @@ pub fn Tape.new(room: Room, habits: Habits) -> Tape {
   }
 }
 
-pub fn Tape.playing(self) -> read Take { @takes[@current] }
-pub fn Tape.now(self) -> read Beat { @playing().at(@number) }
+pub fn Tape.current_take(self) -> read Take { @takes[@current] }
+pub fn Tape.now(self) -> read Beat { @current_take().at(@number) }
 pub fn Tape.playhead(self) -> Mark { Mark { index: @current, number: @number } }
 
 pub fn Tape.has(self, mark: Mark) -> Bool {
@@ -66,18 +68,18 @@ pub spec fn Tape.keeps(self, before: Tape) -> Bool {
 pub fn Tape.forward(edit self) {
   claim @keeps(old self)
   claim @current == old @current and @number == old @number + 1
-  claim @now() == next_beat(old @now().room, old @playing().habits, @number)
+  claim @now() == next_beat(old @now().room, old @current_take().habits, @number)
   claim have_same_notes(@now().room, old @now().room)
 
   // So from a take's start it visits each recorded floor in turn, and leaves the tape as it was.
-  claim if @number < old @playing().beats.size {
-    @now() == (old @playing().beats)[@number] and identical(@takes, old @takes)
+  claim if @number < old @current_take().beats.size {
+    @now() == (old @current_take().beats)[@number] and identical(@takes, old @takes)
   }
 
-  if not @playing().reaches(@number + 1) { @takes[@current].record() }
+  if not @current_take().reaches(@number + 1) { @takes[@current].record() }
   @number += 1
-  prove @playing().at(@number - 1) == old @now()
-  proof playback_follows_the_habits(@playing(), @number)
+  prove @current_take().at(@number - 1) == old @now()
+  proof playback_follows_the_habits(@current_take(), @number)
 }
 
 pub fn Tape.is_at_start(self) -> Bool { @current == 0 and @number == 0 }
@@ -105,16 +107,16 @@ pub fn Tape.back(edit self) {
 // whatever has been played or recorded since.
 pub proof fn back_undoes_a_change(before: Tape, room: Room, habits: Habits, later: Tape) {
   require not room.is_in_plant()
-  require room != before.now().room or habits != before.playing().habits
+  require room != before.now().room or habits != before.current_take().habits
   require later.keeps(spliced(before, room, habits))
   require later.current == before.takes.size and later.number == 0
 
   spec undone = stepped_back(later)
   claim undone.current == before.current and undone.number == before.number
   claim undone.now().room == before.now().room
-    and undone.playing().habits == before.playing().habits
+    and undone.current_take().habits == before.current_take().habits
 
-  same_start_same_beats(undone.playing(), before.playing(), before.number)
+  same_start_same_beats(undone.current_take(), before.current_take(), before.number)
 }
 
 spec fn spliced(before: Tape, room: Room, habits: Habits) -> Tape {
@@ -143,19 +145,19 @@ pub fn Tape.jump(edit self, index: Size, number: Size) {
 pub fn Tape.splice(edit self, room: Room, habits: Habits) {
   require not room.is_in_plant()
   claim @keeps(old self)
-  claim @now().room == room and @playing().habits == habits
+  claim @now().room == room and @current_take().habits == habits
 
   // A new take has no past, so no loop is counted across a change.
-  claim if room == old @now().room and habits == old @playing().habits {
+  claim if room == old @now().room and habits == old @current_take().habits {
     identical(self, old self)
   } else {
     @current == old @takes.size
-      and @playing().beats == [Beat { room }]
+      and @current_take().beats == [Beat { room }]
       and @loop_now() is none
       and @origins[@current] == old @playhead()
   }
 
-  if room != @now().room or habits != @playing().habits { @begin(room, habits) }
+  if room != @now().room or habits != @current_take().habits { @begin(room, habits) }
 }
 
 // Goes on as a new take with this room and these habits would. Partway through the cat's bar that
@@ -163,7 +165,7 @@ pub fn Tape.splice(edit self, room: Room, habits: Habits) {
 pub fn Tape.load(edit self, room: Room, habits: Habits) {
   require not room.is_in_plant()
   claim @keeps(old self)
-  claim @now().room == room and @playing().habits == habits and habits.cat.ends_bar(@number)
+  claim @now().room == room and @current_take().habits == habits and habits.cat.ends_bar(@number)
 
   if habits.cat.ends_bar(@number) { @splice(room, habits) } else { @begin(room, habits) }
 }
@@ -182,25 +184,25 @@ pub fn Tape.begin(edit self, room: Room, habits: Habits) {
 pub fn Tape.open(edit self, groove: Groove) {
   claim @keeps(old self)
   claim @current == old @takes.size and @number == 0 and @origins[@current] == old @playhead()
-  claim @now().room == groove.room() and @playing().habits == groove.recording.habits
+  claim @now().room == groove.room() and @current_take().habits == groove.recording.habits
   claim @loop_now() == Loop { start: 0, end: groove.length() }
 
   @begin(groove.room(), groove.recording.habits)
   @skip_to_loop(groove.length())
-  proof a_loop_stands_alone(groove.recording, @playing())
+  proof a_loop_stands_alone(groove.recording, @current_take())
 }
 
 // Runs on in silence for up to `limit` beats, and stops at the start of the loop if there is one.
 pub fn Tape.skip_to_loop(edit self, limit: Size) {
   claim @keeps(old self)
   claim @current == old @current and @takes.size == old @takes.size
-  claim @playing().beats.size <= old @playing().beats.size + limit
+  claim @current_take().beats.size <= old @current_take().beats.size + limit
   claim if @loop_now() is some(found) {
     @number == found.start
   } else {
-    @playing().settled is none
-      and @number == @playing().last()
-      and @number == old @playing().last() + limit
+    @current_take().settled is none
+      and @number == @current_take().last()
+      and @number == old @current_take().last() + limit
   }
 
   @takes[@current].record_up_to(limit)
@@ -210,29 +212,29 @@ pub fn Tape.skip_to_loop(edit self, limit: Size) {
 // The loop that the playhead is in, which is the one to announce.
 pub fn Tape.loop_now(self) -> Loop? {
   claim if result is some(found) {
-    @playing().beats[found.start].room == @playing().beats[found.end].room
+    @current_take().beats[found.start].room == @current_take().beats[found.end].room
   }
 
   // The take's loop is announced once the playhead has reached its start, and not before.
-  claim result is none or result == @playing().settled
-  claim (result is not none) == (@playing().settled is some(found) and found.start <= @number)
+  claim result is none or result == @current_take().settled
+  claim (result is not none) == (@current_take().settled is some(found) and found.start <= @number)
 
   // If a loop is announced, the very room that's showing comes back a lap later.
   claim if result is some(found) {
     every later: Size {
-      if later == @number + found.length() { @playing().at(later).room == @now().room }
+      if later == @number + found.length() { @current_take().at(later).room == @now().room }
     }
   }
 
   // If none is as a bar ends, no other bar of the take ends in that room.
-  spec cat = @playing().habits.cat
+  spec cat = @current_take().habits.cat
   claim if result is none and cat.ends_bar(@number) {
-    every other, beat in @playing().beats {
+    every other, beat in @current_take().beats {
       other == @number or not cat.ends_bar(other) or beat.room != @now().room
     }
   }
 
-  found = try @playing().settled
+  found = try @current_take().settled
   if @number >= found.start { found } else { none }
 }
 
@@ -275,14 +277,14 @@ pub fn Tape.place_count(self) -> Int {
 
 pub fn Tape.place(self) -> Int {
   // It's the place of the beat that's showing, even on a later lap of a loop.
-  claim any number, beat in @playing().beats {
+  claim any number, beat in @current_take().beats {
     result == @place_of(@current, number) and beat == @now()
   }
 
-  claim if @number < @playing().beats.size { result == @place_of(@current, @number) }
+  claim if @number < @current_take().beats.size { result == @place_of(@current, @number) }
 
-  index = @playing().index_of(@number)
-  prove @playing().beats[index] == @now()
+  index = @current_take().index_of(@number)
+  prove @current_take().beats[index] == @now()
   @first_place_of(@current) + index
 }
 
@@ -291,7 +293,7 @@ pub fn Tape.seek(edit self, place: Int) {
   claim never panics
   claim terminates
   claim identical(@takes, old @takes)
-  claim @number < @playing().beats.size and @place_of(@current, @number) == place
+  claim @number < @current_take().beats.size and @place_of(@current, @number) == place
 
   // Each floor's place leads to that floor, and not to some other.
   claim every index, recorded in @takes {

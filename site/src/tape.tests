@@ -105,7 +105,7 @@ pub fn carry_out(edit tape: Tape, step: TapeStep) {
 }
 
 fn at_playhead(tape: Tape) -> (Int, Int, Room, Habits) {
-  (tape.current, tape.number, tape.now().room, tape.playing().habits)
+  (tape.current, tape.number, tape.now().room, tape.current_take().habits)
 }
 
 test "every take steps back to what it changed, whatever has happened since" (steps: TapeSteps) {
