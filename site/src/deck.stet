@@ -14,7 +14,8 @@ pub fn press_play() {
   if recital.is_playing { recital.stop() } else { player.toggle() }
 }
 
-live counter = "Take {reel.tape.current + 1}, beat {reel.tape.number.with_commas()}"
+live playhead = reel.tape.playhead
+live counter = "Take {@playhead.index + 1}, beat {@playhead.number.with_commas()}"
 
 pub view Deck() {
   <section class="panel deck" aria-label="Tape">
@@ -64,7 +65,7 @@ view Rewinder() {
         <Stretch
           floors={recorded.beats.size}
           looping={recorded.lap().size}
-          is_current={index == reel.tape.current}
+          is_current={index == reel.tape.playhead.index}
         />
       }
     </div>
@@ -86,7 +87,7 @@ view Rewinder() {
 // Unlike a <select>, this also reports a pick of the take that's chosen already.
 view TakeChoice() {
   live count = reel.tape.takes.size
-  live chosen = reel.tape.current
+  live chosen = reel.tape.playhead.index
 
   <menus.Select
     class="take-choice"

@@ -9,6 +9,7 @@ import ./player
 import ./reel
 import ./shelf
 import ./take { Loop, Take }
+import ./tape { Mark }
 
 pub view LoopPanel() {
   live found = reel.tape.loop_now()
@@ -50,7 +51,7 @@ fn skip_ahead() {
 
   player.skip_ahead()
   if reel.tape.loop_now() is none {
-    toasts.show("There's no loop in the first {reel.tape.number.with_commas()} beats.")
+    toasts.show("There's no loop in the first {reel.tape.playhead.number.with_commas()} beats.")
   }
 }
 
@@ -86,7 +87,7 @@ view Grooves() {
       for index in @grooves {
         recorded = reel.tape.takes[index]
         if recorded.settled is some(found) {
-          <menus.MenuItem on.click={player.play_from(index, found.start)}>
+          <menus.MenuItem on.click={player.play_from(Mark { index, number: found.start })}>
             "Take {index + 1}: {recorded.notes_in_lap().with_noun("note", "notes")} in {found.length().with_commas()} beats"
           </menus.MenuItem>
         }

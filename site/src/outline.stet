@@ -18,7 +18,7 @@ spec fn is_entry_of(entry: Entry, tape: Tape, index: Int) -> Bool {
 }
 
 spec fn Outline.describes(self, tape: Tape) -> Bool {
-  @playhead == tape.playhead() and @takes.size == tape.takes.size and every index, entry in @takes {
+  @playhead == tape.playhead and @takes.size == tape.takes.size and every index, entry in @takes {
     is_entry_of(entry, tape, index) and entry.last == tape.takes[index].beats.size - 1
   }
 }
@@ -36,7 +36,7 @@ pub fn of(tape: Tape) -> Outline {
     })
   }
 
-  Outline { takes, playhead: tape.playhead() }
+  Outline { takes, playhead: tape.playhead }
 }
 
 // Whether this has every floor that `earlier` had, in its place.
@@ -76,11 +76,11 @@ pub fn Outline.replay_onto(self, edit tape: Tape) -> Bool {
       }
 
       if entry.room.is_in_plant() or not tape.has(entry.origin) { return false }
-      tape.jump(entry.origin.index, entry.origin.number)
+      tape.jump(entry.origin)
       tape.begin(entry.room, entry.habits)
     }
 
-    tape.jump(index, 0)
+    tape.jump(Mark { index, number: 0 })
     tape.skip_to_loop(entry.last - tape.current_take().last())
     prove every original: Tape {
       if @describes(original) { tape.current_take().last() == entry.last }
@@ -98,7 +98,7 @@ pub fn Outline.replay_onto(self, edit tape: Tape) -> Bool {
   }
 
   if not tape.has(@playhead) { return false }
-  tape.jump(@playhead.index, @playhead.number)
+  tape.jump(@playhead)
   true
 }
 
@@ -123,7 +123,7 @@ pub proof fn nothing_is_lost(original: Tape, outline: Outline) {
     replayed is some(tape)
       and tape.keeps(original)
       and original.keeps(tape)
-      and tape.playhead() == original.playhead()
+      and tape.playhead == original.playhead
       and tape.now() == original.now()
       and every index, recorded in tape.takes { recorded.settled == original.takes[index].settled }
   }

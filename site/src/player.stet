@@ -8,6 +8,7 @@ import ./reel
 import ./room { Room }
 import ./score { Tempo }
 import ./take { Take }
+import ./tape { Mark }
 
 const longest_skip = 2000
 
@@ -83,17 +84,17 @@ pub fn rewind_to_take(index: Size) {
   pause()
   reel.change((edit tape) => {
     // It shows the take's first floor, and the tape gains nothing and loses nothing.
-    claim tape.current == index and tape.number == 0
+    claim tape.playhead == Mark { index, number: 0 }
     claim identical(tape.takes, old tape.takes) and tape.origins == old tape.origins
 
-    tape.jump(index, 0)
+    tape.jump(Mark { index, number: 0 })
   })
 }
 
-pub fn play_from(take_index: Size, number: Size) {
+pub fn play_from(mark: Mark) {
   claim never uses Take.new except [reel.first_tape]
 
-  reel.change((edit tape) => tape.jump(take_index, number))
+  reel.change((edit tape) => tape.jump(mark))
   @is_playing = true
 }
 

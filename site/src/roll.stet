@@ -33,7 +33,7 @@ pub view Roll() {
       />
     }
     <g
-      key={(recital.is_playing, reel.tape.current)}
+      key={(recital.is_playing, reel.tape.playhead.index)}
       class="paper"
       style.translate="{-@number * beat_width}px"
     >

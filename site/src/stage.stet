@@ -11,7 +11,11 @@ pub const beats_ahead = 24
 live part = recital.current.map(current => current.part())
 
 // The song's beats count from 1 here, as a take's do.
-pub live number = if recital.current is some(current) { current.at + 1 } else { reel.tape.number }
+pub live number = if recital.current is some(current) {
+  current.at + 1
+} else {
+  reel.tape.playhead.number
+}
 
 pub live now = beat_at(@number)
 pub live habits = @part?.kept.groove.recording.habits else player.habits

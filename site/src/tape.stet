@@ -12,15 +12,14 @@ import ./take {
 // Beat `number` of the take at `index`.
 pub data Mark is Json { index: Size, number: Size }
 
-// The playhead is after beat `number` of `takes[current]`. In a loop, `number` goes on counting.
+// The playhead is just after the beat that it marks. In a loop, its number goes on counting.
 // `origins` has where the playhead was as each take began. The first take's is its own start.
 pub type Tape {
   pub readonly takes: List<Take>,
   pub readonly origins: List<Mark>,
-  pub readonly current: Size,
-  pub readonly number: Size,
+  pub readonly playhead: Mark,
 }
-  claim @current < @takes.size and @takes[@current].reaches(@number)
+  claim @playhead.index < @takes.size and @takes[@playhead.index].reaches(@playhead.number)
   claim @origins.size == @takes.size and @origins[0] == Mark { index: 0, number: 0 }
   claim every later in 1..@origins.size {
     @origins[later].index < later and @takes[@origins[later].index].reaches(@origins[later].number)
@@ -38,17 +37,12 @@ pub fn Tape.new(room: Room, habits: Habits) -> Tape {
     and result.now().room == room
     and result.current_take().habits == habits
 
-  Tape {
-    takes: [Take(room, habits)],
-    origins: [Mark { index: 0, number: 0 }],
-    current: 0,
-    number: 0,
-  }
+  start = Mark { index: 0, number: 0 }
+  Tape { takes: [Take(room, habits)], origins: [start], playhead: start }
 }
 
-pub fn Tape.current_take(self) -> read Take { @takes[@current] }
-pub fn Tape.now(self) -> read Beat { @current_take().at(@number) }
-pub fn Tape.playhead(self) -> Mark { Mark { index: @current, number: @number } }
+pub fn Tape.current_take(self) -> read Take { @takes[@playhead.index] }
+pub fn Tape.now(self) -> read Beat { @current_take().at(@playhead.number) }
 
 pub fn Tape.has(self, mark: Mark) -> Bool {
   mark.index < @takes.size and @takes[mark.index].reaches(mark.number)
@@ -67,40 +61,35 @@ pub spec fn Tape.keeps(self, before: Tape) -> Bool {
 // Plays one beat of the current take, which grows if it has to.
 pub fn Tape.forward(edit self) {
   claim @keeps(old self)
-  claim @current == old @current and @number == old @number + 1
-  claim @now() == next_beat(old @now().room, old @current_take().habits, @number)
+  claim @playhead.index == old @playhead.index and @playhead.number == old @playhead.number + 1
+  claim @now() == next_beat(old @now().room, old @current_take().habits, @playhead.number)
   claim have_same_notes(@now().room, old @now().room)
 
   // So from a take's start it visits each recorded floor in turn, and leaves the tape as it was.
-  claim if @number < old @current_take().beats.size {
-    @now() == (old @current_take().beats)[@number] and identical(@takes, old @takes)
+  claim if @playhead.number < old @current_take().beats.size {
+    @now() == (old @current_take().beats)[@playhead.number] and identical(@takes, old @takes)
   }
 
-  if not @current_take().reaches(@number + 1) { @takes[@current].record() }
-  @number += 1
-  prove @current_take().at(@number - 1) == old @now()
-  proof playback_follows_the_habits(@current_take(), @number)
+  if not @current_take().reaches(@playhead.number + 1) { @takes[@playhead.index].record() }
+  @playhead.number += 1
+  prove @current_take().at(@playhead.number - 1) == old @now()
+  proof playback_follows_the_habits(@current_take(), @playhead.number)
 }
 
-pub fn Tape.is_at_start(self) -> Bool { @current == 0 and @number == 0 }
+pub fn Tape.is_at_start(self) -> Bool { @playhead == Mark { index: 0, number: 0 } }
 
 // Goes back one beat, or from the start of a take to what was showing when it began.
 pub fn Tape.back(edit self) {
   claim identical(@takes, old @takes) and @origins == old @origins
-  claim if old @number > 0 {
-    @current == old @current and @number == old @number - 1
-  } else if old @current > 0 {
-    @playhead() == @origins[old @current]
+  claim if old @playhead.number > 0 {
+    @playhead.index == old @playhead.index and @playhead.number == old @playhead.number - 1
+  } else if old @playhead.index > 0 {
+    @playhead == @origins[old @playhead.index]
   } else {
     identical(self, old self)
   }
 
-  if @number > 0 {
-    @number -= 1
-  } else {
-    origin = @origins[@current]
-    @jump(origin.index, origin.number)
-  }
+  if @playhead.number > 0 { @playhead.number -= 1 } else { @playhead = @origins[@playhead.index] }
 }
 
 // Stepping back from the start of a take gives exactly the room and the habits that were changed,
@@ -109,14 +98,14 @@ pub proof fn back_undoes_a_change(before: Tape, room: Room, habits: Habits, late
   require not room.is_in_plant()
   require room != before.now().room or habits != before.current_take().habits
   require later.keeps(spliced(before, room, habits))
-  require later.current == before.takes.size and later.number == 0
+  require later.playhead == Mark { index: before.takes.size, number: 0 }
 
   spec undone = stepped_back(later)
-  claim undone.current == before.current and undone.number == before.number
+  claim undone.playhead == before.playhead
   claim undone.now().room == before.now().room
     and undone.current_take().habits == before.current_take().habits
 
-  same_start_same_beats(undone.current_take(), before.current_take(), before.number)
+  same_start_same_beats(undone.current_take(), before.current_take(), before.playhead.number)
 }
 
 spec fn spliced(before: Tape, room: Room, habits: Habits) -> Tape {
@@ -133,12 +122,11 @@ spec fn stepped_back(before: Tape) -> Tape {
   tape
 }
 
-pub fn Tape.jump(edit self, index: Size, number: Size) {
-  require index < @takes.size and @takes[index].reaches(number)
-  claim identical(self, Tape { ..old self, current: index, number })
+pub fn Tape.jump(edit self, mark: Mark) {
+  require @has(mark)
+  claim identical(self, Tape { ..old self, playhead: mark })
 
-  @current = index
-  @number = number
+  @playhead = mark
 }
 
 // Begins a new take, unless this room and these habits are the ones at the playhead already.
@@ -151,10 +139,10 @@ pub fn Tape.splice(edit self, room: Room, habits: Habits) {
   claim if room == old @now().room and habits == old @current_take().habits {
     identical(self, old self)
   } else {
-    @current == old @takes.size
+    @playhead.index == old @takes.size
       and @current_take().beats == [Beat { room }]
       and @loop_now() is none
-      and @origins[@current] == old @playhead()
+      and @origins[@playhead.index] == old @playhead
   }
 
   if room != @now().room or habits != @current_take().habits { @begin(room, habits) }
@@ -165,25 +153,27 @@ pub fn Tape.splice(edit self, room: Room, habits: Habits) {
 pub fn Tape.load(edit self, room: Room, habits: Habits) {
   require not room.is_in_plant()
   claim @keeps(old self)
-  claim @now().room == room and @current_take().habits == habits and habits.cat.ends_bar(@number)
+  claim @now().room == room
+    and @current_take().habits == habits
+    and habits.cat.ends_bar(@playhead.number)
 
-  if habits.cat.ends_bar(@number) { @splice(room, habits) } else { @begin(room, habits) }
+  if habits.cat.ends_bar(@playhead.number) { @splice(room, habits) } else { @begin(room, habits) }
 }
 
 // Begins a new take, whose origin is the playhead.
 pub fn Tape.begin(edit self, room: Room, habits: Habits) {
   require not room.is_in_plant()
 
-  @origins.push(Mark { index: @current, number: @number })
+  @origins.push(@playhead)
   @takes.push(Take(room, habits))
-  @current = @takes.size - 1
-  @number = 0
+  @playhead = Mark { index: @takes.size - 1, number: 0 }
 }
 
 // Begins a new take at the groove's room, even if that's showing, with its loop announced at once.
 pub fn Tape.open(edit self, groove: Groove) {
   claim @keeps(old self)
-  claim @current == old @takes.size and @number == 0 and @origins[@current] == old @playhead()
+  claim @playhead == Mark { index: old @takes.size, number: 0 }
+  claim @origins[@playhead.index] == old @playhead
   claim @now().room == groove.room() and @current_take().habits == groove.recording.habits
   claim @loop_now() == Loop { start: 0, end: groove.length() }
 
@@ -195,18 +185,18 @@ pub fn Tape.open(edit self, groove: Groove) {
 // Runs on in silence for up to `limit` beats, and stops at the start of the loop if there is one.
 pub fn Tape.skip_to_loop(edit self, limit: Size) {
   claim @keeps(old self)
-  claim @current == old @current and @takes.size == old @takes.size
+  claim @playhead.index == old @playhead.index and @takes.size == old @takes.size
   claim @current_take().beats.size <= old @current_take().beats.size + limit
   claim if @loop_now() is some(found) {
-    @number == found.start
+    @playhead.number == found.start
   } else {
     @current_take().settled is none
-      and @number == @current_take().last()
-      and @number == old @current_take().last() + limit
+      and @playhead.number == @current_take().last()
+      and @playhead.number == old @current_take().last() + limit
   }
 
-  @takes[@current].record_up_to(limit)
-  @number = @takes[@current].settled?.start else @takes[@current].last()
+  @takes[@playhead.index].record_up_to(limit)
+  @playhead.number = @takes[@playhead.index].settled?.start else @takes[@playhead.index].last()
 }
 
 // The loop that the playhead is in, which is the one to announce.
@@ -217,25 +207,28 @@ pub fn Tape.loop_now(self) -> Loop? {
 
   // The take's loop is announced once the playhead has reached its start, and not before.
   claim result is none or result == @current_take().settled
-  claim (result is not none) == (@current_take().settled is some(found) and found.start <= @number)
+  claim (result is not none)
+    == (@current_take().settled is some(found) and found.start <= @playhead.number)
 
   // If a loop is announced, the very room that's showing comes back a lap later.
   claim if result is some(found) {
     every later: Size {
-      if later == @number + found.length() { @current_take().at(later).room == @now().room }
+      if later == @playhead.number + found.length() {
+        @current_take().at(later).room == @now().room
+      }
     }
   }
 
   // If none is as a bar ends, no other bar of the take ends in that room.
   spec cat = @current_take().habits.cat
-  claim if result is none and cat.ends_bar(@number) {
+  claim if result is none and cat.ends_bar(@playhead.number) {
     every other, beat in @current_take().beats {
-      other == @number or not cat.ends_bar(other) or beat.room != @now().room
+      other == @playhead.number or not cat.ends_bar(other) or beat.room != @now().room
     }
   }
 
   found = try @current_take().settled
-  if @number >= found.start { found } else { none }
+  if @playhead.number >= found.start { found } else { none }
 }
 
 // The indexes of the takes that have a groove, each once and in order.
@@ -278,14 +271,16 @@ pub fn Tape.place_count(self) -> Int {
 pub fn Tape.place(self) -> Int {
   // It's the place of the beat that's showing, even on a later lap of a loop.
   claim any number, beat in @current_take().beats {
-    result == @place_of(@current, number) and beat == @now()
+    result == @place_of(@playhead.index, number) and beat == @now()
   }
 
-  claim if @number < @current_take().beats.size { result == @place_of(@current, @number) }
+  claim if @playhead.number < @current_take().beats.size {
+    result == @place_of(@playhead.index, @playhead.number)
+  }
 
-  index = @current_take().index_of(@number)
+  index = @current_take().index_of(@playhead.number)
   prove @current_take().beats[index] == @now()
-  @first_place_of(@current) + index
+  @first_place_of(@playhead.index) + index
 }
 
 pub fn Tape.seek(edit self, place: Int) {
@@ -293,12 +288,13 @@ pub fn Tape.seek(edit self, place: Int) {
   claim never panics
   claim terminates
   claim identical(@takes, old @takes)
-  claim @number < @current_take().beats.size and @place_of(@current, @number) == place
+  claim @playhead.number < @current_take().beats.size
+    and @place_of(@playhead.index, @playhead.number) == place
 
   // Each floor's place leads to that floor, and not to some other.
   claim every index, recorded in @takes {
     every number in 0..recorded.beats.size {
-      if @place_of(index, number) == place { @current == index and @number == number }
+      if @place_of(index, number) == place { @playhead == Mark { index, number } }
     }
   }
 
@@ -308,5 +304,5 @@ pub fn Tape.seek(edit self, place: Int) {
     index += 1
   }
 
-  @jump(index, rest)
+  @jump(Mark { index, number: rest })
 }

@@ -65,7 +65,7 @@ test "loading the room that's showing begins a take just when the cat is partway
 test "a loop goes round without using more tape" {
   var tape = Tape(corner, shuttle)
   for _ in 0..100 { tape.forward() }
-  expect tape.number == 100 and tape.place() == 4 and tape.place_count() == 25
+  expect tape.playhead.number == 100 and tape.place() == 4 and tape.place_count() == 25
 }
 
 test "skipping stops at the loop's start, and the beats before that aren't in it" {
@@ -74,9 +74,9 @@ test "skipping stops at the loop's start, and the beats before that aren't in it
   habits.notes[0].swallows = true
   var tape = Tape(room, habits)
   tape.skip_to_loop(20)
-  expect tape.number == 20 and tape.loop_now() is none
+  expect tape.playhead.number == 20 and tape.loop_now() is none
   tape.skip_to_loop(20)
-  expect tape.number == 5 and tape.loop_now() == Loop { start: 5, end: 29 }
+  expect tape.playhead.number == 5 and tape.loop_now() == Loop { start: 5, end: 29 }
   tape.back()
   expect tape.loop_now() is none
 }
@@ -86,9 +86,9 @@ test "a loop is still announced many laps on, and skipping from there goes back 
   for _ in 0..100 { tape.forward() }
   expect tape.loop_now() == Loop { start: 0, end: 24 }
   tape.back()
-  expect tape.number == 99 and tape.now().room.position == 3
+  expect tape.playhead.number == 99 and tape.now().room.position == 3
   tape.skip_to_loop(2000)
-  expect tape.number == 0 and tape.place_count() == 25
+  expect tape.playhead.number == 0 and tape.place_count() == 25
 }
 
 pub type TapeStep = play(u8) | skip(u8) | rewind(u16) | step_back | change(Room, Habits)
@@ -104,8 +104,8 @@ pub fn carry_out(edit tape: Tape, step: TapeStep) {
   }
 }
 
-fn at_playhead(tape: Tape) -> (Int, Int, Room, Habits) {
-  (tape.current, tape.number, tape.now().room, tape.current_take().habits)
+fn at_playhead(tape: Tape) -> (Mark, Room, Habits) {
+  (tape.playhead, tape.now().room, tape.current_take().habits)
 }
 
 test "every take steps back to what it changed, whatever has happened since" (steps: TapeSteps) {
@@ -118,7 +118,7 @@ test "every take steps back to what it changed, whatever has happened since" (st
   }
 
   for index, expected in changed {
-    tape.jump(index, 0)
+    tape.jump(Mark { index, number: 0 })
     tape.back()
     expect at_playhead(tape) == expected and tape.takes.size == changed.size
   }
@@ -128,10 +128,10 @@ test "opening a groove begins a take in its loop, even if that very room is show
   var tape = two_takes()
   for index in [2, 3] {
     tape.open(groove_in("Carousel"))
-    expect tape.playhead() == Mark { index, number: 0 }
+    expect tape.playhead == Mark { index, number: 0 }
     expect tape.loop_now() == Loop { start: 0, end: 28 }
   }
 
   for _ in 0..2 { tape.back() }
-  expect tape.playhead() == Mark { index: 1, number: 2 }
+  expect tape.playhead == Mark { index: 1, number: 2 }
 }
