@@ -77,7 +77,7 @@ pub fn Outline.replay_onto(self, edit tape: Tape) -> Bool {
 
       if entry.room.is_in_plant() or not tape.has(entry.origin) { return false }
       tape.jump(entry.origin)
-      tape.begin(entry.room, entry.habits)
+      tape.begin_take(entry.room, entry.habits)
     }
 
     tape.jump(Mark { index, number: 0 })

@@ -24,11 +24,13 @@ pub fn set_tempo(tempo: Tempo) { @beats_a_minute = tempo }
 pub fn pause() { @is_playing = false }
 pub fn toggle() { @is_playing = not @is_playing }
 
-pub fn load(next: Room, chosen: Habits) { reel.change((edit tape) => tape.load(next, chosen)) }
+pub fn load(next: Room, chosen: Habits) {
+  reel.change((edit tape) => tape.begin_take_if_changed_or_mid_bar(next, chosen))
+}
 
 pub fn open(groove: Groove) {
   pause()
-  reel.change((edit tape) => tape.open(groove))
+  reel.change((edit tape) => tape.begin_take_in_groove(groove))
   music.tune(groove.tuning)
 }
 
@@ -37,7 +39,7 @@ pub fn set_habits(chosen: Habits) {
     // Changing a habit leaves the floor, the bin and the vacuum as they were.
     claim tape.now().room == old tape.now().room and tape.current_take().habits == chosen
 
-    tape.splice(tape.now().room, chosen)
+    tape.begin_take_if_changed(tape.now().room, chosen)
   })
 }
 
@@ -46,7 +48,7 @@ pub fn set_room(changed: Room) {
     claim tape.now().room == changed
       and tape.current_take().habits == old tape.current_take().habits
 
-    tape.splice(changed, tape.current_take().habits)
+    tape.begin_take_if_changed(changed, tape.current_take().habits)
   })
 }
 

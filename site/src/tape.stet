@@ -97,7 +97,7 @@ pub fn Tape.back(edit self) {
 pub proof fn back_undoes_a_change(before: Tape, room: Room, habits: Habits, later: Tape) {
   require not room.is_in_plant()
   require room != before.now().room or habits != before.current_take().habits
-  require later.keeps(spliced(before, room, habits))
+  require later.keeps(changed_to(before, room, habits))
   require later.playhead == Mark { index: before.takes.size, number: 0 }
 
   spec undone = stepped_back(later)
@@ -108,11 +108,11 @@ pub proof fn back_undoes_a_change(before: Tape, room: Room, habits: Habits, late
   same_start_same_beats(undone.current_take(), before.current_take(), before.playhead.number)
 }
 
-spec fn spliced(before: Tape, room: Room, habits: Habits) -> Tape {
+spec fn changed_to(before: Tape, room: Room, habits: Habits) -> Tape {
   require not room.is_in_plant()
 
   var tape = before
-  tape.splice(room, habits)
+  tape.begin_take_if_changed(room, habits)
   tape
 }
 
@@ -129,8 +129,21 @@ pub fn Tape.jump(edit self, mark: Mark) {
   @playhead = mark
 }
 
-// Begins a new take, unless this room and these habits are the ones at the playhead already.
-pub fn Tape.splice(edit self, room: Room, habits: Habits) {
+// Every take but the first begins here, and its origin is the playhead.
+pub fn Tape.begin_take(edit self, room: Room, habits: Habits) {
+  require not room.is_in_plant()
+
+  @origins.push(@playhead)
+  @takes.push(Take(room, habits))
+  @playhead = Mark { index: @takes.size - 1, number: 0 }
+}
+
+fn Tape.shows(self, room: Room, habits: Habits) -> Bool {
+  room == @now().room and habits == @current_take().habits
+}
+
+// This is for a change by hand. One that changes nothing leaves the take to go on.
+pub fn Tape.begin_take_if_changed(edit self, room: Room, habits: Habits) {
   require not room.is_in_plant()
   claim @keeps(old self)
   claim @now().room == room and @current_take().habits == habits
@@ -145,39 +158,31 @@ pub fn Tape.splice(edit self, room: Room, habits: Habits) {
       and @origins[@playhead.index] == old @playhead
   }
 
-  if room != @now().room or habits != @current_take().habits { @begin(room, habits) }
+  if not @shows(room, habits) { @begin_take(room, habits) }
 }
 
-// Goes on as a new take with this room and these habits would. Partway through the cat's bar that
-// needs a new take, even if they're the ones at the playhead.
-pub fn Tape.load(edit self, room: Room, habits: Habits) {
+// This is for a room from Rooms or from a link, which has to play as it would from beat 0. Partway
+// through the cat's bar that needs a new take, even if the room is showing already.
+pub fn Tape.begin_take_if_changed_or_mid_bar(edit self, room: Room, habits: Habits) {
   require not room.is_in_plant()
   claim @keeps(old self)
   claim @now().room == room
     and @current_take().habits == habits
     and habits.cat.ends_bar(@playhead.number)
 
-  if habits.cat.ends_bar(@playhead.number) { @splice(room, habits) } else { @begin(room, habits) }
+  is_mid_bar = not habits.cat.ends_bar(@playhead.number)
+  if is_mid_bar or not @shows(room, habits) { @begin_take(room, habits) }
 }
 
-// Begins a new take, whose origin is the playhead.
-pub fn Tape.begin(edit self, room: Room, habits: Habits) {
-  require not room.is_in_plant()
-
-  @origins.push(@playhead)
-  @takes.push(Take(room, habits))
-  @playhead = Mark { index: @takes.size - 1, number: 0 }
-}
-
-// Begins a new take at the groove's room, even if that's showing, with its loop announced at once.
-pub fn Tape.open(edit self, groove: Groove) {
+// This is for Open. The take begins even if the groove's room is showing, with its loop announced.
+pub fn Tape.begin_take_in_groove(edit self, groove: Groove) {
   claim @keeps(old self)
   claim @playhead == Mark { index: old @takes.size, number: 0 }
   claim @origins[@playhead.index] == old @playhead
   claim @now().room == groove.room() and @current_take().habits == groove.recording.habits
   claim @loop_now() == Loop { start: 0, end: groove.length() }
 
-  @begin(groove.room(), groove.recording.habits)
+  @begin_take(groove.room(), groove.recording.habits)
   @skip_to_loop(groove.length())
   proof a_loop_stands_alone(groove.recording, @current_take())
 }

@@ -6,7 +6,7 @@ import ./take { corner, shuttle }
 fn two_takes() -> Tape {
   var tape = Tape(corner, shuttle)
   for _ in 0..3 { tape.forward() }
-  tape.splice(Room { position: 12, heading: :east }, shuttle)
+  tape.begin_take_if_changed(Room { position: 12, heading: :east }, shuttle)
   for _ in 0..2 { tape.forward() }
   tape
 }
@@ -34,7 +34,7 @@ test "stepping back crosses into the take before, and stops at the very start" {
 test "a change after a rewind loses nothing" {
   var tape = two_takes()
   tape.seek(1)
-  tape.splice(Room { position: 50, heading: :north }, shuttle)
+  tape.begin_take_if_changed(Room { position: 50, heading: :north }, shuttle)
   expect tape.place() == 7 and positions(tape) == [0, 1, 2, 3, 12, 13, 14, 50]
 }
 
@@ -47,7 +47,7 @@ test "an earlier take can be played on past where it was left" {
 
 test "a change that changes nothing doesn't begin a take" {
   var tape = two_takes()
-  tape.splice(Room { position: 14, heading: :east }, shuttle)
+  tape.begin_take_if_changed(Room { position: 14, heading: :east }, shuttle)
   expect tape == two_takes()
 }
 
@@ -56,9 +56,9 @@ test "loading the room that's showing begins a take just when the cat is partway
   (beats, takes) = each((0, 1), (1, 2), (2, 2), (3, 1))
   var tape = Tape(corner, habits)
   for _ in 0..beats { tape.forward() }
-  tape.splice(tape.now().room, habits)
+  tape.begin_take_if_changed(tape.now().room, habits)
   expect tape.takes.size == 1
-  tape.load(tape.now().room, habits)
+  tape.begin_take_if_changed_or_mid_bar(tape.now().room, habits)
   expect tape.takes.size == takes
 }
 
@@ -100,7 +100,7 @@ pub fn carry_out(edit tape: Tape, step: TapeStep) {
     :skip(limit) => tape.skip_to_loop(limit)
     :rewind(place) => tape.seek(Int(place) % tape.place_count())
     :step_back => tape.back()
-    :change(room, habits) => if not room.is_in_plant() { tape.splice(room, habits) }
+    :change(room, habits) => if not room.is_in_plant() { tape.begin_take_if_changed(room, habits) }
   }
 }
 
@@ -127,7 +127,7 @@ test "every take steps back to what it changed, whatever has happened since" (st
 test "opening a groove begins a take in its loop, even if that very room is showing" {
   var tape = two_takes()
   for index in [2, 3] {
-    tape.open(groove_in("Carousel"))
+    tape.begin_take_in_groove(groove_in("Carousel"))
     expect tape.playhead == Mark { index, number: 0 }
     expect tape.loop_now() == Loop { start: 0, end: 28 }
   }
