@@ -89,8 +89,6 @@ pub fn from_take(recorded: Take, tuning: Tuning) -> Groove? {
   from_room(recorded.beats[found.start].room, recorded.habits, tuning, found.length())
 }
 
-fn Groove.keeps_time(self) -> Bool { @recording.habits.cat.cue.bar > 1 }
-
 fn Groove.rooms(self) -> Set<Room> {
   claim every room: Room { result.has(room) == @goes_through(room) }
 
@@ -105,42 +103,44 @@ spec fn Groove.has_all_rooms_of(self, other: Groove) -> Bool {
   every beat in other.recording.beats { @goes_through(beat.room) }
 }
 
-// Unless the cat keeps time, a groove that goes through one of another's rooms goes through the
-// later ones too.
-proof fn keeps_in_step(one: Groove, other: Groove, from: Size, to: Size) {
-  require one.recording.habits == other.recording.habits and not one.keeps_time()
-  require from <= to < other.recording.beats.size
-  require one.goes_through(other.recording.beats[from].room)
-  claim one.goes_through(other.recording.beats[to].room)
+// Whether this groove is in the other's first room after beat `start`, which ends a bar.
+spec fn Groove.meets(self, other: Groove, start: Int) -> Bool {
+  0 <= start < @recording.beats.size
+    and @recording.beats[start].room == other.room()
+    and @recording.habits == other.recording.habits
+    and @recording.habits.cat.ends_bar(start)
+}
 
-  if to > from {
-    keeps_in_step(one, other, from, to - 1)
-    spec before = other.recording.beats[to - 1].room
-    prove every at in 0..one.length() {
-      if one.recording.beats[at].room == before {
-        one.recording.beats[at + 1] == other.recording.beats[to]
-      }
-    } by {
-      bars_are_alike(before, one.recording.habits, at + 1, to)
-    }
+// From there on, the two go through the same rooms, beat for beat.
+proof fn go_on_together(one: Groove, other: Groove, start: Size, count: Size) {
+  require one.meets(other, start) and count <= max(one.length(), other.length())
+  claim one.at(start + count).room == other.at(count).room
+
+  if count > 0 {
+    go_on_together(one, other, start, count - 1)
+    a_groove_follows_its_habits(one, start + count)
+    a_groove_follows_its_habits(other, count)
+    bars_are_alike(other.at(count - 1).room, one.recording.habits, start + count, count)
   }
 }
 
-proof fn one_room_is_enough(one: Groove, other: Groove) {
-  require one.recording.habits == other.recording.habits and not one.keeps_time()
-  require one.goes_through(other.room())
-  claim one.has_all_rooms_of(other) and other.goes_through(one.room())
+// So each has all of the other's rooms, which is what the shortcut in `is_same_as` relies on.
+proof fn one_meeting_is_enough(one: Groove, other: Groove, start: Size) {
+  require one.meets(other, start)
+  claim one.has_all_rooms_of(other) and other.has_all_rooms_of(one)
 
-  // All of the other's rooms come after its first.
   prove every at, beat in other.recording.beats { one.goes_through(beat.room) } by {
-    keeps_in_step(one, other, 0, at)
+    go_on_together(one, other, start, at)
   }
 
-  // This one's first room is also its last, so it comes after the room that they share.
-  prove every at, beat in one.recording.beats {
-    if beat.room == other.room() { other.goes_through(one.room()) }
-  } by {
-    keeps_in_step(other, one, at, one.length())
+  // This one's rooms from before they met come round again on its next lap.
+  prove every at, beat in one.recording.beats { other.goes_through(beat.room) } by {
+    go_on_together(
+      one,
+      other,
+      start,
+      if at >= start { at - start } else { one.length() + at - start },
+    )
   }
 }
 
@@ -154,15 +154,20 @@ pub fn Groove.is_same_as(self, other: Groove) -> Bool {
       and other.has_all_rooms_of(self))
 
   if @recording.habits != other.recording.habits or @tuning != other.tuning { return false }
-  if not @recording.beats.any(beat => beat.room == other.room()) { return false }
 
-  // A cat that keeps time may have come to that room at two points in her bar, and gone two ways.
-  if @keeps_time() { return @rooms() == other.rooms() }
+  // Comparing `rooms` would be right by itself. This loop is only for speed, since Keep asks about
+  // each kept groove, and it takes far longer to gather a lap's rooms than to look for one of them.
+  var has_its_room = false
+  for at, beat in @recording.beats {
+    if beat.room != other.room() { continue }
+    if @recording.habits.cat.ends_bar(at) {
+      proof one_meeting_is_enough(self, other, at)
+      return true
+    }
 
-  // Otherwise one room in common is enough, since it decides all that follow.
-  proof one_room_is_enough(self, other)
+    // Partway through a bar, the cat may go another way from the same room.
+    has_its_room = true
+  }
 
-  // The other goes through this one's room too, so the same holds the other way round.
-  proof one_room_is_enough(other, self)
-  true
+  has_its_room and @rooms() == other.rooms()
 }

@@ -18,16 +18,16 @@ pub type Rattle = Int where 1 <= it <= bin_capacity
 // How many tiles away the cat's notes land.
 pub type Reach = u8 where 1 <= it <= longest_reach
 
-// The beats on which a cat that's awake has a go. She counts a take's beats in bars of `bar`.
-pub table Cue | bar: Int | label: Str {
-  any_beat    | 1        | "on every beat"
-  dark_tile   | 1        | "on dark tiles"
-  note        | 1        | "after a note"
-  rest        | 1        | "in a silence"
-  bump        | 1        | "after a bump"
-  second_beat | 2        | "on every 2nd beat"
-  third_beat  | 3        | "on every 3rd beat"
-  fourth_beat | 4        | "on every 4th beat"
+// The beats on which a cat that's awake has a go. With the last three, she keeps time.
+pub table Cue | label: Str {
+  any_beat    | "on every beat"
+  dark_tile   | "on dark tiles"
+  note        | "after a note"
+  rest        | "in a silence"
+  bump        | "after a bump"
+  second_beat | "on every 2nd beat"
+  third_beat  | "on every 3rd beat"
+  fourth_beat | "on every 4th beat"
 }
 
 pub type Pick = oldest | newest | lowest | highest
@@ -49,9 +49,20 @@ pub data Cat {
 
 pub fn Cat.is_awake(self, bin: [Color]) -> Bool { bin.size >= @wakes_at }
 
+// Every cat counts a take's beats in bars of this many. One that doesn't keep time has bars of one
+// beat, so no other code needs to ask which kind she is.
+pub fn Cat.bar(self) -> Size {
+  match @cue {
+    :any_beat | :dark_tile | :note | :rest | :bump => 1
+    :second_beat => 2
+    :third_beat => 3
+    :fourth_beat => 4
+  }
+}
+
 // Whether her count is back where it was at the start of the take, once this beat has been played.
 pub fn Cat.ends_bar(self, number: Size) -> Bool {
-  // The claims about loops rest on this, so it checks the table's numbers.
+  // The claims about loops rest on this, so it checks the bars' lengths.
   claim result == match @cue {
     :second_beat => number % 2 == 0
     :third_beat => number % 3 == 0
@@ -59,7 +70,7 @@ pub fn Cat.ends_bar(self, number: Size) -> Bool {
     else => true
   }
 
-  number % @cue.bar == 0
+  number % @bar() == 0
 }
 
 pub data Habits {

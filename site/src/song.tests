@@ -37,7 +37,7 @@ pub fn played_by_hand(song: Song) -> List<(Beat, Tuning)> {
       beat = next_beat(room, groove.recording.habits, number)
       room = beat.room
       played.push((beat, groove.tuning))
-      if room == groove.room() and number % groove.recording.habits.cat.cue.bar == 0 { laps += 1 }
+      if room == groove.room() and number % groove.recording.habits.cat.bar() == 0 { laps += 1 }
     }
   }
 

@@ -113,7 +113,7 @@ pub fn Take.index_of(self, number: Size) -> Size {
   claim result < @beats.size
 
   // That's at the same point in the cat's bar.
-  claim result % @habits.cat.cue.bar == number % @habits.cat.cue.bar
+  claim result % @habits.cat.bar() == number % @habits.cat.bar()
 
   if @settled is some(found) and number > found.end {
     found.start + 1 + (number - found.end - 1) % found.length()
@@ -160,7 +160,7 @@ pub proof fn no_loop_is_missed(recorded: Take, start: Size, end: Size, rest_of_b
 
   require start < end and recorded.beats.size > end + rest_of_bar
   require recorded.beats[start].room == recorded.beats[end].room
-  require start % cat.cue.bar == end % cat.cue.bar and cat.ends_bar(end + rest_of_bar)
+  require start % cat.bar() == end % cat.bar() and cat.ends_bar(end + rest_of_bar)
 
   claim recorded.settled == Loop { start: start + rest_of_bar, end: end + rest_of_bar }
 
