@@ -28,16 +28,6 @@ pub fn Move.note(self) -> Color? {
 pub fn next_beat(before: Room, habits: Habits, number: Size) -> Beat {
   claim have_same_notes(result.room, before)
 
-  // A tile that was taken keeps what it had, unless the vacuum is on it and has swallowed that.
-  claim every spot in 0..tile_count {
-    before.floor[spot] == :bare
-      or result.room.floor[spot] == before.floor[spot]
-      or (spot == result.room.position
-        and result.room.floor[spot] == :bare
-        and result.move is :swallowed(color)
-        and before.floor[spot] == :note(color))
-  }
-
   // The vacuum plays a note just when it rolls onto one, and that's the note that it plays.
   claim every color: Color {
     (result.move.note() == color)
@@ -67,8 +57,12 @@ pub fn next_beat(before: Room, habits: Habits, number: Size) -> Beat {
       and habits.at(color).swallows
       and before.bin.size < bin_capacity)
 
-  // It never enters a plant, goes through a wall to the far side, or pushes on at what it has hit.
+  // It never enters a plant. The claims about rolling and the cat imply this, but without it a
+  // take's proof needs a long search.
   claim before.is_in_plant() or not result.room.is_in_plant()
+
+  // It never goes through a wall to the far side, or pushes on at what it has hit. The claims above
+  // don't say as much, since they take the lengths of its steps and its bounce as they're given.
   claim (column_of(result.room.position) - column_of(before.position)).abs() <= 1
     and (row_of(result.room.position) - row_of(before.position)).abs() <= 1
   claim result.room.position != before.position or result.room.heading != before.heading

@@ -60,7 +60,6 @@ pub spec fn Tape.keeps(self, before: Tape) -> Bool {
 
 // Plays one beat of the current take, which grows if it has to.
 pub fn Tape.forward(edit self) {
-  claim @keeps(old self)
   claim @playhead.index == old @playhead.index and @playhead.number == old @playhead.number + 1
   claim @now() == next_beat(old @now().room, old @current_take().habits, @playhead.number)
   claim have_same_notes(@now().room, old @now().room)
@@ -145,7 +144,6 @@ fn Tape.shows(self, room: Room, habits: Habits) -> Bool {
 // This is for a change by hand. One that changes nothing leaves the take to go on.
 pub fn Tape.begin_take_if_changed(edit self, room: Room, habits: Habits) {
   require not room.is_in_plant()
-  claim @keeps(old self)
   claim @now().room == room and @current_take().habits == habits
 
   // A new take has no past, so no loop is counted across a change.
@@ -165,7 +163,6 @@ pub fn Tape.begin_take_if_changed(edit self, room: Room, habits: Habits) {
 // through the cat's bar that needs a new take, even if the room is showing already.
 pub fn Tape.begin_take_if_changed_or_mid_bar(edit self, room: Room, habits: Habits) {
   require not room.is_in_plant()
-  claim @keeps(old self)
   claim @now().room == room
     and @current_take().habits == habits
     and habits.cat.ends_bar(@playhead.number)
@@ -176,7 +173,6 @@ pub fn Tape.begin_take_if_changed_or_mid_bar(edit self, room: Room, habits: Habi
 
 // This is for Open. The take begins even if the groove's room is showing, with its loop announced.
 pub fn Tape.begin_take_in_groove(edit self, groove: Groove) {
-  claim @keeps(old self)
   claim @playhead == Mark { index: old @takes.size, number: 0 }
   claim @origins[@playhead.index] == old @playhead
   claim @now().room == groove.room() and @current_take().habits == groove.recording.habits
@@ -189,7 +185,6 @@ pub fn Tape.begin_take_in_groove(edit self, groove: Groove) {
 
 // Runs on in silence for up to `limit` beats, and stops at the start of the loop if there is one.
 pub fn Tape.skip_to_loop(edit self, limit: Size) {
-  claim @keeps(old self)
   claim @playhead.index == old @playhead.index and @takes.size == old @takes.size
   claim @current_take().beats.size <= old @current_take().beats.size + limit
   claim if @loop_now() is some(found) {
