@@ -23,11 +23,12 @@ import ./sound_menu { SoundMenu }
 import ./speaker { Speaker, WebSpeaker }
 import ./tape { Tape }
 import ./toolbox { Toolbox }
+import ./session
 
 with Speaker = WebSpeaker {}
 
 // The page makes one tape, as it opens, so there's no other to put in its place.
-claim never uses Tape.new except [reel.first_tape]
+claim never uses Tape.new except [session.first_tape]
 
 // No groove is deleted unless the listener has been asked, and has agreed.
 claim before shelf.delete(_) { dialog.confirm returned true }

@@ -8,6 +8,7 @@ import ./reel
 import ./roll { Roll }
 import ./song { PartBeat }
 import ./take { Take }
+import ./session
 
 // The big button and Space both do this.
 pub fn press_play() {
@@ -26,7 +27,7 @@ pub view Deck() {
 
 view Transport() {
   // Playing and rewinding never begin a take, which is the only way to get a new collection.
-  claim never uses Take.new except [reel.first_tape]
+  claim never uses Take.new except [session.first_tape]
 
   <Roll/>
   <button

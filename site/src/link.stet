@@ -5,9 +5,14 @@ import ./habits { Habits }
 import ./room { Room }
 import ./score { Tempo, Tuning }
 import ./sketch { PackedRoom }
+import ./take { Take }
 
 // All that it takes to hear the same music again.
 pub data Setup { room: Room, habits: Habits, tuning: Tuning, tempo: Tempo }
+
+pub fn Setup.is_start_of(self, recorded: Take) -> Bool {
+  recorded.beats[0].room == @room and recorded.habits == @habits
+}
 
 data Packed is Json { room: PackedRoom, habits: Habits, tuning: Tuning, tempo: Tempo }
 

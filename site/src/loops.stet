@@ -10,6 +10,7 @@ import ./reel
 import ./shelf
 import ./take { Loop, Take }
 import ./tape { Mark }
+import ./session
 
 pub view LoopPanel() {
   live found = reel.tape.loop_now()
@@ -47,7 +48,7 @@ pub view LoopPanel() {
 }
 
 fn skip_ahead() {
-  claim never uses Take.new except [reel.first_tape]
+  claim never uses Take.new except [session.first_tape]
 
   player.skip_ahead()
   if reel.tape.loop_now() is none {

@@ -9,6 +9,7 @@ import ./room { Room }
 import ./score { Tempo }
 import ./take { Take }
 import ./tape { Mark }
+import ./session
 
 const longest_skip = 2000
 
@@ -81,7 +82,7 @@ pub fn rewind_to(place: Int) {
 }
 
 pub fn rewind_to_take(index: Size) {
-  claim never uses Take.new except [reel.first_tape]
+  claim never uses Take.new except [session.first_tape]
 
   pause()
   reel.change((edit tape) => {
@@ -94,20 +95,20 @@ pub fn rewind_to_take(index: Size) {
 }
 
 pub fn play_from(mark: Mark) {
-  claim never uses Take.new except [reel.first_tape]
+  claim never uses Take.new except [session.first_tape]
 
   reel.change((edit tape) => tape.jump(mark))
   @is_playing = true
 }
 
 pub fn skip_ahead() {
-  claim never uses Take.new except [reel.first_tape]
+  claim never uses Take.new except [session.first_tape]
 
   meow_at_new_groove(() => reel.change((edit tape) => tape.skip_to_loop(longest_skip)))
 }
 
 fn play_beat() {
-  claim never uses Take.new except [reel.first_tape]
+  claim never uses Take.new except [session.first_tape]
 
   meow_at_new_groove(() => {
     reel.change((edit tape) => tape.forward())
@@ -125,7 +126,7 @@ fn meow_at_new_groove(run_on: fn()) {
 task play_on {
   run while @is_playing
 
-  claim never uses Take.new except [reel.first_tape]
+  claim never uses Take.new except [session.first_tape]
 
   var due = Clock.monotonic()
   loop {

@@ -1,29 +1,10 @@
 // The page's one tape. Only this file can assign to it, and package.stet lets other files call
 // only `change`. So the claim below covers their handlers and tasks, and any that's added later.
-import router
-import ./link
-import ./presets
 import ./recital
-import ./snapshot
+import ./session
 import ./tape { Tape }
 
-pub var tape = first_tape()
-
-// The page opens on the tape that the tab has kept, or else on the room in its address, if any.
-fn first_tape() -> Tape {
-  if kept_tape() is some(kept) {
-    kept
-  } else if link.read(router.fragment()) is some(opened) {
-    Tape(opened.room, opened.habits)
-  } else {
-    Tape(presets.kitchen.room, presets.kitchen.habits)
-  }
-}
-
-fn kept_tape() -> Tape? {
-  kept = try snapshot.read(try Storage.get(:session, snapshot.key))
-  kept.outline.replay()
-}
+pub var tape = session.first_tape()
 
 // While the song plays, the controls that lead here are unavailable. One that was missed panics.
 pub fn change(step: fn(edit Tape)) {

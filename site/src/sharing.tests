@@ -5,6 +5,7 @@ import ./driving {
 }
 import ./ear { Ear }
 import ./habits { Cat, Habits }
+import ./link { Setup }
 import ./presets
 import ./reading { counter, drawn_row, sum, vacuum, verdict }
 import ./room { Room }
