@@ -25,19 +25,6 @@ aside :global(.panel) { flex-grow: 1; align-content: center; }
 .workbench { display: grid; grid-template-columns: auto minmax(0, 1fr); gap: 0.5rem; }
 .picture { position: relative; }
 
-/* While a menu is open, this takes the press that closes it, so that the floor doesn't. The browser
-   closes a <select> just before it delivers that press, so this lingers for a frame. */
-.cover {
-  position: absolute;
-  inset: 0;
-  visibility: var(--cover, hidden);
-  touch-action: none;
-  transition: visibility 1ms;
-}
-
-/* With .cover in this selector, the browser would restyle the whole page on every beat. */
-.page:has(:global(:is([aria-expanded="true"], select:open))) { --cover: visible; }
-
 .invitation {
   position: absolute;
   top: 9%;
@@ -61,7 +48,9 @@ aside :global(.panel) { flex-grow: 1; align-content: center; }
   .actions > :global(button) { flex-direction: column; gap: 0.1rem; height: auto; padding: 0.3rem 0.4rem; font-size: 0.8rem; }
 }
 
-/* On a phone held sideways, the tools and the tape go beside the room, where a swipe can scroll. */
+/* On a phone held sideways, the tools and the tape go beside the room, where a swipe can scroll.
+   A media query can't be given a name, so deck.css and toolbox.css repeat this one. Change all three
+   together. */
 @media (height < 32rem) and (width >= 35rem) {
   .page { max-width: 54rem; padding-inline: 0.6rem; }
   header { flex-wrap: nowrap; gap: 0.5rem; height: 3.2rem; padding: 0; }

@@ -4,6 +4,7 @@ import widgets/toasts
 import widgets/tooltips
 import ./cat_rules { CatRules }
 import ./collection { Collection }
+import ./cover { Cover }
 import ./deck { Deck }
 import ./habit_table { HabitTable }
 import ./help { HelpButton }
@@ -45,7 +46,7 @@ view Page() {
             if reel.tape.place_count() == 1 and not recital.is_playing {
               <p class="invitation">"Press Play, then draw on the floor"</p>
             }
-            <div class="cover"></div>
+            <Cover/>
           </div>
         </div>
         <Deck/>

@@ -53,6 +53,8 @@ input::-webkit-slider-thumb {
 
 input::-moz-range-thumb { width: 8px; height: 20px; border: 2px solid var(--card); background: #fff; }
 
+/* The deck is narrow on a small screen, and beside the room on a phone that's held sideways. That
+   second condition has to match the one in app.css. */
 @media (width < 36rem), (height < 32rem) and (width >= 35rem) {
   .rewinder { order: 1; flex-basis: 100%; margin: 0; }
   .take-choice { flex: 1; min-width: 5.5rem; padding-inline: 0.4rem 1.5rem; }

@@ -25,6 +25,9 @@ pub view Deck() {
   </section>
 }
 
+// This is all of the deck but TakeChoice, and is a view only so that it can carry the claim. The
+// compiler takes any menu's items to include those of Rooms, which do begin takes, so TakeChoice
+// can't be under it. player.rewind_to_take makes the same claim for that.
 view Transport() {
   // Playing and rewinding never begin a take, which is the only way to get a new collection.
   claim never uses Take.new except [session.first_tape]

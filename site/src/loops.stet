@@ -89,7 +89,7 @@ view Grooves() {
         recorded = reel.tape.takes[index]
         if recorded.settled is some(found) {
           <menus.MenuItem on.click={player.play_from(Mark { index, number: found.start })}>
-            "Take {index + 1}: {recorded.notes_in_lap().with_noun("note", "notes")} in {found.length().with_commas()} beats"
+            "Take {index + 1}: {recorded.lap_label()}"
           </menus.MenuItem>
         }
       }

@@ -32,6 +32,8 @@ pub table Instrument | label: Str {
 
 pub data Tuning { scale: Scale = :sunbeam, instrument: Instrument = :kalimba }
 
+pub fn Tuning.label(self) -> Text { "{@scale.label}, {@instrument.label}" }
+
 Scale is Json
 Instrument is Json
 Tuning is Json

@@ -63,9 +63,7 @@ pub view NowPlaying(current: Recital) {
 
   <section class="panel now-playing" aria-label="Now playing">
     <h2><Icon name={icons.list_music}/>"Playing the song"</h2>
-    <p role="status">
-      "{@kept.name}: {@kept.groove.tuning.scale.label}, {@kept.groove.tuning.instrument.label}"
-    </p>
+    <p role="status">"{@kept.name}: {@kept.groove.tuning.label()}"</p>
     <progress
       aria-label="The song so far"
       value={current.at + 1}

@@ -43,17 +43,15 @@ view Damage(count: Int) {
 
 view Entry(kept: Kept) {
   live groove = kept.groove
-  live notes = @groove.recording.notes_in_lap()
+  live size = @groove.recording.lap_label()
   live parts = shelf.song.parts_with(kept.id)
   var is_renaming = false
 
   <li>
     <div class="about">
       <h3>{kept.name}</h3>
-      <p class="size">
-        "{@notes.with_noun("note", "notes")} in {@groove.length().with_commas()} beats"
-      </p>
-      <p class="sound">"{@groove.tuning.scale.label}, {@groove.tuning.instrument.label}"</p>
+      <p class="size">{@size}</p>
+      <p class="sound">{@groove.tuning.label()}</p>
     </div>
     <Tune groove={@groove} label="The tune of {kept.name}"/>
     <div class="buttons">

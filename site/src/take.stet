@@ -270,3 +270,8 @@ pub fn Take.has_groove(self) -> Bool {
 
   @lap().any(beat => beat.move.note() is not none)
 }
+
+// A groove's size, as the tape's menu and the songbook both give it.
+pub fn Take.lap_label(self) -> Text {
+  "{@notes_in_lap().with_noun("note", "notes")} in {@lap().size.with_commas()} beats"
+}
