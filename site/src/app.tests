@@ -2,7 +2,9 @@ import test_tabs { BoundingBox, BrowserTab, css, open_tab, wait }
 import ./driving { step }
 import ./ear { Ear }
 import ./pressing { Point, open_touch_screen, press_along, tap_tile, tile_at }
-import ./reading { counter, drawn_row, on_tile, sum, vacuum }
+import ./reading {
+  counter, drawn_row, kept_sizes, notices, on_tile, song_length, sum, vacuum, verdict,
+}
 
 with test_tabs, Speaker = Ear {}
 
@@ -105,6 +107,35 @@ test "on any phone that's held sideways, the floor and Play are in view, with ro
       expect not tab.overflows_horizontally(css("html, .panel"))
     }
   }
+}
+
+test "the README's example runs as shown, from the first room to song.mid" {
+  set_time_limit(120s)
+  tab = open_tab("/")
+  expect counter(tab) == "Take 1, beat 0" and verdict(tab) == "Still wandering There's no loop yet."
+  tab.click("Play")
+  wait(3s)
+  for label in ["Pause", "Skip ahead"] { tab.click(label) }
+  expect counter(tab) == "Take 1, beat 157"
+  expect verdict(tab)
+    == "In a groove of 32 beats Floor, bin, position and heading all repeat from beat 157. Each lap plays 21 notes."
+  tab.click("Keep")
+  expect notices(tab) == ["Kept in the songbook, as “Groove 1”."]
+  tab.click("Songbook")
+
+  // The button's shield goes, and so does the notice, which lies over the song.
+  wait(10s)
+  expect kept_sizes(tab) == ["21 notes in 32 beats"]
+  tab.click("Add to song: Groove 1")
+  expect song_length(tab) == "32 beats, 0:08"
+  tab.type("Laps of part 1", "2 laps")
+  expect song_length(tab) == "64 beats, 0:16"
+  tab.click("Play song")
+  expect tab.is_visible("Playing the song") and counter(tab) == "Part 1, lap 1, beat 1"
+  wait(16100ms)
+  expect counter(tab) == "Take 1, beat 157"
+  tab.click("Save MIDI")
+  expect tab.downloads().map(file => copy file.name) == ["song.mid"]
 }
 
 test "random use never breaks the page" {
