@@ -44,13 +44,13 @@ A *take* is all that follows from one room under one set of habits, and the *tap
 | Every lap of a loop, the dotted path and the piano roll are just what the vacuum and the cat would do. | That the last two start from the counter's beat. |
 | Skip ahead stops at the loop's start, or after all its new beats if it found none. | How many beats those are. |
 | Nothing that's done to the tape loses or alters a recorded floor. Playing, skipping and rewinding never begin a take. | |
-| Every recorded floor has its own place on the slider, and can be reached by choosing its take and stepping forward. Neither changes any take. | The slider's range, that the list has every take, that a finger can work it, and pausing. |
-| Step back goes back one beat, or exactly undoes a change to the room or a habit, whatever has been played since. | That it undoes a take begun from Rooms or by a link. |
+| Every recorded floor is shown by its own place on the slider, and by choosing its take and stepping forward. Neither changes any take. | The slider's range, that the list has every take, that a finger can work it, and pausing. |
+| Step back goes back one beat, or exactly undoes a change by hand to the room or a habit, whatever has been played since. | That it undoes a take begun from Rooms or by a link. |
 | What a tab keeps is enough to rebuild its tape, with every floor, habit and loop, the playhead, and where Step back leads. | Storing that, reading it back, and choosing between it and a link. |
 | Changing a habit leaves the room, and changing the room leaves the habits. | That each control sets the habit that it names. |
 | A note, a plant or the eraser goes on just the tiles that were touched, except for a plant on the vacuum. Moving the vacuum changes no tile, and none of these changes the bin. | Which tiles a drag touches, and which way it aims the vacuum. |
 | A beat's melody is the note that the vacuum played, in the chosen scale and instrument. | The other sounds, and all of the synthesis. |
-| Every groove can be kept, with its room, habits and lap. It counts as kept already just when the rules below say so. | That Keep is given the current take and sound, and adds no repeat. That a stored groove reads back as it was kept. |
+| Every groove can be kept, and no rut can. It keeps its first room, its habits and its lap. It counts as kept already just when the rules below say so. | That Keep is given the current take and sound, and adds no repeat. That a stored groove reads back as it was kept. |
 | A new groove has the lowest free number, and is listed last. A name is accepted just when its length is allowed and it's no other groove's. Renaming changes nothing else. | The words "Groove N", which names count as the same, and the reason that's given. |
 | Open always begins a take at the groove's room and habits, with its lap announced. Step back leads to where the playhead was. | Pausing, and setting the sound. |
 | Delete removes a groove only after a question has been answered yes. | The question's words, that Discard takes only damaged grooves, and that nothing else removes one. |
@@ -109,9 +109,9 @@ A room that comes back at another point in the bar isn't a loop, since the cat m
 - While a groove is announced, **Keep** adds it to the **Songbook**, below the room, as "Groove N" with the lowest N that's free. It keeps the room at the loop's start, the habits, the scale and the instrument. If a kept groove has the same habits and sound and goes through the same rooms, Keep names that one and adds nothing.
 - A name is trimmed, and has 1 to 40 characters as a reader counts them, so an emoji is one. Two names that differ only in capitals count as the same.
 - **Open** always begins a new take at the kept room, paused, in the groove's sound. Step back undoes the take, and leaves the sound, which isn't part of a take.
-- **Delete** asks first, and the groove's parts go with it.
+- **Delete** asks first, naming the groove and counting its parts, which go with it.
 - The song has up to 32 parts, each a kept groove for 1 to 16 laps. **Add to song** puts one at the end, and its arrows move it.
-- **Play song** plays it once, as it stood then, at the page's speed and volume. Until it ends, nothing can change the tape or move its playhead. The songbook and the song can still be edited, and the scale and instrument under Sound are still the tape's.
+- **Play song** plays it once, as it stood then, at the page's speed and volume. Until it ends, every control that would change the tape or move its playhead is unavailable. The songbook and the song can still be edited, and the scale and instrument under Sound are still the tape's.
 - **Stop song** ends it early, and so does Space, wherever that would play or pause. So does opening a link in the tab, or leaving the page.
 - **Save MIDI** downloads song.mid, in format 1, with a beat as an eighth note at the current speed. The first track has the tempo and a marker for each part. Melody, Bass, Cat and Drums follow, on channels 1, 2, 3 and 10.
 - The songbook and the song outlast the tab, and all tabs share them.
@@ -126,7 +126,7 @@ A room that comes back at another point in the bar isn't a loop, since the cat m
 
 - A link is refused if it's cut short, isn't written as the page writes it, or has a number that's out of range.
 - A stored tape is damaged if its checksum is wrong, or if no tape could have been stored like that. The page says so, and opens the address's take or else the first room.
-- A stored groove is damaged if its checksum is wrong, or unless its room comes back having played a note. It's reported until you discard it, and only it and its parts are left out.
+- A stored groove is damaged if its checksum is wrong, or unless its room comes back having played a note. Only it and its parts are left out. It's reported until you press **Discard**, which doesn't ask.
 - The stored song has a checksum too. If it's damaged, that's reported, and the song is empty until you add a part.
 - If the browser won't store the tape, the page says so once and plays on. A reload then gives as much as was stored, followed by the address's take if that's missing.
 - If it won't store a change to the songbook or the song, the page says so, and the change isn't made.
