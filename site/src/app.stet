@@ -16,6 +16,7 @@ import ./reel
 import ./rooms_menu { RoomsMenu }
 import ./scene { Scene }
 import ./scrolling { Shield }
+import ./session
 import ./sharing { ShareButton }
 import ./shelf
 import ./song_panel { NowPlaying, SongPanel }
@@ -24,7 +25,6 @@ import ./sound_menu { SoundMenu }
 import ./speaker { Speaker, WebSpeaker }
 import ./tape { Tape }
 import ./toolbox { Toolbox }
-import ./session
 
 with Speaker = WebSpeaker {}
 

@@ -6,9 +6,9 @@ import ./player
 import ./recital { Recital }
 import ./reel
 import ./roll { Roll }
+import ./session
 import ./song { PartBeat }
 import ./take { Take }
-import ./session
 
 // The big button and Space both do this.
 pub fn press_play() {

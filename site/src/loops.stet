@@ -7,10 +7,10 @@ import ./groove
 import ./music
 import ./player
 import ./reel
+import ./session
 import ./shelf
 import ./take { Loop, Take }
 import ./tape { Mark }
-import ./session
 
 pub view LoopPanel() {
   live found = reel.tape.loop_now()

@@ -7,9 +7,9 @@ import ./music
 import ./reel
 import ./room { Room }
 import ./score { Tempo }
+import ./session
 import ./take { Take }
 import ./tape { Mark }
-import ./session
 
 const longest_skip = 2000
 

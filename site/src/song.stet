@@ -100,11 +100,10 @@ pub fn Song.seconds(self, tempo: Tempo) -> Int {
 
 // Whether this is the song's beat `at`, when its parts are laid end to end with no gap.
 spec fn Song.has_at(self, at: Int, part_beat: PartBeat) -> Bool {
-  part_beat.index < @parts.size
-    and 1
-      <= part_beat.number
-      <= @parts[part_beat.index].laps * @parts[part_beat.index].kept.groove.length()
-    and @beats_before(part_beat.index) + part_beat.number - 1 == at
+  PartBeat { index, number } = part_beat
+  index < @parts.size
+    and 1 <= number <= @parts[index].laps * @parts[index].kept.groove.length()
+    and @beats_before(index) + number - 1 == at
 }
 
 pub fn Song.locate(self, at: Int) -> PartBeat {
